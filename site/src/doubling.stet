@@ -1,0 +1,67 @@
+// Whether one actor can play two roles on the same night, and if not, why.
+import ./play { Play, RoleId }
+
+// The scenes here are positions in the running order.
+pub type Clash = together(scene: Size) | rushed(Rush)
+
+// A costume change that would get fewer minutes than it needs.
+pub data Rush { from: RoleId, to: RoleId, leaves: Size, enters: Size, has: Int, needs: Int }
+
+pub spec fn never_meet(play: Play, a: RoleId, b: RoleId) -> Bool {
+  every scene in play.scenes { not (scene.roles.has(a) and scene.roles.has(b)) }
+}
+
+pub spec fn minutes_between(play: Play, earlier: Int, later: Int) -> Int {
+  play.scenes[earlier + 1..later].sum(scene => scene.minutes)
+}
+
+// Whenever `to` comes on after `from`, the scenes in between last long enough for the change.
+pub spec fn has_time(play: Play, from: RoleId, to: RoleId) -> Bool {
+  every earlier in 0..play.scenes.size {
+    every later in earlier + 1..play.scenes.size {
+      if play.scenes[earlier].roles.has(from) and play.scenes[later].roles.has(to) {
+        minutes_between(play, earlier, later) >= play.change_minutes(from, to)
+      }
+    }
+  }
+}
+
+pub spec fn can_double(play: Play, a: RoleId, b: RoleId) -> Bool {
+  never_meet(play, a, b) and has_time(play, a, b) and has_time(play, b, a)
+}
+
+pub fn find_clash(play: Play, a: RoleId, b: RoleId) -> Clash? {
+  claim (result is none) == can_double(play, a, b)
+
+  shared = play.scenes.find_where(scene => scene.roles.has(a) and scene.roles.has(b))
+  if shared is some(position) { return :together(position) }
+  if find_rush(play, a, b) is some(rush) { return :rushed(rush) }
+  :rushed(try find_rush(play, b, a))
+}
+
+// This works back from the end, so that it reports the last exit before an entrance. An earlier one
+// would make the change look longer than it is.
+fn find_rush(play: Play, from: RoleId, to: RoleId) -> Rush? {
+  claim (result is none) == has_time(play, from, to)
+
+  for leaves in reverse 0..play.scenes.size {
+    if not play.scenes[leaves].roles.has(from) { continue }
+    if rush_after(play, leaves, from, to) is some(rush) { return rush }
+  }
+
+  none
+}
+
+fn rush_after(play: Play, leaves: Size, from: RoleId, to: RoleId) -> Rush? {
+  require leaves < play.scenes.size
+
+  needs = play.change_minutes(from, to)
+  var has = 0
+  for enters in leaves + 1..play.scenes.size {
+    scene = play.scenes[enters]
+    if has < needs and scene.roles.has(to) { return Rush { from, to, leaves, enters, has, needs } }
+    has += scene.minutes
+  }
+
+  none
+}
