@@ -1,0 +1,46 @@
+import ./sample { Member, Part, goat_play }
+
+fn chain_of(absent: [Member], choices: [(Member, Part)]) -> Chain {
+  Chain.replay(
+    Cast.usual(Frozen.of(goat_play()), absent.map(member => member.id())),
+    choices.map(((member, part)) => Choice { role: part.id(), actor: member.id() }),
+  )
+}
+
+test "a chain follows each clash before it goes back to the other empty roles" {
+  expect chain_of([:tunde], []).next_role() == Part.governor.id()
+
+  chain = chain_of([:tunde], [(:ibrahim, :governor)])
+  expect chain.moves[0].gave_up == [Part.aide.id()]
+  expect chain.next_role() == Part.aide.id()
+}
+
+test "a chain isn't finished until the last role is filled" {
+  expect chain_of([], []).is_finished() and chain_of([], []).next_role() is none
+  expect not chain_of([:tunde], [(:chidi, :driver)]).is_finished()
+}
+
+test "a cover can't give up a role that they took earlier in the chain" {
+  chain = chain_of([:tunde], [(:chidi, :governor)])
+  expect chain.moves[0].gave_up == [Part.magistrate.id()]
+  expect not chain.can_cover(Member.chidi.id(), Part.magistrate.id())
+  expect chain.can_cover(Member.halima.id(), Part.magistrate.id())
+}
+
+test "choices that don't fit are left out" {
+  // Tunde is away, Bisi doesn't know the Governor, and the Goat isn't empty.
+  chain = chain_of(
+    [:tunde],
+    [(:tunde, :governor), (:bisi, :governor), (:chidi, :goat), (:chidi, :driver)],
+  )
+  expect chain.choices() == [Choice { role: Part.driver.id(), actor: Member.chidi.id() }]
+}
+
+test "a chain's own choices make the same chain" (
+  absent: List<Member>,
+  tries: List<(Member, Part)>,
+) {
+  chain = chain_of(absent, tries)
+  again = Chain.replay(chain_of(absent, []).cast, chain.choices())
+  expect again.moves == chain.moves and again.cast.players == chain.cast.players
+}
