@@ -1,0 +1,87 @@
+// Looks ahead from a chain for the shortest way to finish it.
+import ./chain { Chain }
+import ./endings { changes_to, completes, continues }
+import ./play { ActorId, RoleId }
+
+// Finishing a chain is as hard as coloring a graph, so a search stops after trying this many moves.
+pub const usual_effort = 3000
+
+// If the search stopped early, the ending that it found may not be the shortest.
+pub type Outlook = finishes(ending: Chain, is_shortest: Bool) | dead_end | unknown
+
+pub fn look_ahead(chain: Chain, effort: Size = usual_effort) -> Outlook {
+  claim if result is :finishes(ending, _) { ending.is_finished() and continues(ending, chain) }
+  claim if result is :dead_end {
+    every players: Map<RoleId, ActorId> { not completes(players, chain) }
+  }
+
+  claim if result is :finishes(ending, true) {
+    every players: Map<RoleId, ActorId> {
+      if completes(players, chain) {
+        ending.moves.size <= chain.moves.size + changes_to(players, chain)
+      }
+    }
+  }
+
+  var search = Search { effort_left: effort }
+  search.explore(chain)
+  if search.best is some(ending) { return :finishes(ending, not search.stopped_early) }
+  if search.stopped_early { :unknown } else { :dead_end }
+}
+
+type Search { effort_left: Size, stopped_early: Bool = false, best: Chain? = none }
+
+// Whether the search has found an ending with no more than this many moves.
+spec fn has_found(best: Chain?, moves: Int) -> Bool {
+  best is some(ending) and ending.moves.size <= moves
+}
+
+fn Search.explore(edit self, chain: Chain) {
+  claim identical(@best, old @best)
+    or (@best is some(ending) and ending.is_finished() and continues(ending, chain))
+  claim if old @best is some(earlier) { has_found(@best, earlier.moves.size) }
+  claim if old @stopped_early { @stopped_early }
+  claim @stopped_early or every players: Map<RoleId, ActorId> {
+    if completes(players, chain) {
+      has_found(@best, chain.moves.size + changes_to(players, chain))
+    }
+  }
+
+  // Each empty role takes at least one move.
+  empty = chain.cast.empty_roles()
+  proof endings.empty_roles_are_changes(chain)
+  if @best is some(ending) and ending.moves.size <= chain.moves.size + empty.size { return }
+
+  // The role that has the fewest covers is the quickest to show a dead end.
+  role = empty.min_by(role => open_covers(chain, role).size) else {
+    @best = chain
+    return
+  }
+
+  covers = open_covers(chain, role)
+  proof endings.right_cover_is_open(chain, role)
+  for at, actor in covers {
+    invariant @stopped_early or every players: Map<RoleId, ActorId> {
+      if completes(players, chain) and covers[..at].any(tried => players.get(role) == tried) {
+        has_found(@best, chain.moves.size + changes_to(players, chain))
+      }
+    }
+
+    if @effort_left == 0 {
+      @stopped_early = true
+      return
+    }
+
+    @effort_left -= 1
+    var next = copy chain
+    next.cover(actor, role)
+    proof endings.right_cover_is_one_change(chain, next, actor, role)
+    @explore(next)
+  }
+}
+
+fn open_covers(chain: Chain, role: RoleId) -> List<ActorId> {
+  claim every actor: ActorId { result.has(actor) == chain.can_cover(actor, role) }
+
+  chain.cast.covers_for(role).filter(actor => chain.can_cover(actor, role))
+}
