@@ -1,0 +1,28 @@
+import ./sample { Member, Part, goat_play }
+
+fn usual_cast() -> Cast { Cast.usual(Frozen.of(goat_play()), []) }
+
+test "a track has each scene in order, with its times" {
+  (driver, governor) = (Part.driver.id(), Part.governor.id())
+  expect track_of(usual_cast(), Member.tunde.id()) == [
+    Appearance { role: driver, scene: 4, starts: 37, ends: 46 },
+    Appearance { role: driver, scene: 5, starts: 46, ends: 54 },
+    Appearance { role: governor, scene: 7, starts: 69, ends: 79 },
+    Appearance { role: governor, scene: 11, starts: 111, ends: 124 },
+  ]
+}
+
+test "there's a change only where the role changes" {
+  cast = usual_cast()
+  track = track_of(cast, Member.tunde.id())
+  change = Change { from: Part.driver.id(), to: Part.governor.id(), starts: 54, has: 15, needs: 8 }
+  expect [0, 1, 2, 3].map(at => change_before(cast.play.value, track, at))
+    == [none, none, change, none]
+  expect not change.is_quick()
+  expect Change { ..change, has: 10 }.is_quick() and not Change { ..change, has: 11 }.is_quick()
+}
+
+test "someone who's absent has no track" {
+  away = Member.tunde.id()
+  expect track_of(Cast.usual(Frozen.of(goat_play()), [away]), away).is_empty()
+}
