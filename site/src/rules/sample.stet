@@ -1,5 +1,7 @@
 // The play that a first visit shows: nine students, twenty roles and one goat.
+import time
 import ./play { Actor, ActorId, ChangeMinutes, Play, Role, RoleId, Scene, SceneId, SceneMinutes }
+import ./production { DateId, Production, TourDate }
 
 pub table Member | title: Str {
   adaeze         | "Adaeze"
@@ -70,6 +72,24 @@ pub fn goat_play() -> Play {
       scene(11, "The Drums", 9, [:storyteller]),
       scene(12, "The Festival", 13, [:masquerade, :governor, :chief, :goat, :queen]),
     ],
+  }
+}
+
+pub fn goat_tour() -> Production {
+  var dates = Map<DateId, TourDate>()
+  dates[DateId(1)] = tour_date("Ile-Ife", 12, 19, [:tunde])
+  dates[DateId(2)] = tour_date("Benin City", 15, 19, [])
+  dates[DateId(3)] = tour_date("Nsukka", 18, 18, [:halima])
+  dates[DateId(4)] = tour_date("Zaria", 23, 16, [:ibrahim])
+  Production { play: goat_play(), dates }
+}
+
+fn tour_date(place: Str, day: time.Day, hour: time.Hour, absent: [Member]) -> TourDate {
+  TourDate {
+    place,
+    day: time.Date { year: 2027, month: 2, day },
+    curtain: time.TimeOfDay { hour, minute: 0, second: 0, ms: 0 },
+    absent: absent.map(member => member.id()),
   }
 }
 
