@@ -3,8 +3,17 @@ import ../book
 import ../dates { DateTabs }
 import ../wording
 import ./bus { Bus }
+import ./center
+import ./stage { Stage }
 
 pub view Recast() {
+  // A new date, or a change in who's on the bus, brings the next empty role to the center.
+  task recenter {
+    restart on book.date_id, book.date.absent
+
+    center.follow_chain()
+  }
+
   <DateTabs>
     <header class="headline">
       <hgroup>
@@ -14,6 +23,7 @@ pub view Recast() {
       </hgroup>
       <Bus/>
     </header>
+    <Stage/>
   </DateTabs>
 }
 

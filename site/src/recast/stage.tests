@@ -1,0 +1,49 @@
+import test_tabs { css, open_tab }
+import ../helpers { centered, find }
+
+with test_tabs
+
+test "the first empty role starts in the center, with its scenes" {
+  tab = open_tab("/")
+  expect centered(tab) == "Governor"
+  expect tab.is_visible("Tunde missed the bus.") and tab.is_visible("Costume: 7 min on, 3 off")
+  expect tab.texts(css(".left .scene")) == ["The Motorcade", "The Festival"]
+  expect tab.texts(css(".left small")) == ["20:09–20:19", "20:51–21:04"]
+}
+
+test "links lead from a role to a scene to an actor, and back" {
+  tab = open_tab("/")
+  tab.click(css(".left .scene", text: "The Motorcade"))
+  expect tab.is_visible("20:09–20:19, 10 min")
+  expect tab.texts(css(".left .scene")) == ["Interval", "The Shrine"]
+  expect tab.texts(css(".right .role")) == ["Governor", "Aide", "Reporter", "Sergeant"]
+  expect tab.texts(css(".right .actor-name")) == ["Ibrahim", "Halima", "Ngozi"]
+
+  tab.click(css(".right .actor-name", text: "Ngozi"))
+  expect tab.is_visible("On stage for 48 of 124 minutes.")
+  expect tab.texts(css(".left .role")) == ["Mama Risi", "Sergeant"]
+  expect tab.texts(css(".right .role")) == ["Risi", "Pepper Seller", "Pastor", "Aide", "Reporter"]
+
+  tab.click("Back")
+  expect centered(tab) == "The Motorcade"
+  tab.click("Return to the chain")
+  expect centered(tab) == "Governor" and not tab.is_visible("Back")
+}
+
+test "a role that has an actor shows who else knows it" {
+  tab = open_tab("/")
+  find(tab, "town")
+  expect centered(tab) == "Town Crier"
+  expect tab.texts(css(".spotlight .actor-name")) == ["Chidi"]
+  expect tab.texts(css(".right .actor-name")) == ["Funke", "Tunde"]
+  expect tab.texts(css(".right small")) == ["Clashes with Risi", "Missed the bus"]
+}
+
+test "another date starts from its own empty role" {
+  tab = open_tab("/")
+  find(tab, "moonlight")
+  expect tab.texts(css(".left .scene")) == ["The Palace"]
+  tab.click(css(".ticket b", text: "Nsukka"))
+  expect centered(tab) == "Goat"
+  expect tab.texts(css(".left small")) == ["18:23–18:37", "19:51–20:04"]
+}
