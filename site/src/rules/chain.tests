@@ -1,11 +1,5 @@
-import ./sample { Member, Part, goat_play }
-
-fn chain_of(absent: [Member], choices: [(Member, Part)]) -> Chain {
-  Chain.replay(
-    Cast.usual(Frozen.of(goat_play()), absent.map(member => member.id())),
-    choices.map(((member, part)) => Choice { role: part.id(), actor: member.id() }),
-  )
-}
+import ./examples { chain_of }
+import ./sample { Member, Part }
 
 test "a chain follows each clash before it goes back to the other empty roles" {
   expect chain_of([:tunde], []).next_role() == Part.governor.id()

@@ -1,13 +1,5 @@
-import ./cast { Cast }
-import ./chain { Choice }
-import ./sample { Member, Part, goat_play }
-
-fn chain_of(absent: [Member], choices: [(Member, Part)]) -> Chain {
-  Chain.replay(
-    Cast.usual(Frozen.of(goat_play()), absent.map(member => member.id())),
-    choices.map(((member, part)) => Choice { role: part.id(), actor: member.id() }),
-  )
-}
+import ./examples { chain_of }
+import ./sample { Member }
 
 fn fewest_moves(chain: Chain) -> Int? {
   match look_ahead(chain) {

@@ -1,0 +1,62 @@
+// The covers that are offered for an empty role, and where each of them leads.
+import ./chain { Chain }
+import ./endings { completes }
+import ./play { ActorId, RoleId }
+import ./search { look_ahead }
+
+pub type Prospect =
+  | finishes(more_moves: Int, is_shortest: Bool)
+  | unknown
+  | dead_end
+  // The actor took a role earlier in the chain that clashes with this one, so can't be chosen.
+  | tied_up
+
+pub data Offer { key actor: ActorId, prospect: Prospect }
+
+// The most promising offers come first.
+pub fn offers_for(chain: Chain, role: RoleId) -> List<Offer> {
+  claim every actor: ActorId {
+    result.any(offer => offer.actor == actor)
+      == (chain.cast.play.knows(actor, role) and not chain.cast.absent.has(actor))
+  }
+
+  var offers = List<Offer>()
+  for actor in chain.cast.covers_for(role) {
+    offers.push(Offer { actor, prospect: prospect_of(chain, actor, role) })
+  }
+
+  offers.sort_by(offer => offer.prospect.rank())
+  offers
+}
+
+fn prospect_of(chain: Chain, actor: ActorId, role: RoleId) -> Prospect {
+  // Nobody is warned away from a cover that could have saved the show.
+  claim if result is :dead_end | :tied_up and not chain.cast.players.has(role) {
+    every players: Map<RoleId, ActorId> {
+      not (completes(players, chain) and players.get(role) == actor)
+    }
+  }
+
+  if not chain.can_cover(actor, role) { return :tied_up }
+  var next = copy chain
+  next.cover(actor, role)
+  match look_ahead(next) {
+    :finishes(ending, is_shortest) => :finishes(ending.moves.size - next.moves.size, is_shortest)
+    :dead_end => :dead_end
+    :unknown => :unknown
+  }
+}
+
+fn Prospect.rank(self) -> (Int, Int) {
+  match self {
+    :finishes(more_moves, _) => (0, more_moves)
+    :unknown => (1, 0)
+    :dead_end => (2, 0)
+    :tied_up => (3, 0)
+  }
+}
+
+// An offer is promising if it finishes the chain, and none of the others is known to do so sooner.
+pub fn Offer.is_promising(self, offers: [Offer]) -> Bool {
+  @prospect is :finishes(_, _) and offers.all(other => other.prospect.rank() >= @prospect.rank())
+}
