@@ -35,7 +35,9 @@ body,
 
 h1,
 h2,
-h3 {
+h3,
+p {
+  margin: 0;
   overflow-wrap: anywhere;
 }
 
@@ -45,6 +47,7 @@ h1 {
 }
 
 h2 {
+  font-family: var(--font-heading);
   font-size: 1.3rem;
 }
 

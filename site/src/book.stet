@@ -1,5 +1,6 @@
 // The prompt book: the saved production, and the tour date that's open.
 import storage
+import ./rules/chain { Choice }
 import ./rules/play { ActorId, Play }
 import ./rules/production { DateId, Production, TourDate }
 import ./rules/sample
@@ -28,3 +29,6 @@ fn change_date(make_change: pure fn(edit TourDate)) {
 pub fn set_absent(actor: ActorId, is_absent: Bool) {
   change_date(date => date.set_absent(actor, is_absent))
 }
+
+// These are checked whenever they're replayed, so they needn't be here.
+pub fn set_choices(choices: List<Choice>) { change_date(date => date.choices = copy choices) }

@@ -51,7 +51,8 @@
 
 .seat {
   display: grid;
-  width: 3.3rem;
+  grid-template-columns: 100%;
+  width: 3.2rem;
   gap: 0.1rem;
   padding: 0;
   background: none;

@@ -15,7 +15,8 @@ button {
   border: 1px solid var(--input);
   border-radius: 0.4rem;
   font-family: var(--font-heading);
-  font-size: 1.05em;
+  font-size: 1.1em;
+  line-height: 1.35;
 }
 
 .role:hover {
@@ -34,6 +35,7 @@ button {
 .actor :global(.avatar) {
   width: 1.7em;
   height: 1.7em;
+  color-scheme: light;
   font-size: 0.9em;
 }
 

@@ -2,6 +2,7 @@
 import ../book
 import ../rules/play { ActorId, RoleId, SceneId }
 import ./cards { RoleCard, SceneCard, availability, scene_times }
+import ./covers { Covers }
 import ./links { ActorLink, RoleLink }
 import ./orbit { Card, Orbit, Spotlight, Wing, plain_threads }
 
@@ -21,7 +22,7 @@ pub view RoleOrbit(id: RoleId) {
         "Costume: {role.minutes_to_dress} min on, {role.minutes_to_undress} off"
       </small>
     </Spotlight>
-    <Understudies role={id}/>
+    if player is none { <Covers role={id}/> } else { <Understudies role={id}/> }
     <Wing
       side={:left}
       title="On stage in"

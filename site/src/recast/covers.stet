@@ -1,0 +1,93 @@
+// The covers that are offered for an empty role.
+import icons { Icon }
+import ../book
+import ../rules/advice { Offer, Prospect, offers_for }
+import ../rules/chain { Choice }
+import ../rules/doubling { Clash, find_clash }
+import ../rules/play { ActorId, RoleId }
+import ./center
+import ./links { ActorLink, RoleLink }
+import ./orbit { Card, Thread, Wing }
+
+pub view Covers(role: RoleId) {
+  live offers = offers_for(book.chain, role)
+
+  <Wing
+    side={:right}
+    title="Who can cover"
+    threads={@offers.map(offer => thread_of(offer, @offers))}
+    if_empty="Nobody on the bus knows this part."
+  >
+    for offer in @offers {
+      <Cover role={role} offer={offer} thread={thread_of(offer, @offers)}/>
+    }
+  </Wing>
+}
+
+fn thread_of(offer: Offer, offers: [Offer]) -> Thread {
+  if offer.is_promising(offers) { return :bright }
+  if offer.prospect is :dead_end | :tied_up { :faint } else { :plain }
+}
+
+view Cover(role: RoleId, offer: Offer, thread: Thread) {
+  given_up = book.chain.cast.must_give_up(offer.actor, role)
+
+  <Card thread={thread}>
+    <div class="offer">
+      <ActorLink id={offer.actor}/>
+      <span class="mark" data-thread={thread}>
+        if thread == :bright {
+          <Icon name={icons.star} role="img" aria-label="Promising"/>
+        }
+        {describe(offer.prospect)}
+      </span>
+      if offer.prospect != :tied_up {
+        // The next role's covers appear under the pointer, so a double click only counts once.
+        <button
+          class="small choose"
+          aria-label="Choose {book.play.actor_name(offer.actor)}"
+          on.click={if event.click_count < 2 { choose(offer.actor, role) }}
+        >
+          "Choose"
+        </button>
+      }
+    </div>
+    if given_up.is_empty() {
+      <p class="cost success">"No clash, and time for every change."</p>
+    }
+    for other in given_up key other {
+      clash = find_clash(book.play.value, role, other) else continue
+      <p class="cost">
+        if book.chain.move_into(other) is none { "Gives up " } else { "Has just taken " }
+        <RoleLink id={other}/>
+        " "
+        <span class="muted">{explain(clash)}</span>
+      </p>
+    }
+  </Card>
+}
+
+fn choose(actor: ActorId, role: RoleId) {
+  book.set_choices(book.chain.choices() + [Choice { role, actor }])
+  center.follow_chain()
+  center.show_stage()
+}
+
+fn describe(prospect: Prospect) -> Text {
+  match prospect {
+    :finishes(0, _) => "Finishes the chain"
+    :finishes(more, true) => "Then {more.with_noun("more move", "more moves")}"
+    :finishes(more, false) => "Then at most {more.with_noun("more move", "more moves")}"
+    :unknown => "Too tangled to tell"
+    :dead_end => "Dead end"
+    :tied_up => "Tied up"
+  }
+}
+
+fn explain(clash: Clash) -> Text {
+  scenes = book.play.scenes
+  match clash {
+    :together(scene) => "Both are on in {scenes[scene].title}."
+    :rushed(rush) => "The change before {scenes[rush.enters].title} needs {rush.needs} min, and would get {rush.has}."
+  }
+}

@@ -1,0 +1,42 @@
+import test_tabs { css, open_tab }
+import ../helpers { centered, find }
+
+with test_tabs
+
+test "each cover shows where it leads, and what it costs" {
+  tab = open_tab("/")
+  expect tab.texts(css(".offer .actor-name")) == ["Ibrahim", "Chidi", "Efosa"]
+  expect tab.texts(css(".mark")) == ["Then 3 more moves", "Then 4 more moves", "Dead end"]
+  expect tab.texts(css("li:has([aria-label=Promising]) .actor-name")) == ["Ibrahim"]
+  expect tab.texts(css(".cost")) == [
+    "Gives up Aide Both are on in The Motorcade.",
+    "Gives up Magistrate The change before The Trial needs 9 min, and would get 7.",
+    "Gives up Chief Both are on in The Festival.",
+    "Gives up Herbalist The change before The Shrine needs 10 min, and would get 0.",
+  ]
+}
+
+test "a choice centers the role that's given up, which can't be taken straight back" {
+  tab = open_tab("/")
+  tab.click("Choose Ibrahim")
+  expect centered(tab) == "Aide" and tab.is_focused(css("#stage"))
+  expect tab.is_visible("Ibrahim gave it up to play Governor.")
+  expect tab.texts(css(".mark")).last() == "Tied up"
+  expect tab.texts(css(".cost")).last() == "Has just taken Governor Both are on in The Motorcade."
+  expect not tab.is_visible("Choose Ibrahim")
+}
+
+test "empty roles can be covered in any order" {
+  tab = open_tab("/")
+  find(tab, "lorry")
+  expect tab.texts(css(".offer .actor-name")).sorted() == ["Chidi", "Halima", "Ibrahim"]
+  tab.click("Choose Chidi")
+  expect centered(tab) == "Governor"
+}
+
+test "a role that nobody on the bus knows says so" {
+  tab = open_tab("/")
+  for name in ["Ibrahim", "Chidi", "Efosa"] { tab.click("{name} is on the bus") }
+  expect centered(tab) == "Governor"
+  expect tab.is_visible("Nobody on the bus knows this part.")
+}
