@@ -6,3 +6,8 @@ pub fn find(tab: BrowserTab, name: Str) {
   tab.type("Find", name)
   tab.press_in("Find", "enter")
 }
+
+// One of the shortest chains for the sample's first date.
+pub fn cover_for_tunde(tab: BrowserTab) {
+  for name in ["Ibrahim", "Ngozi", "Bisi", "Chidi"] { tab.click("Choose {name}") }
+}

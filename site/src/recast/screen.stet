@@ -4,6 +4,7 @@ import ../dates { DateTabs }
 import ../wording
 import ./bus { Bus }
 import ./center
+import ./ledger { Ledger }
 import ./stage { Stage }
 
 pub view Recast() {
@@ -23,7 +24,7 @@ pub view Recast() {
       </hgroup>
       <Bus/>
     </header>
-    <Stage/>
+    <div class="workbench"><Stage/><Ledger/></div>
   </DateTabs>
 }
 

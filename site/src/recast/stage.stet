@@ -4,6 +4,7 @@ import text_search
 import widgets/combobox
 import ../book
 import ./center { Subject }
+import ./finale { Finale }
 import ./subjects { ActorOrbit, RoleOrbit, SceneOrbit }
 
 pub view Stage() {
@@ -31,7 +32,7 @@ pub view Stage() {
       some(:role(id)) => <RoleOrbit id={id} key={id}/>
       some(:actor(id)) => <ActorOrbit id={id} key={id}/>
       some(:scene(id)) => <SceneOrbit id={id} key={id}/>
-      none => <p>"Every role has an actor."</p>
+      none => <Finale/>
     }
   </section>
 }

@@ -1,0 +1,111 @@
+// The chain so far, and what's left to do.
+import icons { Icon }
+import ../book
+import ../rules/chain { Choice, Move }
+import ../rules/rescue
+import ../rules/search { look_ahead }
+import ./center
+import ./links { ActorLink, RoleLink }
+
+pub view Ledger() {
+  moves = book.chain.moves
+  empty = book.chain.cast.empty_roles()
+  set_aside = book.date.choices.size - moves.size
+
+  <aside class="ledger" aria-label="The chain" tabindex="-1">
+    <header>
+      <h2>"The chain"</h2>
+      if not book.date.choices.is_empty() {
+        <button class="ghost small" on.click={keep_moves(0)}>"Start over"</button>
+      }
+    </header>
+    if moves.is_empty() {
+      <p class="muted">
+        if empty.is_empty() {
+          "Nothing needs recasting."
+        } else {
+          "Choose a cover. If that makes a clash, the role that they give up is next."
+        }
+      </p>
+    }
+    <ol>
+      for position, move in moves key move.role { <Link position={position} move={move}/> }
+    </ol>
+    if set_aside > 0 {
+      <p class="muted">
+        "{set_aside.with_noun("earlier move doesn’t", "earlier moves don’t")} fit any more."
+      </p>
+    }
+    if not empty.is_empty() {
+      <div class="to-fill">
+        <h3 class="eyebrow">"Still empty"</h3>
+        for role in empty key role { <RoleLink id={role}/> }
+      </div>
+      <Forecast/>
+    }
+  </aside>
+}
+
+view Link(position: Size, move: Move) {
+  <li>
+    <div>
+      <p class="takes"><ActorLink id={move.actor}/> " takes " <RoleLink id={move.role}/></p>
+      for role in move.gave_up key role {
+        <p class="gives muted">"and gives up " <RoleLink id={role}/></p>
+      }
+    </div>
+    <button
+      class="ghost icon small"
+      aria-label="Take back move {position + 1}"
+      data-tip="Take back this move, and those after it"
+      on.click={keep_moves(position)}
+    >
+      <Icon name={icons.undo_2}/>
+    </button>
+  </li>
+}
+
+view Forecast() {
+  live outlook = look_ahead(book.chain)
+
+  <div class="forecast" class.stuck={@outlook is :dead_end} role="status">
+    match @outlook {
+      :finishes(ending, _) => {
+        more = ending.moves.size - book.chain.moves.size
+        <p>"It can be finished in {more.with_noun("move", "moves")}."</p>
+        <button on.click={replace_chain(ending.choices())}>
+          <Icon name={icons.wand_sparkles}/>"Finish it for me"
+        </button>
+      }
+      :dead_end => <WayOut/>
+      :unknown => <p>
+        "There are too many ways to try them all. Make a move, and the rest may become clear."
+      </p>
+    }
+  </div>
+}
+
+view WayOut() {
+  if rescue.wrong_turn(book.chain) is some(position) {
+    <p>"This chain can’t be finished. It went wrong at move {position + 1}."</p>
+    <button on.click={keep_moves(position)}>"Go back to before move {position + 1}"</button>
+  } else {
+    <p><b>"No chain can cover this date."</b></p>
+    for lesson in rescue.lessons(book.chain) key lesson.role {
+      <p>
+        "If {book.play.actor_name(lesson.actor)} learned {book.play.role_name(lesson.role)}, {lesson.moves.with_noun("move", "moves")} would do it."
+      </p>
+    }
+  }
+}
+
+fn keep_moves(count: Size) {
+  var choices = book.chain.choices()
+  choices.truncate(count)
+  replace_chain(choices)
+}
+
+fn replace_chain(choices: List<Choice>) {
+  book.set_choices(choices)
+  center.follow_chain()
+}

@@ -1,0 +1,83 @@
+import test_tabs { css, open_tab }
+import ../helpers { centered, cover_for_tunde }
+
+with test_tabs
+
+test "a chain is listed move by move, and is finished only by the last" {
+  tab = open_tab("/")
+  expect tab.is_visible("It can be finished in 4 moves.")
+  for name in ["Ibrahim", "Ngozi", "Bisi"] { tab.click("Choose {name}") }
+  expect tab.texts(css(".to-fill .role")) == ["Lorry Driver"]
+  expect tab.is_visible("It can be finished in 1 move.") and not tab.is_visible("The show goes on.")
+
+  tab.click("Choose Chidi")
+  tab.reload()
+  expect tab.is_visible("The show goes on.")
+  expect tab.texts(css(".takes .actor-name")) == ["Ibrahim", "Ngozi", "Bisi", "Chidi"]
+  expect tab.texts(css(".takes .role")) == ["Governor", "Aide", "Sergeant", "Lorry Driver"]
+  expect tab.texts(css(".gives .role")) == ["Aide", "Sergeant"]
+  expect tab.texts(css(".finale .new")) == ["Sergeant", "Lorry Driver", "Governor", "Aide"]
+  expect tab.count(css(".finale .role")) == 20 and tab.count(css(".finale li")) == 8
+  expect tab.texts(css(".ticket")).first() == "Ile-Ife Feb 12 Covered"
+}
+
+test "taking back a move takes back those after it" {
+  tab = open_tab("/")
+  cover_for_tunde(tab)
+  tab.click("Take back move 2")
+  expect tab.texts(css(".takes .role")) == ["Governor"] and centered(tab) == "Aide"
+  tab.click("Start over")
+  expect tab.count(css(".takes")) == 0 and centered(tab) == "Governor"
+}
+
+test "the page can finish a chain, and keeps the moves that were made" {
+  tab = open_tab("/")
+  tab.click("Choose Chidi")
+  tab.click("Finish it for me")
+  expect tab.texts(css(".takes .actor-name")).first() == "Chidi"
+  expect tab.is_visible(
+    "After 5 moves, every role has exactly one actor, and every change has its time."
+  )
+}
+
+test "a dead end points back to the wrong turn" {
+  tab = open_tab("/")
+  tab.click("Choose Efosa")
+  expect tab.is_visible("This chain can’t be finished. It went wrong at move 1.")
+  tab.click("Go back to before move 1")
+  expect centered(tab) == "Governor"
+}
+
+test "a date that can't be covered says who could learn what" {
+  tab = open_tab("/")
+  tab.click(css(".ticket b", text: "Zaria"))
+  expect tab.texts(css(".forecast p")) == [
+    "No chain can cover this date.",
+    "If Adaeze learned Teacher, 10 moves would do it.",
+    "If Chidi learned Palm-wine Tapper, 8 moves would do it.",
+  ]
+}
+
+test "moves are set aside if the missing actor turns up, and return if that was a slip" {
+  tab = open_tab("/")
+  cover_for_tunde(tab)
+  tab.click("Tunde is on the bus")
+  expect tab.is_visible("The usual cast goes on.")
+  expect tab.is_visible("4 earlier moves don’t fit any more.")
+  tab.click("Tunde is on the bus")
+  expect tab.is_visible("The show goes on.")
+}
+
+test "a finished chain opens again if a cover misses the bus too" {
+  tab = open_tab("/")
+  cover_for_tunde(tab)
+  tab.click("Chidi is on the bus")
+  expect tab.texts(css(".to-fill .role")) == ["Town Crier", "Lorry Driver", "Magistrate"]
+  expect tab.is_visible("1 earlier move doesn’t fit any more.")
+}
+
+test "a double click makes one move" {
+  tab = open_tab("/")
+  tab.double_click("Choose Ibrahim")
+  expect tab.count(css(".takes")) == 1
+}

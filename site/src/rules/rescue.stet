@@ -1,0 +1,40 @@
+// What to do about a chain that can't be finished.
+import ./cast { Cast }
+import ./chain { Chain }
+import ./play { ActorId, RoleId }
+import ./search { look_ahead }
+
+// There can be a lot of lessons to try, so each gets only a short search.
+const effort_for_a_lesson = 200
+
+// If this actor learned this role, the date could be covered in this many moves.
+pub data Lesson { actor: ActorId, role: RoleId, moves: Int }
+
+// The position of the move that led to a dead end. It's none if the date was lost before any move.
+pub fn wrong_turn(chain: Chain) -> Size? {
+  usual = Cast.usual(chain.cast.play, chain.cast.absent)
+  choices = chain.choices()
+  for kept in reverse 0..choices.size {
+    if look_ahead(Chain.replay(usual, choices[..kept])) is not :dead_end { return kept }
+  }
+
+  none
+}
+
+// For each role that an absence leaves empty, the best person to learn it, if that alone would save
+// the date.
+pub fn lessons(chain: Chain) -> List<Lesson> {
+  usual = Cast.usual(chain.cast.play, chain.cast.absent)
+  present = usual.play.actors.keys().filter(actor => not usual.absent.has(actor))
+  usual.empty_roles().filter_map(role => {
+    present.filter_map(actor => try_lesson(usual, actor, role)).min_by(lesson => lesson.moves)
+  })
+}
+
+fn try_lesson(cast: Cast, actor: ActorId, role: RoleId) -> Lesson? {
+  var play = copy cast.play.value
+  play.roles[role].known_by.push(actor)
+  chain = Chain(Cast.usual(Frozen.of(play), cast.absent))
+  :finishes(ending, _) = look_ahead(chain, effort: effort_for_a_lesson) else return none
+  Lesson { actor, role, moves: ending.moves.size }
+}

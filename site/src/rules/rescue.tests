@@ -1,0 +1,22 @@
+import ./examples { chain_of }
+import ./sample { Member, Part }
+
+test "the wrong turn is the first move after which there was no way out" {
+  expect wrong_turn(chain_of([:tunde], [(:efosa, :governor), (:chidi, :driver)])) == 0
+  expect wrong_turn(chain_of([:tunde], [(:chidi, :driver), (:efosa, :governor)])) == 1
+}
+
+test "a date that was lost from the start has no wrong turn" {
+  expect wrong_turn(chain_of([:ibrahim], [])) is none
+  expect wrong_turn(chain_of([:ibrahim], [(:chidi, :teacher)])) is none
+}
+
+test "no lesson fills an empty bus" { expect lessons(chain_of(Member.all, [])).is_empty() }
+
+// These answers are from a separate program. Nobody's learning the Aide would help.
+test "lessons name the best person for each role" {
+  expect lessons(chain_of([:ibrahim], [])) == [
+    Lesson { actor: Member.adaeze.id(), role: Part.teacher.id(), moves: 10 },
+    Lesson { actor: Member.chidi.id(), role: Part.tapper.id(), moves: 8 },
+  ]
+}
