@@ -29,7 +29,7 @@
 
 .choose {
   margin-left: auto;
-  border-color: #6f77b8;
+  border: 1px solid #6f77b8;
   background: none;
 }
 

@@ -8,6 +8,7 @@ import ../rules/play { ActorId, RoleId }
 import ./center
 import ./links { ActorLink, RoleLink }
 import ./orbit { Card, Thread, Wing }
+import ./timeline { Overlay }
 
 pub view Covers(role: RoleId) {
   live offers = offers_for(book.chain, role)
@@ -42,16 +43,16 @@ view Cover(role: RoleId, offer: Offer, thread: Thread) {
         {describe(offer.prospect)}
       </span>
       if offer.prospect != :tied_up {
-        // The next role's covers appear under the pointer, so a double click only counts once.
         <button
           class="small choose"
           aria-label="Choose {book.play.actor_name(offer.actor)}"
-          on.click={if event.click_count < 2 { choose(offer.actor, role) }}
+          on.click={choose(offer.actor, role)}
         >
           "Choose"
         </button>
       }
     </div>
+    <Overlay actor={offer.actor} role={role} given_up={given_up}/>
     if given_up.is_empty() {
       <p class="cost success">"No clash, and time for every change."</p>
     }

@@ -6,6 +6,7 @@ import ./bus { Bus }
 import ./center
 import ./ledger { Ledger }
 import ./stage { Stage }
+import ./timeline { Timeline }
 
 pub view Recast() {
   // A new date, or a change in who's on the bus, brings the next empty role to the center.
@@ -25,6 +26,7 @@ pub view Recast() {
       <Bus/>
     </header>
     <div class="workbench"><Stage/><Ledger/></div>
+    <Timeline/>
   </DateTabs>
 }
 

@@ -41,7 +41,7 @@ test "a role that has an actor shows who else knows it" {
 
 test "another date starts from its own empty role" {
   tab = open_tab("/")
-  find(tab, "moonlight")
+  find(tab, "prologue")
   expect tab.texts(css(".left .scene")) == ["The Palace"]
   tab.click(css(".ticket b", text: "Nsukka"))
   expect centered(tab) == "Goat"

@@ -59,7 +59,7 @@ pub fn goat_play() -> Play {
     actors: Map.of(Member.all, member => (member.id(), Actor { name: member.title })),
     roles: Map.of(Part.all, part => (part.id(), role_for(part))),
     scenes: [
-      scene(1, "Moonlight Tale", 6, [:storyteller]),
+      scene(1, "Prologue", 6, [:storyteller]),
       scene(2, "The Palace", 12, [:chief, :queen, :crier, :teacher]),
       scene(3, "The Gong", 5, [:crier]),
       scene(4, "Market Day", 14, [:mama, :risi, :goat, :pepper, :tapper]),

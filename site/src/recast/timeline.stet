@@ -1,0 +1,158 @@
+// The whole night drawn to scale, with a lane for each actor and each empty role.
+import ../book
+import ../rules/play { ActorId, RoleId }
+import ../rules/track { Appearance, appearances_of, change_before, track_of }
+import ./center
+import ./links { ActorLink }
+
+pub view Timeline() {
+  cast = book.chain.cast
+
+  <section class="timeline">
+    <header>
+      <h2>"The night, minute by minute"</h2>
+      <ul class="key">
+        <li><i class="block"></i>"Usual role"</li>
+        <li><i class="block new"></i>"Covering"</li>
+        <li><i class="block vacant"></i>"Empty"</li>
+        <li><i class="change"></i>"Costume change"</li>
+      </ul>
+    </header>
+    <div class="scroller">
+      <div class="lanes">
+        <SceneHeadings/>
+        for role in cast.empty_roles() key role { <EmptyLane role={role}/> }
+        for actor in book.play.actors.keys() if not cast.absent.has(actor) {
+          <ActorLane actor={actor}/>
+        }
+      </div>
+    </div>
+  </section>
+}
+
+view SceneHeadings() {
+  <div class="lane headings">
+    <span class="who"></span>
+    <div class="track">
+      for position, scene in book.play.scenes {
+        starts = book.play.start_of(position)
+        <button
+          class="plain heading"
+          data-tip="{scene.title}, {scene.minutes} min"
+          style.left="{percent(starts)}%"
+          style.width="{percent(scene.minutes)}%"
+          on.click={center.visit(:scene(scene.id))}
+        >
+          <small>{book.date.clock(starts)}</small>
+          " "
+          <span>{scene.title}</span>
+        </button>
+      }
+    </div>
+  </div>
+}
+
+view EmptyLane(role: RoleId) {
+  <div class="lane" role="group" aria-label="Nobody for {book.play.role_name(role)}">
+    <span class="who danger">"Nobody"</span>
+    <div class="track">
+      <SceneLines/>
+      for it in joined(appearances_of(book.play.value, role)) key it.scene { <Block it={it}/> }
+    </div>
+  </div>
+}
+
+view ActorLane(actor: ActorId) {
+  track = joined(track_of(book.chain.cast, actor))
+
+  <div class="lane" role="group" aria-label="{book.play.actor_name(actor)}’s night">
+    <span class="who"><ActorLink id={actor}/></span>
+    <div class="track">
+      <SceneLines/>
+      for at, it in track key it.scene {
+        if change_before(book.play.value, track, at) is some(change) {
+          <i
+            class="change"
+            data-tip="The change needs {change.needs} min, and has {change.has}."
+            style.left="{percent(it.starts - change.needs)}%"
+            style.width="{percent(change.needs)}%"
+          ></i>
+        }
+        <Block it={it}/>
+      }
+    </div>
+  </div>
+}
+
+view SceneLines() {
+  for position, scene in book.play.scenes {
+    <i
+      class="scene-line"
+      class.interval={scene.roles.is_empty()}
+      style.left="{percent(book.play.start_of(position))}%"
+      style.width="{percent(scene.minutes)}%"
+    ></i>
+  }
+}
+
+view Block(it: Appearance) {
+  name = book.play.role_name(it.role)
+
+  <button
+    class="plain block"
+    class.vacant={not book.chain.cast.players.has(it.role)}
+    class.new={book.chain.move_into(it.role) is not none}
+    class.centered={center.subject == some(:role(it.role))}
+    data-tip="{name}, {book.date.clock(it.starts)}–{book.date.clock(it.ends)}"
+    style.left="{percent(it.starts)}%"
+    style.width="{percent(it.ends - it.starts)}%"
+    on.click={center.visit(:role(it.role))}
+  >
+    <span>{name}</span>
+  </button>
+}
+
+// A role that stays on from one scene to the next is drawn as one block, which has more room for
+// its name.
+fn joined(track: [Appearance]) -> List<Appearance> {
+  var runs = List<Appearance>()
+  for it in track {
+    if edit runs.last() is some(run) and run.role == it.role and run.ends == it.starts {
+      run.ends = it.ends
+    } else {
+      runs.push(it)
+    }
+  }
+
+  runs
+}
+
+// A small drawing of an actor's night, with a role that they might cover laid over it.
+pub view Overlay(actor: ActorId, role: RoleId, given_up: [RoleId]) {
+  <div
+    class="overlay"
+    aria-hidden="true"
+    data-tip="{book.play.role_name(role)} is above, and {book.play.actor_name(actor)}’s night is below. Red roles clash."
+  >
+    for it in appearances_of(book.play.value, role) key it.scene {
+      <i
+        class="wanted"
+        style.left="{percent(it.starts)}%"
+        style.width="{percent(it.ends - it.starts)}%"
+      ></i>
+    }
+    for it in track_of(book.chain.cast, actor) key it.scene {
+      <i
+        class="held"
+        class.clashing={given_up.has(it.role)}
+        style.left="{percent(it.starts)}%"
+        style.width="{percent(it.ends - it.starts)}%"
+      ></i>
+    }
+  </div>
+}
+
+// Only things that are in a scene are drawn, so the play's length is never zero here.
+fn percent(minutes: Int) -> F64 {
+  (F64(minutes) * 10_000.0 / F64(book.play.running_minutes())).round() / 100.0
+}

@@ -1,0 +1,48 @@
+import test_tabs { BrowserTab, css, open_tab }
+import ../helpers { centered, cover_for_tunde }
+
+with test_tabs
+
+fn span_of(tab: BrowserTab, selector: Str) -> Text {
+  (tab.attribute(css(selector), "style") else "").replace(" ", "")
+}
+
+test "each lane has an actor's scenes, and the empty roles come first" {
+  tab = open_tab("/")
+  expect tab.texts(css(".track .vacant")) == ["Governor", "Governor", "Lorry Driver"]
+  expect tab.texts(css("[aria-label='Ngozi’s night'] .block"))
+    == ["Mama Risi", "Sergeant", "Sergeant", "Mama Risi"]
+  expect tab.count(css(".lane .actor")) == 8
+  expect tab.texts(css(".heading"))[..3] == ["19:00 Prologue", "19:06 The Palace", "19:18 The Gong"]
+
+  cover_for_tunde(tab)
+  expect tab.count(css(".track .vacant")) == 0
+  expect tab.texts(css("[aria-label='Ngozi’s night'] .block")) == ["Mama Risi", "Aide", "Mama Risi"]
+  expect tab.texts(css("[aria-label='Ngozi’s night'] .new")) == ["Aide"]
+}
+
+// The play lasts 124 minutes. Halima's Reporter is on from minute 69 to 79, after 4 minutes to get
+// out of the Goat and 2 to dress.
+test "scenes and changes are drawn to scale" {
+  tab = open_tab("/")
+  expect span_of(tab, "[data-tip='Lorry Driver, 19:37–19:54']") == "left:29.84%;width:13.71%;"
+  lane = "[aria-label='Halima’s night']"
+  expect span_of(tab, "{lane} [data-tip='Reporter, 20:09–20:19']") == "left:55.65%;width:8.06%;"
+  expect span_of(tab, "{lane} [data-tip='The change needs 6 min, and has 32.']")
+    == "left:50.81%;width:4.84%;"
+}
+
+// Chidi's Magistrate is on from minute 86 to 102, and the Governor's first scene from 69 to 79.
+test "a cover's drawing marks the scenes that clash" {
+  tab = open_tab("/")
+  card = "li:has([aria-label='Choose Chidi'])"
+  expect span_of(tab, "{card} .clashing") == "left:69.35%;width:12.9%;"
+  expect span_of(tab, "{card} .wanted:first-child") == "left:55.65%;width:8.06%;"
+  expect tab.count(css("{card} .held")) == 3 and tab.count(css("{card} .wanted")) == 2
+}
+
+test "a block brings its role to the center" {
+  tab = open_tab("/")
+  tab.click(css(".block", text: "Masquerade"))
+  expect centered(tab) == "Masquerade"
+}
