@@ -6,6 +6,7 @@
 :root {
   --font-heading: "Iowan Old Style", "Palatino Linotype", Palatino, Georgia, "Liberation Serif", serif;
   --radius: 0.6rem;
+  --gutter: clamp(0.75rem, 2.5vw, 2rem);
   --danfo: #f6bd2b;
   --night: #171b3c;
   --paper: light-dark(#f9f5ec, #121320);
@@ -16,6 +17,10 @@ body,
   background: var(--paper);
 }
 
+.shell > header {
+  padding-inline: max(var(--gutter), (100% - 88rem) / 2 + var(--gutter));
+}
+
 .shell > main {
   display: grid;
   grid-template-columns: minmax(0, 1fr);
@@ -24,7 +29,7 @@ body,
   width: 100%;
   max-width: 88rem;
   margin-inline: auto;
-  padding: 1rem clamp(0.75rem, 2.5vw, 2rem) 3rem;
+  padding: 1rem var(--gutter) 3rem;
 }
 
 .brand {
@@ -51,6 +56,18 @@ h2 {
   font-size: 1.3rem;
 }
 
+.screen-head {
+  display: flex;
+  flex-wrap: wrap;
+  align-items: center;
+  justify-content: space-between;
+  gap: 0.75rem 2rem;
+}
+
+.screen-head hgroup {
+  flex: 1 1 22rem;
+}
+
 .eyebrow {
   color: var(--muted-foreground);
   font-family: var(--font-sans);
@@ -64,5 +81,19 @@ h2 {
   * {
     animation: none !important;
     transition: none !important;
+  }
+}
+
+@media print {
+  :root {
+    --paper: #fff;
+  }
+
+  .shell > header {
+    display: none;
+  }
+
+  .shell > main {
+    padding: 0;
   }
 }

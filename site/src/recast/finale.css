@@ -23,6 +23,12 @@ h2 {
   text-shadow: 0 0 2.5rem #f6bd2b88;
 }
 
+.button {
+  background: var(--danfo);
+  color: #1b1b22;
+  font-weight: 600;
+}
+
 ul {
   display: grid;
   grid-template-columns: repeat(auto-fit, minmax(min(11.5rem, 45%), 1fr));

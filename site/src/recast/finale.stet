@@ -16,6 +16,7 @@ pub view Finale() {
         "After {moves.with_noun("move", "moves")}, every role has exactly one actor, and every change has its time."
       }
     </p>
+    <a class="button" href="/sheets">"See the running sheets"</a>
     <ul aria-label="Tonight’s cast">
       for actor in book.play.actors.keys() if not book.date.absent.has(actor) {
         roles = book.chain.cast.roles_of(actor)

@@ -17,7 +17,7 @@ pub view Recast() {
   }
 
   <DateTabs>
-    <header class="headline">
+    <header class="screen-head">
       <hgroup>
         <p class="eyebrow">{book.play.title}</p>
         <h1>{headline()}</h1>

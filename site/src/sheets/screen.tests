@@ -1,0 +1,75 @@
+import test_tabs { BrowserTab, css, open_tab }
+import ../helpers { cover_for_tunde }
+
+with test_tabs
+
+fn finished_sheets() -> BrowserTab {
+  tab = open_tab("/")
+  cover_for_tunde(tab)
+  tab.click("See the running sheets")
+  tab
+}
+
+test "there are no sheets while a role is empty" {
+  tab = open_tab("/")
+  for name in ["Ibrahim", "Ngozi", "Bisi"] { tab.click("Choose {name}") }
+  tab.click("Running sheets")
+  expect tab.count(css(".paper")) == 0
+  expect tab.is_visible("Nobody is playing Lorry Driver in Ile-Ife.")
+}
+
+test "everyone on the bus gets a sheet, and those with news come first" {
+  tab = finished_sheets()
+  expect tab.texts(css(".paper h2"))
+    == ["Bisi", "Chidi", "Ibrahim", "Ngozi", "Adaeze", "Efosa", "Funke", "Halima"]
+  expect tab.texts(css(".news")) == [
+    "You cover Sergeant.",
+    "You cover Lorry Driver.",
+    "You cover Governor. Ngozi takes your Aide.",
+    "You cover Aide. Bisi takes your Sergeant.",
+  ]
+}
+
+test "a sheet has every entrance and change, at its time" {
+  tab = finished_sheets()
+  sheet = "[aria-label='Ibrahim’s sheet']"
+  expect tab.texts(css("{sheet} .roles")) == ["Governor, Teacher, and Palm-wine Tapper"]
+  expect tab.texts(css("{sheet} li")) == [
+    "19:03 Dress as Teacher It takes 3 min.",
+    "19:06 The Palace On as Teacher until 19:18.",
+    "19:18 Quick change to Palm-wine Tapper It takes 5 min, and you have 5.",
+    "19:23 Market Day On as Palm-wine Tapper until 19:37.",
+    "19:37 Change to Governor It takes 9 min, and you have 32.",
+    "20:09 The Motorcade On as Governor until 20:19.",
+    "20:19 Quick change to Teacher It takes 6 min, and you have 7.",
+    "20:26 The Trial On as Teacher until 20:42.",
+    "20:42 Quick change to Governor It takes 9 min, and you have 9.",
+    "20:51 The Festival On as Governor until 21:04.",
+  ]
+  expect tab.texts(css("{sheet} [data-kind=covered_scene] b")) == ["The Motorcade", "The Festival"]
+}
+
+test "a sheet can be copied as a message" {
+  tab = finished_sheets()
+  tab.click("Copy Ngozi’s sheet")
+  expect tab.copied() == """
+    Ngozi: Ile-Ife, Feb 12, 2027, curtain 19:00
+    You cover Aide.
+    Bisi takes your Sergeant.
+
+    19:19 Dress as Mama Risi. It takes 4 min.
+    19:23 Market Day. On as Mama Risi until 19:37.
+    19:37 Change to Aide. It takes 5 min, and you have 32.
+    20:09 The Motorcade. On as Aide until 20:19.
+    20:19 Quick change to Mama Risi. It takes 6 min, and you have 7.
+    20:26 The Trial. On as Mama Risi until 20:42.
+    """
+}
+
+test "a date with the usual cast has sheets at once" {
+  tab = open_tab("/sheets")
+  tab.click(css(".ticket b", text: "Benin City"))
+  expect tab.count(css(".paper")) == 9 and tab.count(css(".news")) == 0
+  expect tab.texts(css("[aria-label='Bisi’s sheet'] li")).first()
+    == "18:57 Dress as Storyteller It takes 3 min."
+}
