@@ -1,15 +1,35 @@
 // Who Covers the Part: works out the chain of recasting when an actor misses a tour date.
 import icons { Icon }
 import router
+import widgets/shortcuts
 import widgets/toasts
 import widgets/tooltips
+import ./book
 import ./recast/screen { Recast }
 import ./sheets/screen as sheets { Sheets }
 
+type Shortcut = undo | redo
+
+const commands: List<shortcuts.Command<Shortcut>> = [
+  shortcuts.Command { id: :undo, label: "Undo", keys: "mod+z" },
+  shortcuts.Command { id: :redo, label: "Redo", keys: "mod+shift+z" },
+]
+
 view Layout(children: view()) {
+  var listener = shortcuts.Listener()
+
+  fn press(key: KeyEvent) {
+    if key.in_text_field { return }
+    shortcut = @listener.press(key, commands) else return
+    match shortcut {
+      :undo => book.undo_change()
+      :redo => book.redo_change()
+    }
+  }
+
   here = router.segments().first() else ""
 
-  <div class="shell">
+  <div class="shell" on.keydown={press(event)}>
     <header>
       <a class="brand" href="/"><Icon name={icons.drama}/>"Who Covers the Part"</a>
       <nav>
@@ -20,7 +40,26 @@ view Layout(children: view()) {
           <Icon name={icons.clipboard_list}/>"Running sheets"
         </a>
       </nav>
-      <div class="row"></div>
+      <div class="row history">
+        <button
+          class="ghost icon"
+          aria-label="Undo"
+          data-tip="Undo"
+          disabled={not book.can_undo}
+          on.click={book.undo_change()}
+        >
+          <Icon name={icons.undo_2}/>
+        </button>
+        <button
+          class="ghost icon"
+          aria-label="Redo"
+          data-tip="Redo"
+          disabled={not book.can_redo}
+          on.click={book.redo_change()}
+        >
+          <Icon name={icons.redo_2}/>
+        </button>
+      </div>
     </header>
     <main>children()</main>
     <tooltips.Tooltips/>

@@ -1,11 +1,18 @@
 // The prompt book: the saved production, and the tour date that's open.
 import storage
+import extra/undo
 import ./rules/chain { Choice }
 import ./rules/play { ActorId, Play }
 import ./rules/production { DateId, Production, TourDate }
 import ./rules/sample
 
-live store = storage.slot("production", sample.goat_tour())
+// A step in the history has the date that was open, so that Undo shows what it has changed.
+data Snapshot { production: Production, date_id: DateId }
+
+var history = undo.History<Snapshot>.new(max_steps: 200)
+
+// Undo would erase what another tab has saved, so the history ends there.
+live store = storage.slot("production", sample.goat_tour(), on.outside_change: @history.clear())
 
 // Each of the browser's tabs can have a different date open.
 live opened = storage.slot<Int?>("date", none, area: :session)
@@ -16,10 +23,17 @@ pub live date_ids = @production.dates_in_order()
 pub live date_id = @date_ids.first_where(id => Int(id) == @opened.value) else @date_ids[0]
 pub live date = @production.dates[@date_id]
 pub live chain = @date.chain(@play)
+pub live can_undo = @history.can_undo()
+pub live can_redo = @history.can_redo()
 
 pub fn open_date(id: DateId) { @opened.set(Int(id)) }
 
-pub fn change(make_change: pure fn(edit Production)) { @store.change(make_change) }
+pub fn change(make_change: pure fn(edit Production)) {
+  @store.read_again()
+  before = snapshot()
+  @store.change(make_change)
+  if @production != before.production { @history.record(before) }
+}
 
 fn change_date(make_change: pure fn(edit TourDate)) {
   id = @date_id
@@ -32,3 +46,20 @@ pub fn set_absent(actor: ActorId, is_absent: Bool) {
 
 // These are checked whenever they're replayed, so they needn't be here.
 pub fn set_choices(choices: List<Choice>) { change_date(date => date.choices = copy choices) }
+
+pub fn undo_change() {
+  var state = snapshot()
+  if @history.undo(edit state) { restore(state) }
+}
+
+pub fn redo_change() {
+  var state = snapshot()
+  if @history.redo(edit state) { restore(state) }
+}
+
+fn snapshot() -> Snapshot { Snapshot { production: @production, date_id: @date_id } }
+
+fn restore(state: Snapshot) {
+  @store.set(state.production)
+  open_date(state.date_id)
+}

@@ -70,7 +70,6 @@ view Cover(role: RoleId, offer: Offer, thread: Thread) {
 
 fn choose(actor: ActorId, role: RoleId) {
   book.set_choices(book.chain.choices() + [Choice { role, actor }])
-  center.follow_chain()
   center.show_stage()
 }
 

@@ -4,7 +4,6 @@ import ../book
 import ../rules/chain { Choice, Move }
 import ../rules/rescue
 import ../rules/search { look_ahead }
-import ./center
 import ./links { ActorLink, RoleLink }
 
 pub view Ledger() {
@@ -73,7 +72,7 @@ view Forecast() {
       :finishes(ending, _) => {
         more = ending.moves.size - book.chain.moves.size
         <p>"It can be finished in {more.with_noun("move", "moves")}."</p>
-        <button on.click={replace_chain(ending.choices())}>
+        <button on.click={book.set_choices(ending.choices())}>
           <Icon name={icons.wand_sparkles}/>"Finish it for me"
         </button>
       }
@@ -102,10 +101,5 @@ view WayOut() {
 fn keep_moves(count: Size) {
   var choices = book.chain.choices()
   choices.truncate(count)
-  replace_chain(choices)
-}
-
-fn replace_chain(choices: List<Choice>) {
   book.set_choices(choices)
-  center.follow_chain()
 }

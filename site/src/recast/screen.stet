@@ -9,9 +9,9 @@ import ./stage { Stage }
 import ./timeline { Timeline }
 
 pub view Recast() {
-  // A new date, or a change in who's on the bus, brings the next empty role to the center.
+  // A new date, absence or move brings the next empty role to the center.
   task recenter {
-    restart on book.date_id, book.date.absent
+    restart on book.date_id, book.date
 
     center.follow_chain()
   }

@@ -1,0 +1,34 @@
+import test_tabs { css, open_tab }
+import ./helpers { centered, cover_for_tunde }
+
+with test_tabs
+
+test "Undo and Redo step through changes, and show the date that changed" {
+  tab = open_tab("/")
+  expect tab.is_disabled("Undo") and tab.is_disabled("Redo")
+  cover_for_tunde(tab)
+  tab.click("Start over")
+  tab.click(css(".ticket b", text: "Zaria"))
+  tab.click("Undo")
+  expect tab.is_visible("Tunde missed the bus to Ile-Ife.") and tab.is_visible("The show goes on.")
+  tab.press("ctrl+z")
+  expect centered(tab) == "Lorry Driver"
+  tab.press("ctrl+shift+z")
+  tab.reload()
+  expect tab.is_visible("The show goes on.")
+}
+
+test "two tabs share one chain, and neither can undo the other's work" {
+  (first, second) = (open_tab("/"), open_tab("/"))
+  first.click("Choose Ibrahim")
+  second.click("Choose Ngozi")
+  expect first.is_disabled("Undo") and not second.is_disabled("Undo")
+  first.click("Choose Bisi")
+  expect second.texts(css(".takes .actor-name")) == ["Ibrahim", "Ngozi", "Bisi"]
+}
+
+test "an unknown address leads back to the stage" {
+  tab = open_tab("/wings")
+  tab.click("Go to the stage")
+  expect centered(tab) == "Governor"
+}
