@@ -2,6 +2,7 @@
 import storage
 import extra/undo
 import ./rules/chain { Choice }
+import ./rules/edits
 import ./rules/play { ActorId, Play }
 import ./rules/production { DateId, Production, TourDate }
 import ./rules/sample
@@ -31,7 +32,11 @@ pub fn open_date(id: DateId) { @opened.set(Int(id)) }
 pub fn change(make_change: pure fn(edit Production)) {
   @store.read_again()
   before = snapshot()
-  @store.change(make_change)
+  @store.change(it => {
+    make_change(edit it)
+    edits.tidy(edit it)
+  })
+
   if @production != before.production { @history.record(before) }
 }
 

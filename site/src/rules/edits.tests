@@ -1,0 +1,55 @@
+import ./chain { Choice }
+import ./sample { Member, Part, goat_play, goat_tour }
+
+test "a scene is changed in its place, and a new one goes last" {
+  var play = goat_play()
+  save_scene(edit play, SceneId(2), "The Throne", 3, [])
+  save_scene(edit play, none, "Bows", 2, [Part.goat.id()])
+  expect play.scenes[1] == Scene { id: SceneId(2), title: "The Throne", minutes: 3, roles: [] }
+  expect play.scenes[12..]
+    == [Scene { id: SceneId(13), title: "Bows", minutes: 2, roles: [Part.goat.id()] }]
+}
+
+test "a role is in just the scenes that it's saved with" {
+  var play = goat_play()
+  save_role(edit play, Part.goat.id(), goat_play().roles[Part.goat.id()], [SceneId(1), SceneId(4)])
+  expect play.scenes_of(Part.goat.id()) == [0, 3]
+  expect play.scenes[3] == goat_play().scenes[3]
+}
+
+test "an actor who no longer knows a part is no longer its usual actor" {
+  var tour = goat_tour()
+  save_actor(edit tour.play, Member.tunde.id(), "Tunde", [Part.driver.id()])
+  tidy(edit tour)
+  expect tour.play.roles[Part.governor.id()].usual_actor is none
+  expect tour.play.roles[Part.driver.id()].usual_actor == Member.tunde.id()
+}
+
+test "a new actor or role inherits nothing from one that was removed" {
+  var tour = goat_tour()
+  (tunde, goat) = (Member.tunde.id(), Part.goat.id())
+  tour.dates[DateId(3)].choices = [Choice { role: goat, actor: Member.chidi.id() }]
+  _ = tour.play.actors.swap_remove(tunde)
+  _ = tour.play.roles.swap_remove(goat)
+  tidy(edit tour)
+  expect tour.play.scenes_of(goat).is_empty() and tour.dates[DateId(3)].choices.is_empty()
+
+  save_actor(edit tour.play, none, "Ime", [])
+  expect tour.play.actor_name(tunde) == "Ime" and tour.dates[DateId(1)].absent.is_empty()
+  expect not tour.play.roles.any((_, role) => role.usual_actor == tunde)
+}
+
+test "a date keeps its absences when it's moved, and the last date stays" {
+  var tour = goat_tour()
+  save_date(edit tour, DateId(1), tour.dates[DateId(2)])
+  expect tour.dates[DateId(1)].place == "Benin City"
+  expect tour.dates[DateId(1)].absent == [Member.tunde.id()]
+  for id in 1..=4 { remove_date(edit tour, DateId(id)) }
+  expect tour.dates.keys() == [DateId(4)]
+}
+
+test "a name can't be blank, or differ from another only in case" {
+  expect name_problem("  ", []) == "Enter a name."
+  expect name_problem(" ọlá ", ["Ọlá"]) == "There’s already one called Ọlá."
+  expect name_problem("Ola", ["Ọlá"]) is none
+}
