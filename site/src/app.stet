@@ -5,6 +5,7 @@ import widgets/shortcuts
 import widgets/toasts
 import widgets/tooltips
 import ./book
+import ./editor/screen as editor { Editor, Part }
 import ./recast/screen { Recast }
 import ./sheets/screen as sheets { Sheets }
 
@@ -38,6 +39,9 @@ view Layout(children: view()) {
         </a>
         <a href="/sheets" aria-current={if here == "sheets" { "page" }}>
           <Icon name={icons.clipboard_list}/>"Running sheets"
+        </a>
+        <a href="/play" aria-current={if here == "play" { "page" }}>
+          <Icon name={icons.book_open}/>"The play"
         </a>
       </nav>
       <div class="row history">
@@ -75,6 +79,11 @@ view RecastPage() at "/" in Layout {
 view SheetsPage() at "/sheets" in Layout {
   <title>"Running sheets · Who Covers the Part"</title>
   <Sheets/>
+}
+
+view PlayPage(edit part: Part = :scenes) at "/play" in Layout {
+  <title>"The play · Who Covers the Part"</title>
+  <Editor part={edit @part}/>
 }
 
 view NotFound() at else in Layout {

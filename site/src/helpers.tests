@@ -2,12 +2,14 @@ import test_tabs { BrowserTab, css }
 
 pub fn centered(tab: BrowserTab) -> Text { tab.texts(css(".spotlight h2")).join("") }
 
-pub fn find(tab: BrowserTab, name: Str) {
-  tab.type("Find", name)
-  tab.press_in("Find", "enter")
-}
+pub fn find(tab: BrowserTab, name: Str) { pick(tab, "Find", name) }
 
 // One of the shortest chains for the sample's first date.
 pub fn cover_for_tunde(tab: BrowserTab) {
   for name in ["Ibrahim", "Ngozi", "Bisi", "Chidi"] { tab.click("Choose {name}") }
+}
+
+pub fn pick(tab: BrowserTab, field: Str, name: Str) {
+  tab.type(field, name)
+  tab.press_in(field, "enter")
 }

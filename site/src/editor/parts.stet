@@ -1,0 +1,78 @@
+// The pieces that the editor's lists and forms share.
+import icons { Icon }
+import text_search
+import widgets/combobox { Option }
+import widgets/dialog
+import widgets/toasts
+import ../book
+
+pub view ListHead(summary: Str, add_label: Str, on.add) {
+  <header class="list-head">
+    <p class="muted">{summary}</p>
+    <button class="primary" on.click={on.add()}><Icon name={icons.plus}/>{add_label}</button>
+  </header>
+}
+
+pub view RowButtons(name: Str, can_remove: Bool = true, on.edit, on.remove) {
+  fn remove() {
+    toasts.show("Removed {name}. Undo brings it back.")
+    on.remove()
+  }
+
+  <span class="row-buttons">
+    <button class="ghost icon" aria-label="Edit {name}" on.click={on.edit()}>
+      <Icon name={icons.pencil}/>
+    </button>
+    <button
+      class="ghost icon"
+      aria-label="Remove {name}"
+      disabled={not can_remove}
+      on.click={remove()}
+    >
+      <Icon name={icons.trash_2}/>
+    </button>
+  </span>
+}
+
+// A stray click outside doesn't close this, since that would lose a half-filled form.
+pub view FormDialog(title: Str, problem: Str?, on.save, on.close, children: view()) {
+  <dialog.AlertDialog class="form-dialog" aria-label={title} on.close={on.close()}>
+    <form on.submit={on.save()}>
+      <h2>{title}</h2>
+      children()
+      if problem is some(message) { <p class="alert danger" role="alert">{message}</p> }
+      <footer>
+        <button type="button" on.click={on.close()}>"Cancel"</button>
+        <button class="primary">"Save"</button>
+      </footer>
+    </form>
+  </dialog.AlertDialog>
+}
+
+// An actor, a role or a scene, for a Picker to offer.
+pub data Item { id: Int, name: Text }
+
+pub fn role_items() -> List<Item> {
+  book.play.roles.map((id, role) => Item { id: Int(id), name: role.name })
+}
+
+pub view Picker(label: Str, items: List<Item>, chosen: List<Int>, on.change: List<Int>) {
+  var typed = ""
+
+  <div class="picker">
+    <span>{label}</span>
+    <combobox.MultiSelect
+      aria-label={label}
+      placeholder="Type or choose"
+      no_options="Nothing else matches."
+      chosen={options(chosen.filter_map(id => items.first_where(item => item.id == id)))}
+      options={options(items.filter(item => text_search.contains(item.name, @typed)))}
+      on.search={@typed = value}
+      on.change={on.change(value.filter_map(option => option.value.to_int()))}
+    />
+  </div>
+}
+
+fn options(items: [Item]) -> List<Option> {
+  items.map(item => Option { value: "{item.id}", label: item.name })
+}
