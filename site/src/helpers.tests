@@ -13,3 +13,8 @@ pub fn pick(tab: BrowserTab, field: Str, name: Str) {
   tab.type(field, name)
   tab.press_in(field, "enter")
 }
+
+// The cells of a table's row, without its buttons.
+pub fn row_of(tab: BrowserTab, name: Str) -> List<Text> {
+  tab.texts(css("tr:has([aria-label='Edit {name}']) > :not(:last-child)"))
+}

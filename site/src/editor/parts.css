@@ -31,3 +31,9 @@ form > * {
 .picker > span {
   font-weight: 500;
 }
+
+form :global(.pair) {
+  display: grid;
+  grid-template-columns: 1fr 1fr;
+  gap: 1rem;
+}

@@ -3,10 +3,14 @@ import widgets/tabs
 import ../book
 import ../rules/cast { Cast }
 import ../wording
+import ./company { Company }
+import ./roles { Roles }
 import ./scenes { Scenes }
 
 pub table Part | label: Str {
   scenes       | "Scenes"
+  roles        | "Roles"
+  company      | "Company"
 }
 
 pub view Editor(edit part: Part) {
@@ -30,6 +34,8 @@ pub view Editor(edit part: Part) {
     <tabs.Panel id="parts">
       match @part {
         :scenes => <Scenes/>
+        :roles => <Roles/>
+        :company => <Company/>
       }
     </tabs.Panel>
   </div>

@@ -35,8 +35,8 @@ pub fn save_actor(edit play: Play, id: ActorId?, name: Str, knows: [RoleId]) {
 // A date that's already there keeps its absences and its chain.
 pub fn save_date(edit production: Production, id: DateId?, date: TourDate) {
   date_id = id else DateId(unused(production.dates.keys().map(key => Int(key))))
-  saved = production.dates.get(date_id) else date
-  production.dates[date_id] = TourDate { ..date, absent: saved.absent, choices: saved.choices }
+  edit saved = production.dates.get_or_insert(date_id, date)
+  (saved.place, saved.day, saved.curtain) = (date.place, date.day, date.curtain)
 }
 
 // The last date stays, since there has to be a night to cast.

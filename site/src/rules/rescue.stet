@@ -15,7 +15,7 @@ pub fn wrong_turn(chain: Chain) -> Size? {
   usual = Cast.usual(chain.cast.play, chain.cast.absent)
   choices = chain.choices()
   for kept in reverse 0..choices.size {
-    if look_ahead(Chain.replay(usual, choices[..kept])) is not :dead_end { return kept }
+    if look_ahead(Chain.replay(copy usual, choices[..kept])) is not :dead_end { return kept }
   }
 
   none

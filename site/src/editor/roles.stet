@@ -1,0 +1,155 @@
+// The roles, with their costumes and who knows them.
+import fields
+import unicode
+import extra/data_table
+import ../book
+import ../rules/edits
+import ../rules/play { ActorId, ChangeMinutes, Role, RoleId, SceneId }
+import ../wording
+import ./parts { FormDialog, Item, ListHead, Picker, RowButtons }
+
+data RoleRow {
+  id: Int,
+  name: Text,
+  usual: Text,
+  covers: Text,
+  dress: Int,
+  undress: Int,
+  scenes: Int,
+}
+
+RoleRow is fields.Fields
+
+fn row_for(id: RoleId, role: Role) -> RoleRow {
+  covers = role.known_by.filter(actor => role.usual_actor != actor)
+  RoleRow {
+    id: Int(id),
+    name: role.name,
+    usual: role.usual_actor.map(actor => book.play.actor_name(actor)) else "Nobody",
+    covers: if covers.is_empty() { "Nobody" } else { wording.actor_names(book.play.value, covers) },
+    dress: role.minutes_to_dress,
+    undress: role.minutes_to_undress,
+    scenes: book.play.scenes_of(id).size,
+  }
+}
+
+pub view Roles() {
+  var is_adding = false
+  var editing: RoleId? = none
+
+  live columns = [
+    data_table.column("name", "Role"),
+    data_table.column("usual", "Usual actor"),
+    data_table.column("covers", "Also known by", sortable: false),
+    data_table.column("dress", "Min to dress", numeric: true),
+    data_table.column("undress", "Min to undress", numeric: true),
+    data_table.column("scenes", "Scenes", numeric: true),
+    data_table.actions_column("Change", width: 104),
+  ]
+  live rows = book.play.roles.map((id, role) => row_for(id, role))
+  live table = data_table.table(@rows, row => "{row.id}", @columns, is_paged: false)
+
+  <ListHead
+    summary="A costume change needs the time to get out of one role, plus the time to get into the next."
+    add_label="Add a role"
+    on.add={@is_adding = true}
+  />
+  <data_table.Table table={@table} label="Roles" empty="There are no roles yet.">
+    view cell(row, field) {
+      match field {
+        "name" => <b>{row.name}</b>
+        "actions" => <RowButtons
+          name={row.name}
+          on.edit={@editing = RoleId(row.id)}
+          on.remove={remove(RoleId(row.id))}
+        />
+        else => "{@table.cell_text(row, field)}"
+      }
+    }
+  </data_table.Table>
+  if @is_adding {
+    <RoleForm key="new" id={none} on.close={@is_adding = false}/>
+  }
+  if @editing is some(id) {
+    <RoleForm key={id} id={id} on.close={@editing = none}/>
+  }
+}
+
+fn remove(id: RoleId) {
+  book.change(it => it.play.roles.retain((other, _) => other != id))
+}
+
+fn role_or_blank(id: RoleId?) -> Role {
+  if id is some(saved) and book.play.roles.get(saved) is some(role) { return role }
+  Role { name: "", minutes_to_dress: 3, minutes_to_undress: 2, known_by: [], usual_actor: none }
+}
+
+view RoleForm(id: RoleId?, on.close) {
+  var name = role_or_blank(id).name
+  var dress: ChangeMinutes? = role_or_blank(id).minutes_to_dress
+  var undress: ChangeMinutes? = role_or_blank(id).minutes_to_undress
+  var usual: Int? = role_or_blank(id).usual_actor.map(actor => Int(actor))
+  var known_by = role_or_blank(id).known_by.map(actor => Int(actor))
+  var scenes = book.play.scenes
+    .filter(scene => scene.roles.any(role => id == role))
+    .map(scene => Int(scene.id))
+  var problem: Text? = none
+
+  live actors = book.play.actors.map((key, actor) => Item { id: Int(key), name: actor.name })
+
+  fn refuse(why: Str) { @problem = why }
+
+  fn save() {
+    others =
+      book.play.roles.keys().filter(other => id != other).map(other => book.play.role_name(other))
+    if edits.name_problem(@name, others) is some(why) { return refuse(why) }
+    (some(minutes_to_dress), some(minutes_to_undress)) =
+      (@dress, @undress) else return refuse("Enter both costume times. Either can be 0.")
+
+    // The usual actor knows the part, whether or not they're listed.
+    knowers = (@known_by + [@usual].filter_map(it => it)).map(actor => ActorId(actor))
+    role = Role {
+      name: unicode.trim(@name),
+      minutes_to_dress,
+      minutes_to_undress,
+      known_by: knowers,
+      usual_actor: @usual.map(actor => ActorId(actor)),
+    }
+
+    (role_id, scene_ids) = (id, @scenes.map(scene => SceneId(scene)))
+    book.change(it => edits.save_role(edit it.play, role_id, role, scene_ids))
+    on.close()
+  }
+
+  <FormDialog
+    title={if id is none { "New role" } else { "Edit role" }}
+    problem={@problem}
+    on.save={save()}
+    on.close={on.close()}
+  >
+    <label>"Name" <input autofocus value={edit @name}/></label>
+    <div class="pair">
+      <label>"Minutes to dress" <input inputmode="numeric" value={edit @dress}/></label>
+      <label>"Minutes to undress" <input inputmode="numeric" value={edit @undress}/></label>
+    </div>
+    <label>
+      "Usual actor"
+      <select value={edit @usual}>
+        <option value="">"Nobody"</option>
+        for actor in @actors key actor.id { <option value="{actor.id}">{actor.name}</option> }
+      </select>
+    </label>
+    <Picker
+      label="Also known by"
+      items={@actors.filter(actor => @usual != actor.id)}
+      chosen={@known_by}
+      on.change={@known_by = value + @known_by.filter(actor => @usual == actor)}
+    />
+    <Picker
+      label="On stage in"
+      items={book.play.scenes.map(scene => Item { id: Int(scene.id), name: scene.title })}
+      chosen={@scenes}
+      on.change={@scenes = value}
+    />
+  </FormDialog>
+}
