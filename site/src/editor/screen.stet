@@ -6,11 +6,13 @@ import ../wording
 import ./company { Company }
 import ./roles { Roles }
 import ./scenes { Scenes }
+import ./tour { Tour }
 
 pub table Part | label: Str {
   scenes       | "Scenes"
   roles        | "Roles"
   company      | "Company"
+  tour         | "Tour dates"
 }
 
 pub view Editor(edit part: Part) {
@@ -36,6 +38,7 @@ pub view Editor(edit part: Part) {
         :scenes => <Scenes/>
         :roles => <Roles/>
         :company => <Company/>
+        :tour => <Tour/>
       }
     </tabs.Panel>
   </div>
