@@ -1,6 +1,7 @@
 // Who Covers the Part: works out the chain of recasting when an actor misses a tour date.
 import icons { Icon }
 import router
+import widgets/dialog
 import widgets/shortcuts
 import widgets/toasts
 import widgets/tooltips
@@ -65,7 +66,15 @@ view Layout(children: view()) {
         </button>
       </div>
     </header>
-    <main>children()</main>
+    <main>
+      if book.is_unreadable {
+        <p class="alert warning" role="alert">
+          "The play that was saved here couldn’t be read, so this is the sample."
+        </p>
+      }
+      children()
+    </main>
+    <dialog.ConfirmDialog/>
     <tooltips.Tooltips/>
     <toasts.ToastList/>
   </div>
@@ -73,12 +82,12 @@ view Layout(children: view()) {
 
 view RecastPage() at "/" in Layout {
   <title>"Who Covers the Part"</title>
-  <Recast/>
+  if book.play.roles.is_empty() { <BareStage/> } else { <Recast/> }
 }
 
 view SheetsPage() at "/sheets" in Layout {
   <title>"Running sheets · Who Covers the Part"</title>
-  <Sheets/>
+  if book.play.roles.is_empty() { <BareStage/> } else { <Sheets/> }
 }
 
 view PlayPage(edit part: Part = :scenes) at "/play" in Layout {
@@ -91,5 +100,13 @@ view NotFound() at else in Layout {
   <div class="empty">
     <h1>"There’s no such page."</h1>
     <a class="button primary" href="/">"Go to the stage"</a>
+  </div>
+}
+
+view BareStage() {
+  <div class="empty">
+    <h1>"The stage is bare."</h1>
+    <p>"Enter the company, then the roles and who knows them, and then the scenes."</p>
+    <a class="button primary" href="/play?part=company">"Start with the company"</a>
   </div>
 }

@@ -6,6 +6,7 @@ import ./rules/edits
 import ./rules/play { ActorId, Play }
 import ./rules/production { DateId, Production, TourDate }
 import ./rules/sample
+import ./rules/saving
 
 // A step in the history has the date that was open, so that Undo shows what it has changed.
 data Snapshot { production: Production, date_id: DateId }
@@ -13,7 +14,12 @@ data Snapshot { production: Production, date_id: DateId }
 var history = undo.History<Snapshot>.new(max_steps: 200)
 
 // Undo would erase what another tab has saved, so the history ends there.
-live store = storage.slot("production", sample.goat_tour(), on.outside_change: @history.clear())
+live store = storage.slot(
+  "production",
+  sample.goat_tour(),
+  from_text: saving.parse,
+  on.outside_change: @history.clear(),
+)
 
 // Each of the browser's tabs can have a different date open.
 live opened = storage.slot<Int?>("date", none, area: :session)
@@ -24,6 +30,7 @@ pub live date_ids = @production.dates_in_order()
 pub live date_id = @date_ids.first_where(id => Int(id) == @opened.value) else @date_ids[0]
 pub live date = @production.dates[@date_id]
 pub live chain = @date.chain(@play)
+pub live is_unreadable = @store.is_unreadable
 pub live can_undo = @history.can_undo()
 pub live can_redo = @history.can_redo()
 

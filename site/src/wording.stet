@@ -12,7 +12,6 @@ pub fn role_names(play: Play, roles: [RoleId]) -> Text {
 }
 
 pub fn progress(chain: Chain) -> Text {
-  if chain.cast.play.roles.is_empty() { return "No roles yet" }
   if chain.is_finished() {
     return if chain.moves.is_empty() { "Usual cast" } else { "Covered" }
   }

@@ -4,6 +4,7 @@ import ../book
 import ../rules/cast { Cast }
 import ../wording
 import ./company { Company }
+import ./files { FileButtons }
 import ./roles { Roles }
 import ./scenes { Scenes }
 import ./tour { Tour }
@@ -22,6 +23,7 @@ pub view Editor(edit part: Part) {
         <p class="eyebrow">"The play"</p>
         <h1>{book.play.title}</h1>
       </hgroup>
+      <FileButtons/>
     </header>
     <UsualCastWarning/>
     <tabs.Tabs

@@ -1,0 +1,20 @@
+import ./play { RoleId, SceneId }
+import ./sample { goat_tour }
+
+test "a production reads back as it was written" { expect parse(write(goat_tour())) == goat_tour() }
+
+test "text that isn't a whole production is refused" {
+  expect parse("") is none
+  expect parse(`{"play":{"title":"No Dates"},"dates":[]}`) is none
+  expect parse(write(goat_tour()).replace(`"minutes":6`, `"minutes":-6`)) is none
+
+  var twins = goat_tour()
+  twins.play.scenes[1].id = SceneId(1)
+  expect parse(write(twins)) is none
+}
+
+test "a role that's unknown or listed twice in a scene is dropped from it" {
+  var untidy = goat_tour()
+  untidy.play.scenes[0].roles += [RoleId(2), RoleId(99)]
+  expect parse(write(untidy)) == goat_tour()
+}
