@@ -1,5 +1,9 @@
 import test_tabs { css, open_tab }
 import ./helpers { centered, cover_for_tunde }
+import ./rules/examples { crowded_play }
+import ./rules/production { Production }
+import ./rules/sample { goat_tour }
+import ./rules/saving
 
 with test_tabs
 
@@ -31,4 +35,15 @@ test "an unknown address leads back to the stage" {
   tab = open_tab("/wings")
   tab.click("Go to the stage")
   expect centered(tab) == "Governor"
+}
+
+test "a play that's too tangled to search still draws, and says so" {
+  tab = open_tab("/play")
+  tab.store(:local, "production", saving.write(Production {
+    ..goat_tour(),
+    play: crowded_play(15, 3),
+  }))
+
+  tab.click("Recast")
+  expect tab.texts(css(".mark")) == List.filled(14, "Too tangled to tell")
 }

@@ -7,7 +7,7 @@ import ../rules/cast { Cast }
 import ../rules/chain { Chain }
 import ../rules/edits
 import ../rules/play { ActorId, RoleId }
-import ../rules/search { look_ahead }
+import ../rules/search { look_ahead, shared_effort }
 import ../wording
 import ./parts { FormDialog, ListHead, Picker, RowButtons, role_items }
 
@@ -36,7 +36,8 @@ fn names_or_nothing(roles: [RoleId]) -> Text {
 }
 
 fn cost_of_absence(actor: ActorId) -> Text {
-  match look_ahead(Chain(Cast.usual(book.play, [actor]))) {
+  chain = Chain(Cast.usual(book.play, [actor]))
+  match look_ahead(chain, effort: shared_effort(book.play.actors.size)) {
     :finishes(ending, true) => ending.moves.size.with_noun("move", "moves")
     :finishes(ending, false) => "At most {ending.moves.size.with_noun("move", "moves")}"
     :dead_end => irreplaceable

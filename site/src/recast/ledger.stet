@@ -86,7 +86,7 @@ view Forecast() {
 
 view WayOut() {
   if rescue.wrong_turn(book.chain) is some(position) {
-    <p>"This chain can’t be finished. It went wrong at move {position + 1}."</p>
+    <p>"There’s no way to finish the chain after move {position + 1}."</p>
     <button on.click={keep_moves(position)}>"Go back to before move {position + 1}"</button>
   } else {
     <p><b>"No chain can cover this date."</b></p>

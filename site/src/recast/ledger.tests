@@ -43,7 +43,7 @@ test "the page can finish a chain, and keeps the moves that were made" {
 test "a dead end points back to the wrong turn" {
   tab = open_tab("/")
   tab.click("Choose Efosa")
-  expect tab.is_visible("This chain can’t be finished. It went wrong at move 1.")
+  expect tab.is_visible("There’s no way to finish the chain after move 1.")
   tab.click("Go back to before move 1")
   expect centered(tab) == "Governor"
 }

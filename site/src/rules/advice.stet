@@ -2,7 +2,7 @@
 import ./chain { Chain }
 import ./endings { completes }
 import ./play { ActorId, RoleId }
-import ./search { look_ahead }
+import ./search { look_ahead, shared_effort }
 
 pub type Prospect =
   | finishes(more_moves: Int, is_shortest: Bool)
@@ -21,15 +21,19 @@ pub fn offers_for(chain: Chain, role: RoleId) -> List<Offer> {
   }
 
   var offers = List<Offer>()
-  for actor in chain.cast.covers_for(role) {
-    offers.push(Offer { actor, prospect: prospect_of(chain, actor, role) })
+  covers = chain.cast.covers_for(role)
+  for actor in covers {
+    offers.push(Offer {
+      actor,
+      prospect: prospect_of(chain, actor, role, shared_effort(covers.size)),
+    })
   }
 
   offers.sort_by(offer => offer.prospect.rank())
   offers
 }
 
-fn prospect_of(chain: Chain, actor: ActorId, role: RoleId) -> Prospect {
+fn prospect_of(chain: Chain, actor: ActorId, role: RoleId, effort: Size) -> Prospect {
   // Nobody is warned away from a cover that could have saved the show.
   claim if result is :dead_end | :tied_up and not chain.cast.players.has(role) {
     every players: Map<RoleId, ActorId> {
@@ -40,7 +44,7 @@ fn prospect_of(chain: Chain, actor: ActorId, role: RoleId) -> Prospect {
   if not chain.can_cover(actor, role) { return :tied_up }
   var next = copy chain
   next.cover(actor, role)
-  match look_ahead(next) {
+  match look_ahead(next, effort: effort) {
     :finishes(ending, is_shortest) => :finishes(ending.moves.size - next.moves.size, is_shortest)
     :dead_end => :dead_end
     :unknown => :unknown

@@ -1,6 +1,6 @@
 // A chain of recasting. Each move fills an empty role, and may empty others.
 import ./cast { Cast }
-import ./doubling { can_double }
+import ./doubling { can_double, find_clash }
 import ./play { ActorId, RoleId }
 
 pub data Choice { role: RoleId, actor: ActorId }
@@ -40,8 +40,7 @@ pub fn Chain.can_cover(self, actor: ActorId, role: RoleId) -> Bool {
       })
 
   if @cast.players.has(role) or not @cast.can_offer(actor, role) { return false }
-  given_up = @cast.must_give_up(actor, role)
-  @moves.all(move => not given_up.has(move.role))
+  @moves.all(move => move.actor != actor or find_clash(@cast.play.value, role, move.role) is none)
 }
 
 pub fn Chain.cover(edit self, actor: ActorId, role: RoleId) {

@@ -2,10 +2,7 @@
 import ./cast { Cast }
 import ./chain { Chain }
 import ./play { ActorId, RoleId }
-import ./search { look_ahead }
-
-// There can be a lot of lessons to try, so each gets only a short search.
-const effort_for_a_lesson = 200
+import ./search { look_ahead, shared_effort }
 
 // If this actor learned this role, the date could be covered in this many moves.
 pub data Lesson { actor: ActorId, role: RoleId, moves: Int }
@@ -26,15 +23,19 @@ pub fn wrong_turn(chain: Chain) -> Size? {
 pub fn lessons(chain: Chain) -> List<Lesson> {
   usual = Cast.usual(chain.cast.play, chain.cast.absent)
   present = usual.play.actors.keys().filter(actor => not usual.absent.has(actor))
-  usual.empty_roles().filter_map(role => {
-    present.filter_map(actor => try_lesson(usual, actor, role)).min_by(lesson => lesson.moves)
+  empty = usual.empty_roles()
+  effort = shared_effort(empty.size * present.size)
+  empty.filter_map(role => {
+    present
+      .filter_map(actor => try_lesson(usual, actor, role, effort))
+      .min_by(lesson => lesson.moves)
   })
 }
 
-fn try_lesson(cast: Cast, actor: ActorId, role: RoleId) -> Lesson? {
+fn try_lesson(cast: Cast, actor: ActorId, role: RoleId, effort: Size) -> Lesson? {
   var play = copy cast.play.value
   play.roles[role].known_by.push(actor)
   chain = Chain(Cast.usual(Frozen.of(play), cast.absent))
-  :finishes(ending, _) = look_ahead(chain, effort: effort_for_a_lesson) else return none
+  :finishes(ending, _) = look_ahead(chain, effort: effort) else return none
   Lesson { actor, role, moves: ending.moves.size }
 }

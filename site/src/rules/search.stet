@@ -4,10 +4,15 @@ import ./endings { changes_to, completes, continues }
 import ./play { ActorId, RoleId }
 
 // Finishing a chain is as hard as coloring a graph, so a search stops after trying this many moves.
-pub const usual_effort = 3000
+pub const usual_effort = 2000
 
 // If the search stopped early, the ending that it found may not be the shortest.
 pub type Outlook = finishes(ending: Chain, is_shortest: Bool) | dead_end | unknown
+
+// The effort for each of several searches whose answers are shown together.
+pub fn shared_effort(searches: Size) -> Size {
+  min(usual_effort, 2 * usual_effort / max(searches, 1))
+}
 
 pub fn look_ahead(chain: Chain, effort: Size = usual_effort) -> Outlook {
   claim if result is :finishes(ending, _) { ending.is_finished() and continues(ending, chain) }
@@ -58,7 +63,8 @@ fn Search.explore(edit self, chain: Chain) {
     return
   }
 
-  covers = open_covers(chain, role)
+  // Trying the least disruptive cover first finds a short ending early, which rules out the most.
+  covers = open_covers(chain, role).sorted_by(actor => chain.cast.must_give_up(actor, role).size)
   proof endings.right_cover_is_open(chain, role)
   for at, actor in covers {
     invariant @stopped_early or every players: Map<RoleId, ActorId> {
