@@ -1,6 +1,6 @@
 // The covers that are offered for an empty role, and where each of them leads.
 import ./chain { Chain }
-import ./endings { completes }
+import ./endings { changes_to, completes }
 import ./play { ActorId, RoleId }
 import ./search { look_ahead, shared_effort }
 
@@ -15,20 +15,12 @@ pub data Offer { key actor: ActorId, prospect: Prospect }
 
 // The most promising offers come first.
 pub fn offers_for(chain: Chain, role: RoleId) -> List<Offer> {
-  claim every actor: ActorId {
-    result.any(offer => offer.actor == actor)
-      == (chain.cast.play.knows(actor, role) and not chain.cast.absent.has(actor))
-  }
+  claim is_permutation(result.map(offer => offer.actor), chain.cast.covers_for(role))
 
-  var offers = List<Offer>()
   covers = chain.cast.covers_for(role)
-  for actor in covers {
-    offers.push(Offer {
-      actor,
-      prospect: prospect_of(chain, actor, role, shared_effort(covers.size)),
-    })
-  }
-
+  effort = shared_effort(covers.size)
+  var offers =
+    covers.map(actor => Offer { actor, prospect: prospect_of(chain, actor, role, effort) })
   offers.sort_by(offer => offer.prospect.rank())
   offers
 }
@@ -41,9 +33,23 @@ fn prospect_of(chain: Chain, actor: ActorId, role: RoleId, effort: Size) -> Pros
     }
   }
 
+  // Nor is anyone led toward one that can't, or told that it will take more moves than it has to.
+  claim if result is :finishes(_, _) {
+    any players: Map<RoleId, ActorId> { completes(players, chain) and players.get(role) == actor }
+  }
+
+  claim if result is :finishes(more_moves, true) {
+    every players: Map<RoleId, ActorId> {
+      if completes(players, chain) and players.get(role) == actor {
+        1 + more_moves <= changes_to(players, chain)
+      }
+    }
+  }
+
   if not chain.can_cover(actor, role) { return :tied_up }
   var next = copy chain
   next.cover(actor, role)
+  proof endings.right_cover_is_one_change(chain, next, actor, role)
   match look_ahead(next, effort: effort) {
     :finishes(ending, is_shortest) => :finishes(ending.moves.size - next.moves.size, is_shortest)
     :dead_end => :dead_end

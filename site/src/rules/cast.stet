@@ -24,6 +24,15 @@ pub fn Cast.usual(take play: Frozen<Play>, absent: [ActorId]) -> Cast {
   claim identical(result.play, play) and result.absent == absent
   claim every role, actor in result.players { play.roles.get(role)?.usual_actor == actor }
 
+  // Nobody who's there is kept from their usual role, except by a clash.
+  claim every id, role in play.roles {
+    if role.usual_actor is some(actor) and result.can_offer(actor, id) {
+      result.players.has(id) or any other, player in result.players {
+        player == actor and not can_double(play.value, id, other)
+      }
+    }
+  }
+
   var cast = Cast { play, absent, players: Map() }
   for id, role in play.roles {
     actor = role.usual_actor else continue
