@@ -10,6 +10,9 @@
   --danfo: #f6bd2b;
   --night: #171b3c;
   --paper: light-dark(#f9f5ec, #121320);
+  --background: light-dark(#fff, #171929);
+  --card: light-dark(#fff, #1b1d31);
+  --border: light-dark(#e5e0d5, #30334f);
 }
 
 body,
@@ -66,6 +69,19 @@ h2 {
 
 .screen-head hgroup {
   flex: 1 1 22rem;
+}
+
+.panel {
+  width: auto;
+  margin: 0;
+  padding: 0.25rem 1rem;
+  border: 1px solid var(--border);
+  border-radius: var(--radius);
+  background: var(--background);
+}
+
+.panel td {
+  white-space: normal;
 }
 
 .eyebrow {

@@ -47,3 +47,22 @@ test "a play that's too tangled to search still draws, and says so" {
   tab.click("Recast")
   expect tab.texts(css(".mark")) == List.filled(14, "Too tangled to tell")
 }
+
+test "every screen fits a phone" {
+  tab = open_tab("/")
+  tab.resize(360, 740)
+  expect not tab.overflows_horizontally(css("html"))
+  tab.click("Finish it for me")
+  for address in [
+    "/", "/sheets", "/play", "/play?part=roles", "/play?part=company", "/play?part=tour",
+  ] {
+    tab.visit(address)
+    expect not tab.overflows_horizontally(css("html"))
+  }
+}
+
+test "no order of presses breaks the page" {
+  set_time_limit(3m)
+  address = each("/", "/play", "/play?part=roles")
+  open_tab(address).run_random_steps(60)
+}

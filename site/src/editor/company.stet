@@ -57,14 +57,14 @@ pub view Company() {
     data_table.actions_column("Change", width: 104),
   ]
   live rows = book.play.actors.keys().map(id => row_for(id))
-  live table = data_table.table(@rows, row => "{row.id}", @columns, is_paged: false)
+  live table = data_table.table(@rows, row => "{row.id}", @columns)
 
   <ListHead
     summary="The more parts that people know, the shorter the chain when someone’s missing."
     add_label="Add an actor"
     on.add={@is_adding = true}
   />
-  <data_table.Table table={@table} label="Company" empty="There are no actors yet.">
+  <data_table.Table class="panel" table={@table} label="Company" empty="There are no actors yet.">
     view cell(row, field) {
       match field {
         "name" => <b>{row.name}</b>
@@ -80,6 +80,7 @@ pub view Company() {
       }
     }
   </data_table.Table>
+  if @table.page_count > 1 { <data_table.Footer table={@table}/> }
   if @is_adding {
     <ActorForm key="new" id={none} on.close={@is_adding = false}/>
   }

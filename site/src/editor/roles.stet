@@ -47,14 +47,14 @@ pub view Roles() {
     data_table.actions_column("Change", width: 104),
   ]
   live rows = book.play.roles.map((id, role) => row_for(id, role))
-  live table = data_table.table(@rows, row => "{row.id}", @columns, is_paged: false)
+  live table = data_table.table(@rows, row => "{row.id}", @columns)
 
   <ListHead
     summary="A costume change needs the time to get out of one role, plus the time to get into the next."
     add_label="Add a role"
     on.add={@is_adding = true}
   />
-  <data_table.Table table={@table} label="Roles" empty="There are no roles yet.">
+  <data_table.Table class="panel" table={@table} label="Roles" empty="There are no roles yet.">
     view cell(row, field) {
       match field {
         "name" => <b>{row.name}</b>
@@ -67,6 +67,7 @@ pub view Roles() {
       }
     }
   </data_table.Table>
+  if @table.page_count > 1 { <data_table.Footer table={@table}/> }
   if @is_adding {
     <RoleForm key="new" id={none} on.close={@is_adding = false}/>
   }

@@ -16,7 +16,7 @@ pub view Tour() {
     add_label="Add a date"
     on.add={@is_adding = true}
   />
-  <ul class="list" tabindex="-1">
+  <ul class="list panel" tabindex="-1">
     for id in book.date_ids key id {
       date = book.production.dates[id]
       <li>

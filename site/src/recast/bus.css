@@ -4,7 +4,7 @@
 }
 
 .bus {
-  --tyre: radial-gradient(circle, #d8d4c8 0 22%, #1b1b22 26% 68%, transparent 71%);
+  --tyre: radial-gradient(circle, #d8d4c8 0 22%, light-dark(#1b1b22, #4a4c60) 26% 68%, transparent 71%);
   position: relative;
   padding: 0.6rem 2.2rem 0 0.7rem;
   border-radius: 0.9rem 2.6rem 0.6rem 0.5rem;
@@ -74,6 +74,7 @@
 }
 
 .window :global(.avatar) {
+  color-scheme: light;
   transition: translate 0.25s;
 }
 

@@ -21,12 +21,12 @@ pub fn scene_times(position: Size) -> Text {
 
 pub view RoleCard(role: RoleId, children: view()) {
   <Card>
-    <div class="row">
+    <div class="role-card">
       <RoleLink id={role}/>
       " "
       children()
       " "
-      <span class="end">
+      <span class="player">
         if book.chain.cast.players.get(role) is some(actor) {
           <ActorLink id={actor}/>
         } else {

@@ -1,6 +1,5 @@
 .offer {
   display: flex;
-  flex-wrap: wrap;
   align-items: center;
   gap: 0.3rem 0.6rem;
   font-size: 1.05rem;
@@ -8,6 +7,8 @@
 
 .mark {
   display: inline-flex;
+  flex: 1 1 0;
+  line-height: 1.15;
   align-items: center;
   gap: 0.25rem;
   color: var(--muted-foreground);
@@ -24,11 +25,12 @@
 }
 
 .mark :global(svg) {
+  flex: none;
   fill: currentColor;
 }
 
 .choose {
-  margin-left: auto;
+  flex: none;
   border: 1px solid #6f77b8;
   background: none;
 }

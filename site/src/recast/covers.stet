@@ -57,9 +57,11 @@ view Cover(role: RoleId, offer: Offer, thread: Thread) {
       <p class="cost success">"No clash, and time for every change."</p>
     }
     for other in given_up key other {
+      is_covering = book.chain.move_into(other) is not none
+      if offer.prospect == :tied_up and not is_covering { continue }
       clash = find_clash(book.play.value, role, other) else continue
       <p class="cost">
-        if book.chain.move_into(other) is none { "Gives up " } else { "Has just taken " }
+        if is_covering { "Already covers " } else { "Gives up " }
         <RoleLink id={other}/>
         " "
         <span class="muted">{explain(clash)}</span>

@@ -22,7 +22,7 @@ test "a choice centers the role that's given up, which can't be taken straight b
   expect centered(tab) == "Aide" and tab.is_focused(css("#stage"))
   expect tab.is_visible("Ibrahim gave it up to play Governor.")
   expect tab.texts(css(".mark")).last() == "Tied up"
-  expect tab.texts(css(".cost")).last() == "Has just taken Governor Both are on in The Motorcade."
+  expect tab.texts(css(".cost")).last() == "Already covers Governor Both are on in The Motorcade."
   expect not tab.is_visible("Choose Ibrahim")
 }
 

@@ -4,6 +4,7 @@ import ../book
 import ../rules/chain { Choice, Move }
 import ../rules/rescue
 import ../rules/search { look_ahead }
+import ./center
 import ./links { ActorLink, RoleLink }
 
 pub view Ledger() {
@@ -72,7 +73,7 @@ view Forecast() {
       :finishes(ending, _) => {
         more = ending.moves.size - book.chain.moves.size
         <p>"It can be finished in {more.with_noun("move", "moves")}."</p>
-        <button on.click={book.set_choices(ending.choices())}>
+        <button on.click={show_chain(ending.choices())}>
           <Icon name={icons.wand_sparkles}/>"Finish it for me"
         </button>
       }
@@ -101,5 +102,10 @@ view WayOut() {
 fn keep_moves(count: Size) {
   var choices = book.chain.choices()
   choices.truncate(count)
+  show_chain(choices)
+}
+
+fn show_chain(choices: List<Choice>) {
   book.set_choices(choices)
+  center.show_stage()
 }

@@ -143,9 +143,9 @@ ul {
   }
 
   .spotlight {
-    justify-self: center;
-    width: 12.5rem;
-    margin-block: 1rem;
+    min-height: 0;
+    margin: 1.25rem 0.5rem 0.75rem;
+    padding-block: 0.8rem;
   }
 
   .wing.left,

@@ -29,3 +29,9 @@ header {
   width: 100%;
   background: #ffffff10;
 }
+
+@container stage (width < 30rem) {
+  .finder {
+    flex-basis: 100%;
+  }
+}

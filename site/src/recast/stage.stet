@@ -24,7 +24,9 @@ pub view Stage() {
           "Return to the chain"
         </button>
       } else {
-        <small class="muted">"Press any name to bring it to the center."</small>
+        <small class="muted">
+          "Press any name to center it. A star marks the shortest chain found."
+        </small>
       }
       <Finder/>
     </header>

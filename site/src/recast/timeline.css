@@ -19,6 +19,7 @@ header,
   padding: 0;
   color: var(--muted-foreground);
   font-size: 0.8rem;
+  justify-content: start;
 }
 
 .key li {
@@ -39,7 +40,7 @@ header,
 }
 
 .lanes {
-  min-width: 70rem;
+  min-width: 73rem;
 }
 
 .lane {
@@ -96,15 +97,20 @@ header,
 
 .heading {
   display: grid;
+  grid-template-columns: minmax(0, 1fr);
   align-content: start;
-  justify-content: start;
   gap: 0;
-  padding: 0 0.25rem;
+  padding: 0 0 0 0.2rem;
   overflow: hidden;
   font-size: 0.72rem;
   font-weight: 600;
   line-height: 1.25;
   white-space: normal;
+}
+
+.heading span {
+  overflow: hidden;
+  text-overflow: ellipsis;
 }
 
 .block {
