@@ -84,6 +84,10 @@ h2 {
   white-space: normal;
 }
 
+dialog h2 {
+  margin-bottom: 0.5rem;
+}
+
 .eyebrow {
   color: var(--muted-foreground);
   font-family: var(--font-sans);

@@ -1,7 +1,6 @@
 // Who Covers the Part: works out the chain of recasting when an actor misses a tour date.
 import icons { Icon }
 import router
-import widgets/dialog
 import widgets/shortcuts
 import widgets/toasts
 import widgets/tooltips
@@ -74,7 +73,6 @@ view Layout(children: view()) {
       }
       children()
     </main>
-    <dialog.ConfirmDialog/>
     <tooltips.Tooltips/>
     <toasts.ToastList/>
   </div>

@@ -4,6 +4,7 @@ import icons { Icon }
 import locale
 import time
 import unicode
+import uploads
 import widgets/dialog
 import widgets/menus
 import widgets/toasts
@@ -14,35 +15,29 @@ import ../rules/sample
 import ../rules/saving
 import ./parts { FormDialog }
 
-var files_opened = 0
+// The production that will replace this one, if the answer is yes.
+var incoming: Production? = none
 
 pub view FileButtons() {
   var is_renaming = false
 
   <div class="row">
     <button on.click={download()}><Icon name={icons.download}/>"Download"</button>
-    <label class="button">
-      <Icon name={icons.folder_open}/>
-      "Open a file"
-      <input
-        type="file"
-        class="sr-only"
-        accept=".json,application/json"
-        key={@files_opened}
-        on.change={for file in event.files { open_file(file) }}
-      />
-    </label>
+    <uploads.FileButton
+      accept=".json,application/json"
+      multiple={false}
+      on.files={if value.first() is some(file) { open_file(file) }}
+    >
+      <Icon name={icons.folder_open}/>"Open a file"
+    </uploads.FileButton>
     <menus.Menu aria-label="More" class="icon">
       view label() { <Icon name={icons.ellipsis}/> }
       <menus.MenuItem on.click={@is_renaming = true}>"Rename the play"</menus.MenuItem>
-      <menus.MenuItem on.click={ask_to_replace(blank_production())}>
-        "Start a new play"
-      </menus.MenuItem>
-      <menus.MenuItem on.click={ask_to_replace(sample.goat_tour())}>
-        "Load the sample"
-      </menus.MenuItem>
+      <menus.MenuItem on.click={@incoming = blank_production()}>"Start a new play"</menus.MenuItem>
+      <menus.MenuItem on.click={@incoming = sample.goat_tour()}>"Load the sample"</menus.MenuItem>
     </menus.Menu>
   </div>
+  if @incoming is some(production) { <ReplaceDialog production={production}/> }
   if @is_renaming { <TitleForm on.close={@is_renaming = false}/> }
 }
 
@@ -55,27 +50,27 @@ action open_file(file: File) {
 
   text = await Files.read_text(file) else ""
   match saving.parse(text) {
-    some(production) => await replace_with(production)
+    some(production) => @incoming = production
     none => toasts.show("That isn’t a file that this page saved.", kind: :error)
   }
-
-  // A new key replaces the field, so that the same file can be chosen again.
-  @files_opened += 1
-}
-
-action ask_to_replace(production: Production) {
-  skip if running
-
-  await replace_with(production)
 }
 
 // Undo doesn't outlast a reload, so this asks first.
-fn replace_with(production: Production) {
-  question = "Replace {book.play.title} with {production.play.title}?"
-  detail = "This browser keeps one play at a time. To keep this one, download it first."
-  if await dialog.confirm(question, detail: detail, accept: "Replace", is_destructive: true) {
-    book.change(it => it = copy production)
+view ReplaceDialog(production: Production) {
+  fn replace_play() {
+    chosen = copy production
+    book.change(it => it = copy chosen)
+    @incoming = none
   }
+
+  <dialog.AlertDialog class="confirm" aria-label="Replace the play" on.close={@incoming = none}>
+    <h2>"Replace {book.play.title} with {production.play.title}?"</h2>
+    <p>"This browser keeps one play at a time. To keep this one, download it first."</p>
+    <div class="confirm-buttons">
+      <button on.click={@incoming = none}>"Cancel"</button>
+      <button class="danger" on.click={replace_play()}>"Replace"</button>
+    </div>
+  </dialog.AlertDialog>
 }
 
 fn blank_production() -> Production {

@@ -136,7 +136,7 @@ ul {
   color: var(--muted-foreground);
 }
 
-@container stage (width < 46rem) {
+@container stage (width < 44rem) {
   .orbit {
     grid-template-columns: minmax(0, 1fr);
     grid-template-areas: "center" "right" "left";

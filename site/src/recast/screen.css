@@ -1,6 +1,6 @@
 .workbench {
   display: grid;
-  grid-template-columns: minmax(0, 1fr) 19rem;
+  grid-template-columns: minmax(0, 1fr) clamp(15.5rem, 23vw, 19rem);
   gap: 1rem;
 }
 
