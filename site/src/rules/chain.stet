@@ -49,6 +49,12 @@ pub fn Chain.cover(edit self, actor: ActorId, role: RoleId) {
   claim @moves.size == old @moves.size + 1 and @moves[..old @moves.size] == old @moves
   claim @moves[old @moves.size].role == role and @moves[old @moves.size].actor == actor
 
+  // The move gives up just those of the cover's own roles that clash with the new one.
+  claim every other: RoleId {
+    @moves[old @moves.size].gave_up.has(other)
+      == ((old @cast.players).get(other) == actor and not can_double(@cast.play.value, role, other))
+  }
+
   // Nobody loses a role unless the move says so, and nobody else gains one.
   claim every other: RoleId {
     spec is_given_up = @moves[old @moves.size].gave_up.has(other)
