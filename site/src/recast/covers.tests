@@ -40,3 +40,11 @@ test "a role that nobody on the bus knows says so" {
   expect centered(tab) == "Governor"
   expect tab.is_visible("Nobody on the bus knows this part.")
 }
+
+test "a line runs to the middle of each cover's row, and shows its prospect" {
+  tab = open_tab("/")
+  tab.click(css(".to-fill .role", text: "Lorry Driver"))
+  expect tab.count(css(".right > svg path")) == 3 and tab.count(css(".right .bright")) == 1
+  expect tab.attribute(css(".right > svg path:nth-child(2)"), "d") == "M0 50 C6 50 4 50 10 50"
+  expect tab.attribute(css(".right > svg path:first-child"), "class")?.contains("bright") == true
+}

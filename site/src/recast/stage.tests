@@ -47,3 +47,18 @@ test "another date starts from its own empty role" {
   expect centered(tab) == "Goat"
   expect tab.texts(css(".left small")) == ["18:23–18:37", "19:51–20:04"]
 }
+
+test "an actor shows which of their other parts they're free for" {
+  tab = open_tab("/")
+  find(tab, "chidi")
+  expect tab.texts(css(".left small")) == ["2 scenes", "1 scene"]
+  expect tab.texts(css(".right .role"))
+    == ["Governor", "Teacher", "Goat", "Lorry Driver", "Herbalist"]
+  expect tab.texts(css(".right small")) == [
+    "Clashes with Magistrate",
+    "Clashes with Town Crier and Magistrate",
+    "Clashes with Town Crier and Magistrate",
+    "Free for it",
+    "Clashes with Magistrate",
+  ]
+}

@@ -44,5 +44,5 @@ test "a cover's drawing marks the scenes that clash" {
 test "a block brings its role to the center" {
   tab = open_tab("/")
   tab.click(css(".block", text: "Masquerade"))
-  expect centered(tab) == "Masquerade"
+  expect centered(tab) == "Masquerade" and tab.texts(css(".block.centered")) == ["Masquerade"]
 }
