@@ -1,4 +1,9 @@
-import test_tabs { BrowserTab, css }
+import test_tabs { BrowserTab, css, open_tab }
+import ./rules/edits
+import ./rules/play { ActorId, Play }
+import ./rules/production { DateId, Production }
+import ./rules/sample { goat_tour }
+import ./rules/saving
 
 pub fn centered(tab: BrowserTab) -> Text { tab.texts(css(".spotlight h2")).join("") }
 
@@ -17,4 +22,15 @@ pub fn pick(tab: BrowserTab, field: Str, name: Str) {
 // The cells of a table's row, without its buttons.
 pub fn row_of(tab: BrowserTab, name: Str) -> List<Text> {
   tab.texts(css("tr:has([aria-label='Edit {name}']) > :not(:last-child)"))
+}
+
+// Opens the page on a play that has one date.
+pub fn open_play(address: Str, play: Play, absent: [ActorId]) -> BrowserTab {
+  var tour = Production { ..goat_tour(), play }
+  for id in 2..=4 { edits.remove_date(edit tour, DateId(id)) }
+  tour.dates[DateId(1)].absent = absent
+  tab = open_tab("/play")
+  tab.store(:local, "production", saving.write(tour))
+  tab.visit(address)
+  tab
 }

@@ -37,3 +37,52 @@ pub fn crowded_play(actors: Int, crowds: Int) -> Play {
 
   play
 }
+
+// Adds an actor who knows these roles.
+pub fn add_actor(edit play: Play, name: Str, knows: [RoleId]) -> ActorId {
+  id = ActorId(play.actors.size)
+  play.actors[id] = Actor { name }
+  for role in knows { play.roles[role].known_by.push(id) }
+  id
+}
+
+// Adds a role to the first scene, where it clashes with all the others.
+pub fn add_walk_on(edit play: Play, name: Str, usual: ActorId) -> RoleId {
+  id = RoleId(play.roles.size)
+  play.roles[id] =
+    Role { name, minutes_to_dress: 0, minutes_to_undress: 0, known_by: [usual], usual_actor: usual }
+  play.scenes[0].roles.push(id)
+  id
+}
+
+// A crowd that Actor 0 can miss, though the search gives up before it finds out how. Only Spare can
+// save it, by taking Role 0 and leaving two roles to Extra, and a cover who gives up two is tried
+// last. If Soloist takes Role 0, nobody can play Solo, which the search sees at once.
+pub fn play_with_hidden_way_out() -> Play {
+  var play = crowded_play(10, 1)
+  soloist = add_actor(edit play, "Soloist", [RoleId(0)])
+  _ = add_walk_on(edit play, "Solo", soloist)
+  spare = add_actor(edit play, "Spare", [RoleId(0)])
+  (early, late) = (add_walk_on(edit play, "Early", spare), add_walk_on(edit play, "Late", spare))
+  _ = play.scenes[0].roles.pop()
+  play.scenes[2].roles.push(late)
+  _ = add_actor(edit play, "Extra", [early, late])
+  play
+}
+
+// A crowd where the search soon finds an ending, but can't try every shorter shuffle. Only Spare can
+// join the crowd, and then each of six walk-ons passes to the next extra, for seven moves in all.
+pub fn play_with_long_way_out() -> Play {
+  var play = crowded_play(10, 1)
+  var holder = add_actor(edit play, "Spare", play.roles.keys())
+  for number in 1..=6 {
+    walk_on = add_walk_on(edit play, "Walk-on {number}", holder)
+    holder = add_actor(edit play, "Extra {number}", [walk_on])
+  }
+
+  // The search tries covers in the company's order, so Spare goes first.
+  spare = ActorId(10)
+  order = play.actors.keys().sorted_by(id => id != spare)
+  play.actors = Map.of(order, id => (id, play.actors[id]))
+  play
+}

@@ -1,4 +1,5 @@
-import ./examples { chain_of }
+import ./chain { Choice }
+import ./examples { chain_of, play_with_hidden_way_out }
 import ./sample { Member, Part }
 
 test "the wrong turn is the first move after which there was no way out" {
@@ -9,6 +10,14 @@ test "the wrong turn is the first move after which there was no way out" {
 test "a date that was lost from the start has no wrong turn" {
   expect wrong_turn(chain_of([:ibrahim], [])) is none
   expect wrong_turn(chain_of([:ibrahim], [(:chidi, :teacher)])) is none
+}
+
+test "going back stops at a chain that's too tangled to tell" {
+  usual = Cast.usual(Frozen.of(play_with_hidden_way_out()), [ActorId(0)])
+  soloist = ActorId(10)
+  chain = Chain.replay(usual, [Choice { role: RoleId(0), actor: soloist }])
+  expect look_ahead(Chain(usual)) is :unknown and look_ahead(chain) is :dead_end
+  expect wrong_turn(chain) == 0
 }
 
 test "no lesson fills an empty bus" { expect lessons(chain_of(Member.all, [])).is_empty() }
