@@ -1,6 +1,6 @@
 // Who plays what on one night. A role may be empty, but no cast can break the company's rules.
 import ./doubling { can_double, find_clash }
-import ./play { ActorId, Play, RoleId }
+import ./play { ActorId, Play, RoleId, has_learned }
 
 pub type Cast {
   pub readonly play: Frozen<Play>,
@@ -12,8 +12,53 @@ pub type Cast {
 // Everyone is present and knows their parts, and can double any two of them.
 pub spec fn keeps_rules(play: Play, absent: [ActorId], players: Map<RoleId, ActorId>) -> Bool {
   every role, actor in players {
-    play.knows(actor, role) and not absent.has(actor) and every other, player in players {
+    has_learned(play, actor, role) and not absent.has(actor) and every other, player in players {
       other == role or player != actor or can_double(play, role, other)
+    }
+  }
+}
+
+// What must never happen to any cast, said from the stage and with none of the rules' helpers.
+pub proof fn nobody_is_let_down(cast: Cast, actor: ActorId, first: RoleId, second: RoleId) {
+  require cast.players.get(first) == actor and cast.players.get(second) == actor
+
+  spec play = cast.play.value
+
+  // Nobody is sent on who missed the bus, or who hasn't learned the lines.
+  claim play.actors.has(actor) and not cast.absent.has(actor)
+  claim play.roles.has(first) and play.roles[first].known_by.has(actor)
+
+  // Nobody meets themselves on stage.
+  claim every scene in play.scenes {
+    if scene.roles.has(first) and scene.roles.has(second) { first == second }
+  }
+
+  // No scene starts while one of its actors is still changing.
+  claim every earlier, exit in play.scenes {
+    every later, entrance in play.scenes {
+      if first != second
+          and earlier < later
+          and exit.roles.has(first)
+          and entrance.roles.has(second) {
+        spec comes_off = play.scenes[..earlier].sum(scene => scene.minutes) + exit.minutes
+        spec goes_on = play.scenes[..later].sum(scene => scene.minutes)
+        comes_off + play.roles[first].minutes_to_undress + play.roles[second].minutes_to_dress
+          <= goes_on
+      }
+    }
+  }
+}
+
+// Nobody who's there is kept from the role at this position in the list, if it's usually theirs,
+// except by a clash with one that's listed before it.
+spec fn gets_usual_actor(cast: Cast, at: Int) -> Bool {
+  spec play = cast.play.value
+  spec ids = play.roles.keys()
+  if play.roles[ids[at]].usual_actor is some(actor)
+      and has_learned(play, actor, ids[at])
+      and not cast.absent.has(actor) {
+    cast.players.has(ids[at]) or any earlier in 0..at {
+      cast.players.get(ids[earlier]) == actor and not can_double(play, ids[at], ids[earlier])
     }
   }
 }
@@ -23,19 +68,17 @@ pub spec fn keeps_rules(play: Play, absent: [ActorId], players: Map<RoleId, Acto
 pub fn Cast.usual(take play: Frozen<Play>, absent: [ActorId]) -> Cast {
   claim identical(result.play, play) and result.absent == absent
   claim every role, actor in result.players { play.roles.get(role)?.usual_actor == actor }
-
-  // Nobody who's there is kept from their usual role, except by a clash.
-  claim every id, role in play.roles {
-    if role.usual_actor is some(actor) and result.can_offer(actor, id) {
-      result.players.has(id) or any other, player in result.players {
-        player == actor and not can_double(play.value, id, other)
-      }
-    }
-  }
+  claim every at in 0..play.roles.size { gets_usual_actor(result, at) }
 
   var cast = Cast { play, absent, players: Map() }
-  for id, role in play.roles {
-    actor = role.usual_actor else continue
+  ids = play.roles.keys()
+  for at, id in ids {
+    invariant identical(cast.play, play) and cast.absent == absent
+    invariant every role, actor in cast.players { play.roles.get(role)?.usual_actor == actor }
+    invariant every later in at..ids.size { not cast.players.has(ids[later]) }
+    invariant every done in 0..at { gets_usual_actor(cast, done) }
+
+    actor = play.roles[id].usual_actor else continue
     if cast.can_offer(actor, id) and cast.must_give_up(actor, id).is_empty() {
       cast.assign(actor, id)
     }
@@ -51,13 +94,15 @@ pub fn Cast.can_offer(self, actor: ActorId, role: RoleId) -> Bool {
 // The actors who are offered for a role.
 pub fn Cast.covers_for(self, role: RoleId) -> List<ActorId> {
   claim every actor: ActorId {
-    result.has(actor) == (@play.knows(actor, role) and not @absent.has(actor))
+    result.has(actor) == (has_learned(@play.value, actor, role) and not @absent.has(actor))
   }
 
   @play.actors.keys().filter(actor => @can_offer(actor, role))
 }
 
 pub fn Cast.roles_of(self, actor: ActorId) -> List<RoleId> {
+  claim every role: RoleId { result.has(role) == (@players.get(role) == actor) }
+
   @play.roles.keys().filter(role => @players.get(role) == actor)
 }
 

@@ -1,7 +1,7 @@
 // A chain of recasting. Each move fills an empty role, and may empty others.
 import ./cast { Cast }
 import ./doubling { can_double, find_clash }
-import ./play { ActorId, RoleId }
+import ./play { ActorId, RoleId, has_learned }
 
 pub data Choice { role: RoleId, actor: ActorId }
 pub data Move { role: RoleId, actor: ActorId, gave_up: List<RoleId> }
@@ -32,7 +32,7 @@ pub fn Chain.move_into(self, role: RoleId) -> Size? { @moves.find_where(move => 
 
 pub fn Chain.can_cover(self, actor: ActorId, role: RoleId) -> Bool {
   claim result
-    == (@cast.play.knows(actor, role)
+    == (has_learned(@cast.play.value, actor, role)
       and not @cast.absent.has(actor)
       and not @cast.players.has(role)
       and every move in @moves {

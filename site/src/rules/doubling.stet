@@ -1,5 +1,5 @@
 // Whether one actor can play two roles on the same night, and if not, why.
-import ./play { Play, RoleId }
+import ./play { Play, RoleId, required_minutes }
 
 // The scenes here are positions in the running order.
 pub type Clash = together(scene: Size) | rushed(Rush)
@@ -20,7 +20,7 @@ pub spec fn has_time(play: Play, from: RoleId, to: RoleId) -> Bool {
   every earlier in 0..play.scenes.size {
     every later in earlier + 1..play.scenes.size {
       if play.scenes[earlier].roles.has(from) and play.scenes[later].roles.has(to) {
-        minutes_between(play, earlier, later) >= play.change_minutes(from, to)
+        minutes_between(play, earlier, later) >= required_minutes(play, from, to)
       }
     }
   }
@@ -30,8 +30,30 @@ pub spec fn can_double(play: Play, a: RoleId, b: RoleId) -> Bool {
   never_meet(play, a, b) and has_time(play, a, b) and has_time(play, b, a)
 }
 
+// The change runs from an exit to the very next entrance, and its minutes are right and too few.
+spec fn is_true_rush(play: Play, rush: Rush) -> Bool {
+  rush.leaves < rush.enters < play.scenes.size
+    and play.scenes[rush.leaves].roles.has(rush.from)
+    and play.scenes[rush.enters].roles.has(rush.to)
+    and rush.has == minutes_between(play, rush.leaves, rush.enters)
+    and rush.needs == required_minutes(play, rush.from, rush.to)
+    and rush.has < rush.needs
+    and every between in rush.leaves + 1..rush.enters {
+      not play.scenes[between].roles.has(rush.from) and not play.scenes[between].roles.has(rush.to)
+    }
+}
+
 pub fn find_clash(play: Play, a: RoleId, b: RoleId) -> Clash? {
   claim (result is none) == can_double(play, a, b)
+
+  // The reason that's given is true.
+  claim if result is some(:together(scene)) {
+    scene < play.scenes.size and play.scenes[scene].roles.has(a) and play.scenes[scene].roles.has(b)
+  }
+
+  claim if result is some(:rushed(rush)) {
+    is_true_rush(play, rush) and ((rush.from, rush.to) == (a, b) or (rush.from, rush.to) == (b, a))
+  }
 
   shared = play.scenes.find_where(scene => scene.roles.has(a) and scene.roles.has(b))
   if shared is some(position) { return :together(position) }
@@ -43,6 +65,9 @@ pub fn find_clash(play: Play, a: RoleId, b: RoleId) -> Clash? {
 // would make the change look longer than it is.
 fn find_rush(play: Play, from: RoleId, to: RoleId) -> Rush? {
   claim (result is none) == has_time(play, from, to)
+  claim if result is some(rush) {
+    is_true_rush(play, rush) and rush.from == from and rush.to == to
+  }
 
   for leaves in reverse 0..play.scenes.size {
     if not play.scenes[leaves].roles.has(from) { continue }

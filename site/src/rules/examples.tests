@@ -49,8 +49,14 @@ pub fn add_actor(edit play: Play, name: Str, knows: [RoleId]) -> ActorId {
 // Adds a role to the first scene, where it clashes with all the others.
 pub fn add_walk_on(edit play: Play, name: Str, usual: ActorId) -> RoleId {
   id = RoleId(play.roles.size)
-  play.roles[id] =
-    Role { name, minutes_to_dress: 0, minutes_to_undress: 0, known_by: [usual], usual_actor: usual }
+  play.roles[id] = Role {
+    name,
+    minutes_to_dress: 0,
+    minutes_to_undress: 0,
+    known_by: [usual],
+    usual_actor: usual,
+  }
+
   play.scenes[0].roles.push(id)
   id
 }
@@ -70,8 +76,9 @@ pub fn play_with_hidden_way_out() -> Play {
   play
 }
 
-// A crowd where the search soon finds an ending, but can't try every shorter shuffle. Only Spare can
-// join the crowd, and then each of six walk-ons passes to the next extra, for seven moves in all.
+// A crowd where the search soon finds an ending, but can't try every shorter shuffle. Only Spare
+// can join the crowd, and then each of six walk-ons passes to the next extra, for seven moves in
+// all.
 pub fn play_with_long_way_out() -> Play {
   var play = crowded_play(10, 1)
   var holder = add_actor(edit play, "Spare", play.roles.keys())

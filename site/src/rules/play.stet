@@ -33,13 +33,29 @@ pub data Play {
 
 pub Play is Json
 
+// The rules are stated through these two, which read only what was entered. They're kept apart from
+// the code below, so that a slip there can't change a rule.
+pub spec fn has_learned(play: Play, actor: ActorId, role: RoleId) -> Bool {
+  play.actors.has(actor) and play.roles.has(role) and play.roles[role].known_by.has(actor)
+}
+
+pub spec fn required_minutes(play: Play, from: RoleId, to: RoleId) -> Int {
+  spec undressing = if play.roles.has(from) { play.roles[from].minutes_to_undress } else { 0 }
+  spec dressing = if play.roles.has(to) { play.roles[to].minutes_to_dress } else { 0 }
+  undressing + dressing
+}
+
 pub fn Play.knows(self, actor: ActorId, role: RoleId) -> Bool {
+  claim result == has_learned(self, actor, role)
+
   part = @roles.get(role) else return false
   @actors.has(actor) and part.known_by.has(actor)
 }
 
 // The time that one actor needs to get out of one role's costume and into another's.
 pub fn Play.change_minutes(self, from: RoleId, to: RoleId) -> Int {
+  claim result == required_minutes(self, from, to)
+
   (@roles.get(from)?.minutes_to_undress else 0) + (@roles.get(to)?.minutes_to_dress else 0)
 }
 

@@ -1,7 +1,7 @@
 // An actor's track: each time that they go on stage, in order. It's what a running sheet lists.
 import ./cast { Cast }
 import ./doubling { minutes_between }
-import ./play { ActorId, Play, RoleId }
+import ./play { ActorId, Play, RoleId, required_minutes }
 
 // `scene` is a position in the running order, and the times are minutes after the curtain.
 pub data Appearance { role: RoleId, scene: Size, starts: Int, ends: Int }
@@ -20,7 +20,7 @@ spec fn has_time_between(play: Play, before: Appearance, after: Appearance) -> B
   spec needs = if before.role == after.role {
     0
   } else {
-    play.change_minutes(before.role, after.role)
+    required_minutes(play, before.role, after.role)
   }
 
   before.scene < after.scene and after.starts - before.ends >= needs
