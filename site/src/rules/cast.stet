@@ -49,6 +49,11 @@ pub proof fn nobody_is_let_down(cast: Cast, actor: ActorId, first: RoleId, secon
   }
 }
 
+pub spec fn is_usual(cast: Cast) -> Bool {
+  (every role, actor in cast.players { cast.play.roles.get(role)?.usual_actor == actor })
+    and (every at in 0..cast.play.roles.size { gets_usual_actor(cast, at) })
+}
+
 // Nobody who's there is kept from the role at this position in the list, if it's usually theirs,
 // except by a clash with one that's listed before it.
 spec fn gets_usual_actor(cast: Cast, at: Int) -> Bool {
@@ -67,8 +72,7 @@ spec fn gets_usual_actor(cast: Cast, at: Int) -> Bool {
 // usual roles clash, they keep the one that's listed first.
 pub fn Cast.usual(take play: Frozen<Play>, absent: [ActorId]) -> Cast {
   claim identical(result.play, play) and result.absent == absent
-  claim every role, actor in result.players { play.roles.get(role)?.usual_actor == actor }
-  claim every at in 0..play.roles.size { gets_usual_actor(result, at) }
+  claim is_usual(result)
 
   var cast = Cast { play, absent, players: Map() }
   ids = play.roles.keys()

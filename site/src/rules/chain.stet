@@ -2,21 +2,46 @@
 import ./cast { Cast }
 import ./doubling { can_double, find_clash }
 import ./play { ActorId, RoleId, has_learned }
+import ./replays { all_fit, choices_in, gave_up_just_clashes, player_after, those_that_fit }
 
 pub data Choice { role: RoleId, actor: ActorId }
 pub data Move { role: RoleId, actor: ActorId, gave_up: List<RoleId> }
 
-pub type Chain { pub readonly cast: Cast, pub readonly moves: List<Move> }
+// `start` is the cast before any move, and `cast` is the one after them all.
+pub type Chain {
+  pub readonly start: Frozen<Cast>,
+  pub readonly cast: Cast,
+  pub readonly moves: List<Move>,
+}
+  claim identical(@cast.play, @start.play) and @cast.absent == @start.absent
+  // Each move could be made when its turn came, and the cast is just what they lead to.
+  claim all_fit(@start.value, choices_in(@moves))
+  claim every role: RoleId {
+    @cast.players.get(role) == player_after(@start.value, choices_in(@moves), role)
+  }
+  // What a move says was given up is what its cover held then that clashes with the new role.
+  claim every at, move in @moves {
+    gave_up_just_clashes(@start.value, choices_in(@moves)[..at], move)
+  }
+  claim every move in @moves {
+    every role in move.gave_up { @cast.play.roles.has(role) }
+  }
   // No move is undone by a later one, so a chain never goes round in a circle.
   claim every move in @moves { @cast.players.get(move.role) == move.actor }
 
-pub fn Chain.new(take cast: Cast) -> Chain { Chain { cast, moves: [] } }
+pub fn Chain.new(take cast: Cast) -> Chain { Chain { start: Frozen.of(cast), cast, moves: [] } }
 
 // Makes saved choices again. The play or the absences may have changed since they were made, so any
 // that no longer fit are left out.
 pub fn Chain.replay(take cast: Cast, choices: [Choice]) -> Chain {
+  claim identical(result.start.value, old cast)
+  claim choices_in(result.moves) == those_that_fit(old cast, choices)
+
   var chain = Chain(cast)
-  for choice in choices {
+  for at, choice in choices {
+    invariant identical(chain.start.value, old cast)
+    invariant choices_in(chain.moves) == those_that_fit(old cast, choices[..at])
+
     if chain.can_cover(choice.actor, choice.role) { chain.cover(choice.actor, choice.role) }
   }
 
@@ -24,6 +49,8 @@ pub fn Chain.replay(take cast: Cast, choices: [Choice]) -> Chain {
 }
 
 pub fn Chain.choices(self) -> List<Choice> {
+  claim result == choices_in(@moves)
+
   @moves.map(move => Choice { role: move.role, actor: move.actor })
 }
 
@@ -45,6 +72,7 @@ pub fn Chain.can_cover(self, actor: ActorId, role: RoleId) -> Bool {
 
 pub fn Chain.cover(edit self, actor: ActorId, role: RoleId) {
   proved require @can_cover(actor, role)
+  claim identical(@start, old @start)
   claim identical(@cast.play, old @cast.play) and @cast.absent == old @cast.absent
   claim @moves.size == old @moves.size + 1 and @moves[..old @moves.size] == old @moves
   claim @moves[old @moves.size].role == role and @moves[old @moves.size].actor == actor
@@ -63,9 +91,11 @@ pub fn Chain.cover(edit self, actor: ActorId, role: RoleId) {
     }
   }
 
+  spec made = choices_in(@moves)
   gave_up = @cast.must_give_up(actor, role)
   @cast.assign(actor, role)
   @moves.push(Move { role, actor, gave_up })
+  prove choices_in(@moves) == made + [Choice { role, actor }]
 }
 
 pub fn Chain.is_finished(self) -> Bool {
@@ -76,6 +106,10 @@ pub fn Chain.is_finished(self) -> Bool {
 
 // The empty role to look at next. This follows the latest clash before it goes back to older ones.
 pub fn Chain.next_role(self) -> RoleId? {
+  // The stage says that the show goes on when this is none.
+  claim (result is none) == @is_finished()
+  claim if result is some(role) { @cast.play.roles.has(role) and not @cast.players.has(role) }
+
   for move in reverse @moves {
     if move.gave_up.first_where(role => not @cast.players.has(role)) is some(role) { return role }
   }

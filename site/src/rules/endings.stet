@@ -22,7 +22,8 @@ pub spec fn changes_to(players: Map<RoleId, ActorId>, chain: Chain) -> Int {
 }
 
 pub spec fn continues(longer: Chain, chain: Chain) -> Bool {
-  identical(longer.cast.play, chain.cast.play)
+  identical(longer.start, chain.start)
+    and identical(longer.cast.play, chain.cast.play)
     and longer.cast.absent == chain.cast.absent
     and longer.moves.size >= chain.moves.size
     and longer.moves[..chain.moves.size] == chain.moves

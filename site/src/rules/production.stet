@@ -1,9 +1,11 @@
 // All that's saved: the play, and the dates of its tour.
 import json { Json }
 import time
-import ./cast { Cast }
+import ./cast { Cast, is_usual }
 import ./chain { Chain, Choice }
-import ./play { ActorId, Play }
+import ./endings { continues }
+import ./play { ActorId, Play, RoleId }
+import ./replays { choices_in, none_is_set_aside, those_that_fit }
 
 pub type DateId = distinct Int
 
@@ -27,10 +29,38 @@ pub fn Production.dates_in_order(self) -> List<DateId> {
 }
 
 pub fn TourDate.chain(self, play: Frozen<Play>) -> Chain {
+  claim identical(result.cast.play, play) and result.cast.absent == @absent
+  claim is_usual(result.start.value)
+  claim choices_in(result.moves) == those_that_fit(result.start.value, @choices)
+
   Chain.replay(Cast.usual(play, @absent), @choices)
 }
 
+// A date saves only a chain's choices, and that loses nothing. So "Finish it for me" does finish
+// it.
+pub proof fn saved_chain_comes_back(
+  date: TourDate,
+  play: Frozen<Play>,
+  saved: TourDate,
+  chain: Chain,
+) {
+  require continues(chain, date.chain(play))
+  require saved.absent == date.absent and saved.choices == choices_in(chain.moves)
+  claim choices_in(saved.chain(play).moves) == choices_in(chain.moves)
+  claim every role: RoleId {
+    saved.chain(play).cast.players.get(role) == chain.cast.players.get(role)
+  }
+
+  none_is_set_aside(chain.start.value, saved.choices)
+}
+
 pub fn TourDate.set_absent(edit self, actor: ActorId, is_absent: Bool) {
+  claim every other: ActorId {
+    @absent.has(other) == if other == actor { is_absent } else { (old @absent).has(other) }
+  }
+
+  claim identical(self, TourDate { ..old self, absent: @absent })
+
   @absent.retain(other => other != actor)
   if is_absent { @absent.push(actor) }
 }
