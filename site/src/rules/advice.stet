@@ -1,6 +1,6 @@
 // The covers that are offered for an empty role, and where each of them leads.
 import ./chain { Chain }
-import ./endings { changes_to, completes }
+import ./endings { changes_to, completes, finishes }
 import ./play { ActorId, RoleId }
 import ./search { look_ahead, shared_effort }
 
@@ -13,9 +13,54 @@ pub type Prospect =
 
 pub data Offer { key actor: ActorId, prospect: Prospect }
 
+// Whether `ending` is a finished chain that goes on from this one by making this choice next.
+spec fn follows_from(ending: Chain, chain: Chain, actor: ActorId, role: RoleId) -> Bool {
+  finishes(ending, chain)
+    and ending.moves.size > chain.moves.size
+    and ending.moves[chain.moves.size].role == role
+    and ending.moves[chain.moves.size].actor == actor
+}
+
+spec fn is_true(prospect: Prospect, chain: Chain, actor: ActorId, role: RoleId) -> Bool {
+  match prospect {
+    // There's a chain of just that many more moves, and none with fewer if it's called the
+    // shortest.
+    :finishes(more_moves, is_shortest) => (any ending: Chain {
+      follows_from(ending, chain, actor, role)
+        and ending.moves.size == chain.moves.size + 1 + more_moves
+    })
+      and (not is_shortest or every players: Map<RoleId, ActorId> {
+        if completes(players, chain) and players.get(role) == actor {
+          1 + more_moves <= changes_to(players, chain)
+        }
+      })
+    // Nobody is warned away from a cover that could have saved the show.
+    :dead_end | :tied_up => chain.cast.players.has(role) or every players: Map<RoleId, ActorId> {
+      not (completes(players, chain) and players.get(role) == actor)
+    }
+    :unknown => true
+  }
+}
+
+spec fn is_worse(prospect: Prospect, than: Prospect) -> Bool {
+  match (prospect, than) {
+    (:finishes(moves, _), :finishes(other_moves, _)) => moves > other_moves
+    (:unknown, :finishes(_, _)) => true
+    (:dead_end, :finishes(_, _) | :unknown) => true
+    (:tied_up, :finishes(_, _) | :unknown | :dead_end) => true
+    else => false
+  }
+}
+
 // The most promising offers come first.
 pub fn offers_for(chain: Chain, role: RoleId) -> List<Offer> {
   claim is_permutation(result.map(offer => offer.actor), chain.cast.covers_for(role))
+  claim every offer in result { is_true(offer.prospect, chain, offer.actor, role) }
+  claim every offer in result {
+    (offer.prospect is :tied_up) == not chain.can_cover(offer.actor, role)
+  }
+
+  claim every at in 1..result.size { not is_worse(result[at - 1].prospect, result[at].prospect) }
 
   covers = chain.cast.covers_for(role)
   effort = shared_effort(covers.size)
@@ -26,24 +71,12 @@ pub fn offers_for(chain: Chain, role: RoleId) -> List<Offer> {
 }
 
 fn prospect_of(chain: Chain, actor: ActorId, role: RoleId, effort: Size) -> Prospect {
-  // Nobody is warned away from a cover that could have saved the show.
-  claim if result is :dead_end | :tied_up and not chain.cast.players.has(role) {
-    every players: Map<RoleId, ActorId> {
-      not (completes(players, chain) and players.get(role) == actor)
-    }
-  }
+  claim is_true(result, chain, actor, role)
+  claim (result is :tied_up) == not chain.can_cover(actor, role)
 
-  // Nor is anyone led toward one that can't, or told that it will take more moves than it has to.
+  // Nobody is led toward a cover that can't save the show.
   claim if result is :finishes(_, _) {
     any players: Map<RoleId, ActorId> { completes(players, chain) and players.get(role) == actor }
-  }
-
-  claim if result is :finishes(more_moves, true) {
-    every players: Map<RoleId, ActorId> {
-      if completes(players, chain) and players.get(role) == actor {
-        1 + more_moves <= changes_to(players, chain)
-      }
-    }
   }
 
   if not chain.can_cover(actor, role) { return :tied_up }
@@ -68,5 +101,9 @@ fn Prospect.rank(self) -> (Int, Int) {
 
 // An offer is promising if it finishes the chain, and none of the others is known to do so sooner.
 pub fn Offer.is_promising(self, offers: [Offer]) -> Bool {
+  claim result
+    == (@prospect is :finishes(_, _)
+      and every other in offers { not is_worse(@prospect, other.prospect) })
+
   @prospect is :finishes(_, _) and offers.all(other => other.prospect.rank() >= @prospect.rank())
 }

@@ -4,6 +4,7 @@ import ./cast { keeps_rules }
 import ./chain { Chain }
 import ./doubling { can_double }
 import ./play { ActorId, RoleId }
+import ./replays { choices_in }
 
 // Whether `players` is a full cast that keeps the rules, and the moves that have been made.
 pub spec fn completes(players: Map<RoleId, ActorId>, chain: Chain) -> Bool {
@@ -27,6 +28,30 @@ pub spec fn continues(longer: Chain, chain: Chain) -> Bool {
     and longer.cast.absent == chain.cast.absent
     and longer.moves.size >= chain.moves.size
     and longer.moves[..chain.moves.size] == chain.moves
+}
+
+pub spec fn finishes(ending: Chain, chain: Chain) -> Bool {
+  continues(ending, chain)
+    and every role, _ in ending.cast.play.roles { ending.cast.players.has(role) }
+}
+
+// What's proved of every full cast holds of every way to finish the chain too, since each role that
+// changes hands takes a move.
+pub proof fn each_change_takes_a_move(ending: Chain, chain: Chain) {
+  require finishes(ending, chain)
+  claim completes(ending.cast.players, chain)
+  claim chain.moves.size + changes_to(ending.cast.players, chain) <= ending.moves.size
+
+  spec made = choices_in(ending.moves)
+  prove made[..chain.moves.size] == choices_in(chain.moves)
+  spec filled = made[chain.moves.size..].map(choice => choice.role)
+  spec changed =
+    chain.cast.play.roles.keys().filter(role => changes(ending.cast.players, chain, role))
+  prove every role in changed { filled.has(role) } by {
+    replays.only_a_choice_fills(chain.start.value, made, chain.moves.size, role)
+  }
+
+  pigeonhole(changed, role => role, filled)
 }
 
 pub proof fn empty_roles_are_changes(chain: Chain) {

@@ -52,3 +52,15 @@ pub proof fn none_is_set_aside(start: Cast, saved: [Choice]) {
 
   if saved.size > 0 { none_is_set_aside(start, saved[..saved.size - 1]) }
 }
+
+// If no later choice is for this role, it stays with its actor or is left empty.
+pub proof fn only_a_choice_fills(start: Cast, made: [Choice], kept: Size, role: RoleId) {
+  require kept <= made.size
+  claim player_after(start, made, role) is none
+    or player_after(start, made, role) == player_after(start, made[..kept], role)
+    or any at in kept..made.size { made[at].role == role }
+
+  if made.size > kept {
+    only_a_choice_fills(start, made[..made.size - 1], kept, role)
+  }
+}
