@@ -48,6 +48,17 @@ pub fn Chain.replay(take cast: Cast, choices: [Choice]) -> Chain {
   chain
 }
 
+// The chain as it was after this many moves.
+pub fn Chain.first_moves(self, count: Size) -> Chain {
+  require count <= @moves.size
+  claim identical(result.start, @start)
+  claim choices_in(result.moves) == choices_in(@moves)[..count]
+
+  kept = @choices()[..count]
+  proof replays.none_is_set_aside(@start.value, kept)
+  Chain.replay(copy @start.value, kept)
+}
+
 pub fn Chain.choices(self) -> List<Choice> {
   claim result == choices_in(@moves)
 
