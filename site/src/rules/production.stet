@@ -66,7 +66,19 @@ pub fn TourDate.set_absent(edit self, actor: ActorId, is_absent: Bool) {
 }
 
 // The time on a 24-hour clock, this many minutes after the curtain.
+pub spec fn time_at(date: TourDate, minutes: Int) -> Str {
+  spec minute = date.curtain.minute + minutes
+  spec hour = date.curtain.hour + minute.floor_div(60)
+  "{two_digits(hour.floor_mod(24))}:{two_digits(minute.floor_mod(60))}"
+}
+
+spec fn two_digits(number: Int) -> Str {
+  if number < 10 { "0{number}" } else { "{number}" }
+}
+
 pub fn TourDate.clock(self, minutes: Int) -> Text {
+  claim result == time_at(self, minutes)
+
   of_day = (@curtain.hour * 60 + @curtain.minute + minutes).floor_mod(24 * 60)
   "{(of_day / 60).zero_pad(2)}:{(of_day % 60).zero_pad(2)}"
 }

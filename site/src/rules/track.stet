@@ -80,6 +80,15 @@ fn appearance(play: Play, role: RoleId, scene: Size) -> Appearance {
 
 // The costume change that comes just before this position in a track, if there is one.
 pub fn change_before(play: Play, track: [Appearance], at: Size) -> Change? {
+  require at < track.size
+  claim (result is none) == (at == 0 or track[at - 1].role == track[at].role)
+  claim if result is some(change) {
+    (change.from, change.to) == (track[at - 1].role, track[at].role)
+      and change.starts == track[at - 1].ends
+      and change.starts + change.has == track[at].starts
+      and change.needs == required_minutes(play, change.from, change.to)
+  }
+
   if at == 0 or track[at - 1].role == track[at].role { return none }
   (before, after) = (track[at - 1], track[at])
   Change {

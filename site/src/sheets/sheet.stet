@@ -5,6 +5,9 @@ import ../rules/play { ActorId, Play }
 import ../rules/production { TourDate }
 import ../rules/track { Appearance, Change, change_before, track_of }
 import ../wording { role_names }
+import ./reading {
+  follows_track, is_called, is_change, is_dressing, is_entrance, is_right, tells_news,
+}
 
 pub type Kind = dress | scene | covered_scene | change | quick_change
 pub data Cue { kind: Kind, time: Text, title: Text, detail: Text }
@@ -14,21 +17,61 @@ pub data Sheet { key actor: ActorId, name: Text, roles: Text, news: List<Text>, 
 
 // Those whose night has changed come first. There are no sheets until the chain is finished.
 pub fn sheets_for(chain: Chain, date: TourDate) -> List<Sheet>? {
+  spec cast = chain.cast
   claim (result is none) == not chain.is_finished()
+
+  // Everyone who's there has one sheet, and it's their own.
+  claim if result is some(sheets) {
+    spec aboard = cast.play.actors.keys().filter(actor => not cast.absent.has(actor))
+    is_permutation(sheets.map(sheet => sheet.actor), aboard)
+      and every sheet in sheets { is_right(sheet, cast, date) }
+  }
+
+  // Nobody is left waiting on stage for an actor who wasn't told to come on.
+  claim if result is some(sheets) {
+    every position, scene in cast.play.scenes {
+      every role in scene.roles {
+        if cast.play.roles.has(role) { is_called(sheets, cast, date, position, role) }
+      }
+    }
+  }
 
   if not chain.is_finished() { return none }
   present = chain.cast.play.actors.keys().filter(actor => not chain.cast.absent.has(actor))
-  present.map(actor => sheet_for(chain, date, actor)).sorted_by(sheet => sheet.news.is_empty())
+  unsorted = present.map(actor => sheet_for(chain, date, actor))
+  prove unsorted.map(sheet => sheet.actor) == present
+  prove every sheet in unsorted { is_right(sheet, cast, date) }
+  in_order = unsorted.sorted_by(sheet => sheet.news.is_empty())
+  prove is_permutation(in_order.map(sheet => sheet.actor), present)
+  prove every _, actor in cast.players { present.has(actor) }
+  proof reading.every_entrance_is_called(in_order, cast, date)
+  in_order
 }
 
 fn sheet_for(chain: Chain, date: TourDate, actor: ActorId) -> Sheet {
+  require chain.is_finished() and chain.cast.play.actors.has(actor)
+  claim result.actor == actor and is_right(result, chain.cast, date)
+
   play = chain.cast.play.value
   track = track_of(chain.cast, actor)
   var cues = List<Cue>()
-  if track.first() is some(first) { cues.push(dress_cue(play, date, first)) }
   for at, appearance in track {
-    if change_before(play, track, at) is some(change) { cues.push(change_cue(play, date, change)) }
+    invariant follows_track(cues, play, date, track[..at])
+
+    spec before = cues
+    if at == 0 { cues.push(dress_cue(play, date, appearance)) }
+    prove if at == 0 {
+      cues.size == 1 and is_dressing(cues[0], play, date, appearance)
+    }
+
+    if change_before(play, track, at) is some(change) {
+      cues.push(change_cue(play, date, change))
+      prove is_change(cues[before.size], play, date, track[at - 1], appearance)
+    }
+
     cues.push(scene_cue(chain, date, appearance))
+    prove is_entrance(cues[cues.size - 1], play, date, appearance)
+    prove cues[..before.size] == before and track[..at + 1][..at] == track[..at]
   }
 
   Sheet {
@@ -41,6 +84,8 @@ fn sheet_for(chain: Chain, date: TourDate, actor: ActorId) -> Sheet {
 }
 
 fn dress_cue(play: Play, date: TourDate, first: Appearance) -> Cue {
+  claim is_dressing(result, play, date, first)
+
   role = play.roles[first.role]
   Cue {
     kind: :dress,
@@ -60,6 +105,9 @@ fn change_cue(play: Play, date: TourDate, change: Change) -> Cue {
 }
 
 fn scene_cue(chain: Chain, date: TourDate, appearance: Appearance) -> Cue {
+  require chain.cast.play.roles.has(appearance.role)
+  claim is_entrance(result, chain.cast.play.value, date, appearance)
+
   play = chain.cast.play.value
   Cue {
     kind: if chain.move_into(appearance.role) is none { :scene } else { :covered_scene },
@@ -70,6 +118,8 @@ fn scene_cue(chain: Chain, date: TourDate, appearance: Appearance) -> Cue {
 }
 
 fn news_for(chain: Chain, actor: ActorId) -> List<Text> {
+  claim tells_news(result, chain.cast, actor)
+
   play = chain.cast.play.value
   var news = List<Text>()
   for id, role in play.roles {

@@ -1,0 +1,135 @@
+// What an actor has to be able to read on their sheet. Nothing here is compiled into the page, and
+// none of it calls the code that writes the words.
+import ../rules/cast { Cast }
+import ../rules/play { ActorId, Play, RoleId, required_minutes }
+import ../rules/production { TourDate, time_at }
+import ../rules/track { Appearance, track_of }
+import ./sheet { Cue, Sheet }
+
+// Dressing for the first entrance starts just early enough.
+pub spec fn is_dressing(cue: Cue, play: Play, date: TourDate, first: Appearance) -> Bool {
+  opaque
+  role = play.roles.get(first.role) else return false
+  cue.kind == :dress
+    and cue.time == time_at(date, first.starts - role.minutes_to_dress)
+    and cue.title == "Dress as {role.name}"
+    and cue.detail == "It takes {role.minutes_to_dress} min."
+}
+
+pub spec fn is_entrance(cue: Cue, play: Play, date: TourDate, it: Appearance) -> Bool {
+  opaque
+  role = play.roles.get(it.role) else return false
+  scene = play.scenes.get(it.scene) else return false
+  cue.kind is :scene | :covered_scene
+    and cue.time == time_at(date, it.starts)
+    and cue.title == scene.title
+    and cue.detail == "On as {role.name} until {time_at(date, it.ends)}."
+}
+
+// A change starts at the exit, and is called quick if it has two minutes or less to spare.
+pub spec fn is_change(
+  cue: Cue,
+  play: Play,
+  date: TourDate,
+  before: Appearance,
+  after: Appearance,
+) -> Bool {
+  opaque
+  role = play.roles.get(after.role) else return false
+  needs = required_minutes(play, before.role, after.role)
+  has = after.starts - before.ends
+  cue.time == time_at(date, before.ends)
+    and cue.detail == "It takes {needs} min, and you have {has}."
+    and if has <= needs + 2 {
+      cue.kind == :quick_change and cue.title == "Quick change to {role.name}"
+    } else {
+      cue.kind == :change and cue.title == "Change to {role.name}"
+    }
+}
+
+// The cues are the first dressing, and then each entrance in order, with a change before it
+// wherever the role differs from the last. There are no others.
+pub spec fn follows_track(cues: [Cue], play: Play, date: TourDate, track: [Appearance]) -> Bool {
+  last = track.last() else return cues.is_empty()
+  if cues.size < 2 or not is_entrance(cues[cues.size - 1], play, date, last) { return false }
+  (earlier, cue_before) = (track[..track.size - 1], cues[cues.size - 2])
+  before = earlier.last() else return cues.size == 2 and is_dressing(cue_before, play, date, last)
+  if before.role == last.role {
+    return follows_track(cues[..cues.size - 1], play, date, earlier)
+  }
+
+  is_change(cue_before, play, date, before, last)
+    and follows_track(cues[..cues.size - 2], play, date, earlier)
+}
+
+// The line of news, if any, that an actor needs about one role.
+pub spec fn is_news(line: Str, cast: Cast, actor: ActorId, id: RoleId) -> Bool {
+  role = cast.play.roles.get(id) else return false
+  player = cast.players.get(id) else return false
+  if player == actor {
+    return role.usual_actor != actor and line == "You cover {role.name}."
+  }
+
+  role.usual_actor == actor and line == "{cast.play.actors[player].name} takes your {role.name}."
+}
+
+// The actor is told of each role that they've gained or lost, and of nothing else.
+pub spec fn tells_news(news: [Text], cast: Cast, actor: ActorId) -> Bool {
+  (every line in news {
+    any id, _ in cast.play.roles { is_news(line, cast, actor, id) }
+  })
+    and every id, role in cast.play.roles {
+      if (cast.players.get(id) == actor) != (role.usual_actor == actor) {
+        any line in news { is_news(line, cast, actor, id) }
+      }
+    }
+}
+
+pub spec fn is_right(sheet: Sheet, cast: Cast, date: TourDate) -> Bool {
+  opaque
+  cast.play.actors.get(sheet.actor)?.name == sheet.name
+    and follows_track(sheet.cues, cast.play.value, date, track_of(cast, sheet.actor))
+    and tells_news(sheet.news, cast, sheet.actor)
+}
+
+// Whoever plays the role has this scene on their sheet, at the time that it starts.
+pub spec fn is_called(
+  sheets: [Sheet],
+  cast: Cast,
+  date: TourDate,
+  position: Int,
+  role: RoleId,
+) -> Bool {
+  starts = cast.play.scenes[..position].sum(scene => scene.minutes)
+  any sheet in sheets {
+    cast.players.get(role) == sheet.actor and any cue in sheet.cues {
+      cue.title == cast.play.scenes[position].title and cue.time == time_at(date, starts)
+    }
+  }
+}
+
+pub proof fn every_entrance_is_called(sheets: [Sheet], cast: Cast, date: TourDate) {
+  require every sheet in sheets { is_right(sheet, cast, date) }
+  require every _, actor in cast.players { sheets.map(sheet => sheet.actor).has(actor) }
+  claim every position, scene in cast.play.scenes {
+    every role in scene.roles {
+      if cast.players.has(role) { is_called(sheets, cast, date, position, role) }
+    }
+  } by {
+    if sheets.first_where(sheet => cast.players.get(role) == sheet.actor) is some(sheet) {
+      no_entrance_is_left_out(sheet.cues, cast.play.value, date, track_of(cast, sheet.actor))
+    }
+  }
+}
+
+proof fn no_entrance_is_left_out(cues: [Cue], play: Play, date: TourDate, track: [Appearance]) {
+  require follows_track(cues, play, date, track)
+  claim every it in track {
+    any cue in cues { is_entrance(cue, play, date, it) }
+  }
+
+  if track.size > 1 {
+    spec added = if track[track.size - 2].role == track[track.size - 1].role { 1 } else { 2 }
+    no_entrance_is_left_out(cues[..cues.size - added], play, date, track[..track.size - 1])
+  }
+}
