@@ -1,0 +1,188 @@
+// The advice, compared with trying every cast of a small play. The model here reads only what was
+// entered, and calls none of the rules' code.
+import random
+import ./advice { Prospect, offers_for }
+import ./cast { Cast }
+import ./chain { Chain, Choice }
+import ./play { Actor, ActorId, Play, Role, RoleId, Scene, SceneId }
+import ./rescue
+
+const actor_count = 4
+const role_count = 5
+
+// The actor for each role, in the roles' order.
+type Lineup = List<ActorId>
+
+fn small_play(seed: u32) -> Play {
+  var rng = random.new(seed), play = Play { title: "Small" }
+  for number in 0..actor_count {
+    play.actors[ActorId(number)] = Actor { name: "Actor {number}" }
+  }
+
+  for number in 0..role_count {
+    usual = ActorId((number + rng.below(2)) % actor_count)
+    play.roles[RoleId(number)] = Role {
+      name: "Role {number}",
+      minutes_to_dress: rng.below(4),
+      minutes_to_undress: rng.below(3),
+      known_by: play.actors.keys().filter(actor => actor == usual or rng.below(2) == 0),
+      usual_actor: if rng.below(8) > 0 { usual } else { none },
+    }
+  }
+
+  for number in 0..rng.below(9) {
+    roles = play.roles.keys().filter(_ => rng.below(5) == 0)
+    play.scenes.push(Scene { id: SceneId(number), title: "", minutes: 1 + rng.below(4), roles })
+  }
+
+  play
+}
+
+// Follows one actor from the curtain to the end.
+fn gets_through(play: Play, lineup: Lineup, actor: ActorId) -> Bool {
+  var wearing: RoleId? = none, minutes_off = 0
+  for scene in play.scenes {
+    match scene.roles.filter(role => lineup[Int(role)] == actor) {
+      [] => minutes_off += scene.minutes
+      [role] => {
+        if wearing is some(last) and last != role {
+          needs = play.roles[last].minutes_to_undress + play.roles[role].minutes_to_dress
+          if minutes_off < needs { return false }
+        }
+
+        (wearing, minutes_off) = (role, 0)
+      }
+      else => return false
+    }
+  }
+
+  true
+}
+
+fn working_lineups(play: Play, absent: ActorId) -> List<Lineup> {
+  var lineups: List<Lineup> = [[]]
+  for _, role in play.roles {
+    present = role.known_by.filter(actor => actor != absent)
+    lineups = lineups.flat_map(lineup => present.map(actor => lineup + [actor]))
+  }
+
+  lineups.filter(lineup => play.actors.all((actor, _) => gets_through(play, lineup, actor)))
+}
+
+// The fewest roles that have to change hands, if any of the lineups keeps these choices.
+fn fewest_changes(lineups: [Lineup], players: Map<RoleId, ActorId>, kept: [Choice]) -> Int? {
+  lineups
+    .filter(lineup => kept.all(choice => lineup[Int(choice.role)] == choice.actor))
+    .map(
+      lineup => List
+        .filled_by(role_count, at => RoleId(at))
+        .count(role => players.get(role) != lineup[Int(role)])
+    )
+    .min()
+}
+
+fn fewest_after_lesson(usual: Cast, actor: ActorId, role: RoleId) -> Int? {
+  var play = copy usual.play.value
+  play.roles[role].known_by.push(actor)
+  fewest_changes(working_lineups(play, usual.absent[0]), usual.players, [])
+}
+
+type Seen =
+  | finishes
+  | takes_several
+  | dead_end
+  | tied_up
+  | first_wrong_turn
+  | later_wrong_turn
+  | lesson
+
+// Makes moves at random until none is left, and checks all of the advice on the way.
+fn check_advice(seed: u32, edit seen: List<Seen>) {
+  play = small_play(seed)
+  var rng = random.new(seed)
+  absent = ActorId(seed % actor_count)
+  lineups = working_lineups(play, absent)
+  usual = Cast.usual(Frozen.of(play), [absent])
+  if lineups.is_empty() { check_lessons(usual, edit seen) }
+
+  var made = List<Choice>()
+  loop {
+    chain = Chain.replay(copy usual, made)
+    expect chain.choices() == made
+    check_wrong_turn(chain, lineups, edit seen)
+    open = check_offers(chain, lineups, edit seen)
+    if open.is_empty() {
+      expect chain.is_finished() == (fewest_changes(lineups, chain.cast.players, made) == 0)
+      return
+    }
+
+    made.push(open[rng.below(open.size)])
+  }
+}
+
+// Returns the choices that the page would have a button for.
+fn check_offers(chain: Chain, lineups: [Lineup], edit seen: List<Seen>) -> List<Choice> {
+  var open = List<Choice>()
+  for role in chain.cast.empty_roles() {
+    offers = offers_for(chain, role)
+    expect offers.map(offer => Int(offer.actor)).sorted()
+      == chain.cast.play.roles[role].known_by
+        .filter(actor => actor != chain.cast.absent[0])
+        .map(actor => Int(actor))
+
+    for offer in offers {
+      choice = Choice { role, actor: offer.actor }
+      if offer.prospect != :tied_up { open.push(choice) }
+      match fewest_changes(lineups, chain.cast.players, chain.choices() + [choice]) {
+        some(moves) => {
+          expect offer.prospect == :finishes(moves - 1, true)
+          seen.push(if moves > 2 { :takes_several } else { :finishes })
+        }
+        none => {
+          expect offer.prospect is :dead_end | :tied_up
+          seen.push(if offer.prospect == :tied_up { :tied_up } else { :dead_end })
+        }
+      }
+    }
+  }
+
+  open
+}
+
+fn check_wrong_turn(chain: Chain, lineups: [Lineup], edit seen: List<Seen>) {
+  made = chain.choices()
+  for count in 0..=made.size {
+    if fewest_changes(lineups, Map(), made[..count]) is not none { continue }
+    expect rescue.wrong_turn(chain) == Size.of(count - 1)
+    if count > 0 {
+      seen.push(if count == 1 { :first_wrong_turn } else { :later_wrong_turn })
+    }
+
+    return
+  }
+}
+
+fn check_lessons(usual: Cast, edit seen: List<Seen>) {
+  lessons = rescue.lessons(Chain(usual))
+  for role in usual.empty_roles() {
+    best =
+      usual.play.actors.keys().filter_map(actor => fewest_after_lesson(usual, actor, role)).min()
+    found = lessons.filter(lesson => lesson.role == role)
+    expect found.map(lesson => lesson.moves) == [best].filter_map(it => it)
+    for lesson in found {
+      expect fewest_after_lesson(usual, lesson.actor, role) == best
+      seen.push(:lesson)
+    }
+  }
+}
+
+test "the advice agrees with trying every cast" (seed: u32) {
+  var seen = List<Seen>()
+  check_advice(seed, edit seen)
+}
+
+test "it agrees on 400 plays, which lead to every kind of advice" {
+  var seen = List<Seen>()
+  for seed in 0..400 { check_advice(u32(seed), edit seen) }
+  expect Seen.all.filter(kind => seen.count(it => it == kind) < 5) == []
+}
