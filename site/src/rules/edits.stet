@@ -1,6 +1,6 @@
 // Edits to a production. Each `save` adds a new item if it's given no id.
 import unicode
-import ./play { Actor, ActorId, Play, Role, RoleId, Scene, SceneId, SceneMinutes }
+import ./play { Actor, ActorId, Play, Role, RoleId, Scene, SceneId, SceneMinutes, has_learned }
 import ./production { DateId, Production, TourDate }
 
 pub fn save_scene(
@@ -10,6 +10,23 @@ pub fn save_scene(
   minutes: SceneMinutes,
   roles: [RoleId],
 ) {
+  // The scene takes its old place or goes last, and no other scene is touched.
+  claim any position, saved in play.scenes {
+    saved.title == title
+      and saved.minutes == minutes
+      and saved.roles == roles
+      and if position < old play.scenes.size {
+        id == saved.id
+          and (old play.scenes)[position].id == saved.id
+          and play.scenes == (old play.scenes).with_item_at(position, saved)
+      } else {
+        play.scenes == old play.scenes + [saved]
+          and every other in old play.scenes { other.id != saved.id }
+      }
+  }
+
+  claim identical(play, Play { ..old play, scenes: play.scenes })
+
   scene_id = id else SceneId(unused(play.scenes.map(scene => Int(scene.id))))
   scene = Scene { id: scene_id, title, minutes, roles }
   match play.scenes.find_where(other => other.id == scene_id) {
@@ -19,17 +36,59 @@ pub fn save_scene(
 }
 
 pub fn save_role(edit play: Play, id: RoleId?, role: Role, scenes: [SceneId]) {
+  // The role is in just the scenes that were listed, and no other role is touched.
+  claim play.scenes.size == old play.scenes.size
+  claim any saved, entered in play.roles {
+    entered == role
+      and (if id is none { not (old play.roles).has(saved) } else { id == saved })
+      and (every other: RoleId {
+        other == saved or play.roles.get(other) == (old play.roles).get(other)
+      })
+      and every position, before in old play.scenes {
+        every other: RoleId {
+          play.scenes[position].roles.has(other)
+            == if other == saved { scenes.has(before.id) } else { before.roles.has(other) }
+        }
+      }
+  }
+
   role_id = id else RoleId(unused(play.roles.keys().map(key => Int(key))))
   play.roles[role_id] = role
   for edit scene in play.scenes { include(edit scene.roles, role_id, scenes.has(scene.id)) }
 }
 
 pub fn save_actor(edit play: Play, id: ActorId?, name: Str, knows: [RoleId]) {
+  // The actor knows just the parts that were listed, and nobody else learns or forgets one.
+  claim any saved, actor in play.actors {
+    actor.name == name
+      and (if id is none { not (old play.actors).has(saved) } else { id == saved })
+      and every role: RoleId {
+        every other: ActorId {
+          has_learned(play, other, role)
+            == if other == saved {
+              (old play.roles).has(role) and knows.has(role)
+            } else {
+              has_learned(old play, other, role)
+            }
+        }
+      }
+  }
+
   actor_id = id else ActorId(unused(play.actors.keys().map(key => Int(key))))
   play.actors[actor_id] = Actor { name }
-  for role in play.roles.keys() {
-    include(edit play.roles[role].known_by, actor_id, knows.has(role))
+  set_parts(edit play.roles, actor_id, knows)
+}
+
+fn set_parts(edit roles: Map<RoleId, Role>, actor: ActorId, knows: [RoleId]) {
+  claim every id: RoleId { roles.has(id) == (old roles).has(id) }
+  claim every id, role in old roles {
+    every other: ActorId {
+      roles[id].known_by.has(other)
+        == if other == actor { knows.has(id) } else { role.known_by.has(other) }
+    }
   }
+
+  for id, edit role in roles { include(edit role.known_by, actor, knows.has(id)) }
 }
 
 // A date that's already there keeps its absences and its chain.
@@ -47,19 +106,40 @@ pub fn remove_date(edit production: Production, id: DateId) {
 // Drops every mention of something that's been removed. It follows each edit, so that an id can be
 // used again without inheriting anything.
 pub fn tidy(edit production: Production) {
+  spec before = old production
+
+  // Of those who remain, it changes neither who knows what, who's in a scene, nor who's absent.
+  claim every id, role in before.play.roles {
+    production.play.roles.get(id) is some(after)
+      and keeps_only(after.known_by, role.known_by, before.play.actors.keys())
+  }
+
+  claim production.play.scenes.size == before.play.scenes.size
+  claim every position, scene in before.play.scenes {
+    keeps_only(production.play.scenes[position].roles, scene.roles, before.play.roles.keys())
+  }
+
+  claim every id, date in before.dates {
+    production.dates.get(id) is some(after)
+      and keeps_only(after.absent, date.absent, before.play.actors.keys())
+  }
+
   (actors, roles) = (production.play.actors.keys(), production.play.roles.keys())
   for edit scene in production.play.scenes { scene.roles = only(scene.roles, roles) }
-  for id in roles {
-    edit role = production.play.roles[id]
+  for _, edit role in production.play.roles {
     role.known_by = only(role.known_by, actors)
     if role.usual_actor is some(actor) and not role.known_by.has(actor) { role.usual_actor = none }
   }
 
-  for id in production.dates.keys() {
-    edit date = production.dates[id]
+  for _, edit date in production.dates {
     date.absent = only(date.absent, actors)
     date.choices.retain(choice => actors.has(choice.actor) and roles.has(choice.role))
   }
+}
+
+spec fn keeps_only<T: Equal>(kept: [T], items: [T], allowed: [T]) -> Bool {
+  (every item in kept { items.has(item) and allowed.has(item) })
+    and (every item in items { kept.has(item) or not allowed.has(item) })
 }
 
 // What's wrong with a name, given the names that it mustn't be confused with.
@@ -71,6 +151,8 @@ pub fn name_problem(name: Str, others: [Text]) -> Text? {
 }
 
 fn unused(taken: [Int]) -> Int {
+  claim not taken.has(result)
+
   var number = 1
   while taken.has(number) { number += 1 }
   number
@@ -86,6 +168,8 @@ fn include<T: Equal + Copy + Owned>(edit items: List<T>, item: T, is_included: B
 
 // The items that are allowed, in their order and without repeats.
 fn only<T: Equal + Copy + Owned>(items: [T], allowed: [T]) -> List<T> {
+  claim keeps_only(result, items, allowed)
+
   var kept = List<T>()
   for item in items { include(edit kept, item, allowed.has(item)) }
   kept
