@@ -48,3 +48,22 @@ test "a line runs to the middle of each cover's row, and shows its prospect" {
   expect tab.attribute(css(".right > svg path:nth-child(2)"), "d") == "M0 50 C6 50 4 50 10 50"
   expect tab.attribute(css(".right > svg path:first-child"), "class")?.contains("bright") == true
 }
+
+// The Goat clashes with Chidi's Town Crier too, but he can't be chosen, so he gives up nothing.
+test "someone who's tied up shows only the move that ties them" {
+  tab = open_tab("/")
+  tab.click("Choose Chidi")
+  tab.click("Halima is on the bus")
+  find(tab, "goat")
+  card = ".right li:has([aria-label=Chidi])"
+  expect tab.texts(css("{card} .mark")) == ["Tied up"]
+  expect tab.texts(css("{card} .cost")) == ["Already covers Governor Both are on in The Festival."]
+}
+
+test "a role that's been covered isn't offered again" {
+  tab = open_tab("/")
+  tab.click("Choose Ibrahim")
+  find(tab, "governor")
+  expect tab.texts(css(".spotlight .actor-name")) == ["Ibrahim"] and tab.count(css(".offer")) == 0
+  expect tab.texts(css(".right .actor-name")) == ["Chidi", "Efosa", "Tunde"]
+}

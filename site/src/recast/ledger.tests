@@ -81,3 +81,40 @@ test "a double click makes one move" {
   tab.double_click("Choose Ibrahim")
   expect tab.count(css(".takes")) == 1
 }
+
+test "going back from a later wrong turn keeps the moves before it" {
+  tab = open_tab("/")
+  tab.click(css(".to-fill .role", text: "Lorry Driver"))
+  for name in ["Chidi", "Efosa"] { tab.click("Choose {name}") }
+  expect tab.texts(css(".gives .role")) == ["Chief", "Herbalist"]
+  expect tab.texts(css(".stuck p")) == ["There’s no way to finish the chain after move 2."]
+  tab.click("Go back to before move 2")
+  expect tab.texts(css(".takes .role")) == ["Lorry Driver"] and centered(tab) == "Governor"
+}
+
+test "the next move forgets those that were set aside" {
+  tab = open_tab("/")
+  cover_for_tunde(tab)
+  tab.click("Chidi is on the bus")
+  expect tab.is_visible("1 earlier move doesn’t fit any more.")
+  tab.click("Choose Funke")
+  expect not tab.has_text(css(".ledger"), "fit any more")
+  tab.click("Chidi is on the bus")
+  expect tab.texts(css(".to-fill .role")) == ["Lorry Driver"]
+}
+
+test "a finished chain shows each actor with their own roles" {
+  tab = open_tab("/")
+  cover_for_tunde(tab)
+  expect tab.texts(css(".finale li :is(.actor-name, .role)")).join(", ")
+    == [
+      "Adaeze, Olori, Constable",
+      "Bisi, Storyteller, Pepper Seller, Sergeant",
+      "Chidi, Town Crier, Lorry Driver, Magistrate",
+      "Efosa, Chief, Pastor, Herbalist",
+      "Funke, Risi, Masquerade",
+      "Halima, Goat, Reporter",
+      "Ibrahim, Governor, Teacher, Palm-wine Tapper",
+      "Ngozi, Mama Risi, Aide",
+    ].join(", ")
+}

@@ -62,3 +62,29 @@ test "an actor shows which of their other parts they're free for" {
     "Clashes with Magistrate",
   ]
 }
+
+test "after a move, everything on the stage is about the new cast" {
+  tab = open_tab("/")
+  tab.click("Choose Ibrahim")
+  expect tab.is_visible("Curtain is at 19:00, and nobody is playing Lorry Driver and Aide.")
+
+  find(tab, "motorcade")
+  expect tab.texts(css(".right .role")) == ["Governor", "Aide", "Reporter", "Sergeant"]
+  expect tab.texts(css(".right .player :is(.actor-name, .danger)"))
+    == ["Ibrahim", "No actor", "Halima", "Ngozi"]
+  expect tab.texts(css(".right .vacant")) == ["Aide"]
+
+  find(tab, "ibrahim")
+  expect tab.texts(css(".left .role")) == ["Governor", "Teacher", "Palm-wine Tapper"]
+  expect tab.texts(css(".right .role-card:has(.vacant) :is(.role, small)"))
+    == ["Lorry Driver", "Clashes with Palm-wine Tapper", "Aide", "Clashes with Governor"]
+}
+
+test "a role that an edit has emptied doesn't blame the bus" {
+  tab = open_tab("/play")
+  tab.click("Remove The Gong")
+  tab.click("Recast")
+  find(tab, "palm")
+  expect tab.texts(css(".spotlight > p")).last()
+    == "It clashes with another of Ibrahim’s usual roles."
+}

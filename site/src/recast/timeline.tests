@@ -46,3 +46,10 @@ test "a block brings its role to the center" {
   tab.click(css(".block", text: "Masquerade"))
   expect centered(tab) == "Masquerade" and tab.texts(css(".block.centered")) == ["Masquerade"]
 }
+
+test "a cover's drawing has the roles that they've taken in this chain" {
+  tab = open_tab("/")
+  tab.click("Choose Ibrahim")
+  card = ".right li:has([aria-label=Ibrahim])"
+  expect tab.count(css("{card} .held")) == 5 and tab.count(css("{card} .clashing")) == 2
+}

@@ -38,3 +38,9 @@ test "a chain's own choices make the same chain" (
   again = Chain.replay(chain_of(absent, []).cast, chain.choices())
   expect again.moves == chain.moves and again.cast.players == chain.cast.players
 }
+
+test "the latest move's clash comes before an earlier move's" {
+  chain = chain_of([:tunde], [(:ibrahim, :governor), (:halima, :driver)])
+  expect chain.moves.map(move => move.gave_up) == [[Part.aide.id()], [Part.goat.id()]]
+  expect chain.next_role() == Part.goat.id()
+}

@@ -1,5 +1,6 @@
 // Edits to a production. Each `save` adds a new item if it's given no id.
 import unicode
+import ./chain { Choice }
 import ./play { Actor, ActorId, Play, Role, RoleId, Scene, SceneId, SceneMinutes, has_learned }
 import ./production { DateId, Production, TourDate }
 
@@ -93,6 +94,11 @@ fn set_parts(edit roles: Map<RoleId, Role>, actor: ActorId, knows: [RoleId]) {
 
 // A date that's already there keeps its absences and its chain.
 pub fn save_date(edit production: Production, id: DateId?, date: TourDate) {
+  claim if id is some(saved) and (old production.dates).get(saved) is some(before) {
+    production.dates.get(saved)
+      == TourDate { ..date, absent: before.absent, choices: before.choices }
+  }
+
   date_id = id else DateId(unused(production.dates.keys().map(key => Int(key))))
   edit saved = production.dates.get_or_insert(date_id, date)
   (saved.place, saved.day, saved.curtain) = (date.place, date.day, date.curtain)
@@ -108,7 +114,8 @@ pub fn remove_date(edit production: Production, id: DateId) {
 pub fn tidy(edit production: Production) {
   spec before = old production
 
-  // Of those who remain, it changes neither who knows what, who's in a scene, nor who's absent.
+  // Of those who remain, it changes neither who knows what, who's in a scene, who's absent nor
+  // which moves are saved.
   claim every id, role in before.play.roles {
     production.play.roles.get(id) is some(after)
       and keeps_only(after.known_by, role.known_by, before.play.actors.keys())
@@ -122,6 +129,12 @@ pub fn tidy(edit production: Production) {
   claim every id, date in before.dates {
     production.dates.get(id) is some(after)
       and keeps_only(after.absent, date.absent, before.play.actors.keys())
+      and every choice: Choice {
+        after.choices.has(choice)
+          == (date.choices.has(choice)
+            and before.play.actors.has(choice.actor)
+            and before.play.roles.has(choice.role))
+      }
   }
 
   (actors, roles) = (production.play.actors.keys(), production.play.roles.keys())

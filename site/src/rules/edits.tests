@@ -1,4 +1,3 @@
-import ./chain { Choice }
 import ./sample { Member, Part, goat_play, goat_tour }
 
 test "a scene is changed in its place, and a new one goes last" {

@@ -73,3 +73,20 @@ test "a date with the usual cast has sheets at once" {
   expect tab.texts(css("[aria-label='Bisi’s sheet'] li")).first()
     == "18:57 Dress as Storyteller It takes 3 min."
 }
+
+test "a sheet has its own date's place and curtain" {
+  tab = open_tab("/")
+  tab.click(css(".ticket b", text: "Nsukka"))
+  tab.click("Halima is on the bus")
+  tab.click("Running sheets")
+  sheet = "[aria-label='Bisi’s sheet']"
+  expect tab.texts(css("{sheet} time")) == ["17:57", "18:00", "18:06", "18:23", "18:37", "19:42"]
+  tab.click("Copy Bisi’s sheet")
+  expect tab.copied()?.lines().first() == "Bisi: Nsukka, Feb 18, 2027, curtain 18:00"
+
+  // On paper, each sheet says which night it's for.
+  tab.set_printing(true)
+  expect tab.texts(css("{sheet} .occasion"))
+    == ["A Goat for the Governor. Nsukka, Feb 18, 2027, curtain 18:00"]
+  expect tab.count(css(".paper")) == 9 and tab.count(css("{sheet} li")) == 6
+}
