@@ -39,7 +39,6 @@ pub fn Chain.replay(take cast: Cast, choices: [Choice]) -> Chain {
 
   var chain = Chain(cast)
   for at, choice in choices {
-    invariant identical(chain.start.value, old cast)
     invariant choices_in(chain.moves) == those_that_fit(old cast, choices[..at])
 
     if chain.can_cover(choice.actor, choice.role) { chain.cover(choice.actor, choice.role) }

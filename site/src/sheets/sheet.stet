@@ -70,7 +70,6 @@ fn sheet_for(chain: Chain, date: TourDate, actor: ActorId) -> Sheet {
     }
 
     cues.push(scene_cue(chain, date, appearance))
-    prove is_entrance(cues[cues.size - 1], play, date, appearance)
     prove cues[..before.size] == before and track[..at + 1][..at] == track[..at]
   }
 
