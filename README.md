@@ -37,44 +37,72 @@ The brief left these open, and this is what the page does:
   it quick. A role has one costume, so changes within a role aren't timed.
 - A cover gives up every role of theirs that clashes, so a chain can branch. They can't give up a
   role that they took earlier in the chain, so it can't go round in a circle.
-- After an edit or a new absence, the saved moves are made again, and any that no longer fit are set
-  aside. If two of an actor's usual roles clash, the later one in the list is left empty.
-- The search stops after 2,000 tries, or fewer when several share a screen. The page then says "at
-  most" or "too tangled to tell", and never "dead end".
+- After an edit or a new absence, the saved moves are made again in order, and any that don't fit
+  when their turn comes are set aside. They return if the edit is reversed, and are forgotten at the
+  next move. If two of an actor's usual roles clash, the later one in the list is left empty.
+- The search stops after 2,000 tries, or fewer when several share a screen. A cover or an actor is
+  then marked "at most" or "too tangled to tell", and never "dead end" or "can't be covered". The
+  chain's forecast and a lesson give a number of moves that will do, which may not be the fewest.
 
 ## What's proved
 
-These hold for any play. The claims are in site/src/rules, apart from one in sheets/sheet.stet.
+These hold for any play. The claims are in site/src/rules and site/src/sheets.
 
-- **No cast breaks the first three rules,** whether or not its chain is finished (cast.stet). Two
-  roles are said to clash only if they do (doubling.stet).
-- **The offers for a role are exactly those who know it and are there** (advice.stet).
+- **No cast breaks the first three rules,** whether or not its chain is finished (cast.stet). The
+  rules are stated from what was entered, and not through the code's own lookups (play.stet).
+- **Two roles are said to clash just when they do,** and the scene or the minutes that are given as
+  the reason are right (doubling.stet).
+- **A date's chain has today's play, that date's absences, and just those saved moves that still
+  fit,** made from the usual cast. Saving a chain that goes on from it, as "Finish it for me" does,
+  gives the same moves and cast back (production.stet, replays.stet).
 - **A move empties only the cover's own roles that clash,** and never undoes an earlier move
   (cast.stet, chain.stet).
 - **A chain is finished exactly when every role has an actor,** and a cast has room for only one in
-  each. There are no running sheets before that.
-- **A cover's prospect is true** (advice.stet, search.stet). If it's a dead end or tied up, no full
-  cast keeps the rules, the moves so far and that cover. If it finishes, one does, and unless the
-  search stopped early, none takes fewer moves than it says.
-- **An actor's track has just the scenes that their roles are in,** in order, at the right minutes,
-  with enough time before each change of role (track.stet).
+  each. Until then there's an empty role to center, and there are no running sheets.
+- **The offers for a role are exactly those who know it and are there,** with the best prospect
+  first. The stars go to those with the shortest chain found (advice.stet).
+- **Each offer for an empty role has a true prospect** (advice.stet, search.stet, endings.stet). If
+  it's a dead end or tied up, no full cast keeps the rules, the moves so far and that cover. If it
+  finishes in some number of moves, a chain of just that length does, and unless the search stopped
+  early, no shorter one does.
+- **The advice at a dead end is true** (rescue.stet). No full cast keeps the moves up to the one that
+  it names, and the search finds no dead end just before that one. If it names none, no full cast
+  keeps the rules at all. A lesson goes to someone who's there, and saves the date in the number of
+  moves that it says.
+- **Everyone who's there has one running sheet** (sheet.stet, reading.stet, track.stet). Its cues are
+  the first dressing, each scene that their roles are in, and a change wherever their role changes,
+  in order and with no others. The cues' words, minutes and clock times are right, and each change
+  has enough time. The sheet tells of just the roles that they've gained or lost.
+- **An edit saves what it's given** (edits.stet): a scene, a role and the scenes that it's in, the
+  parts that an actor knows, or a date's new place and time. The tidying that follows changes who
+  knows what, who's in a scene, the absences and the saved moves only by dropping repeats and
+  mentions of something that's been removed.
+
+The proofs stop at those functions' answers. They don't cover what a view passes in or draws, and
+they say nothing of a call that panics or never ends. They'd also allow a search that always stopped
+early, or no lessons at all.
 
 ## What's only tested
 
-- What the claims are built on: looking up who knows a part, and adding a change's two times.
-- The order of the offers, which get a star, that each shows its own prospect, and that a chain can
-  be finished in as few moves as it says. On the sample, the counts match a separate program's.
-- The scene and the minutes that are given as the reason for a clash.
-- The advice at a dead end: which move to go back to, and who could learn which part.
-- The words and clock times that are made from a track, and everything that's drawn.
-- Editing, saving, replaying saved moves, files, Undo, and two tabs at once.
+- That the search does reach an answer, that a lesson is offered wherever one would help, and that
+  it names the best person. These, the prospects and the wrong turn are compared with trying every
+  cast of small, generated plays (brute_force.tests).
+- The words for a prospect, a forecast and the cost of an absence, including when the search stops
+  early (tangles.tests).
+- Which empty role is centered next.
+- On a sheet, the list of roles, the mark on a covered scene and the copied message, and the order
+  of the sheets.
+- Everything that's drawn, and that each screen uses the open date and the current cast.
+- The forms, removing and reordering, what else an edit leaves alone, storage, files, Undo, and two
+  tabs that take turns. Two tabs that save in the same instant aren't tested.
 
-The printed layout has only been looked at.
+A test reads a sheet under the print styles, but the printed layout has only been looked at.
 
 ## The code
 
 site/src/rules has no vars or views. book.stet holds what's saved, and recast/, sheets/ and editor/
-are the three screens.
+are the three screens. endings.stet, replays.stet and sheets/reading.stet hold only definitions and
+lemmas for the proofs.
 
 The page uses Stet's look, data_table, sortable, undo, uploads, icons, avatar and widgets. It leaves
 out tree_view, since a chain is read as numbered moves with nothing to fold; zoomable and panes,
