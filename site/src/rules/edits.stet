@@ -1,6 +1,5 @@
 // Edits to a production. Each `save` adds a new item if it's given no id.
 import unicode
-import ./chain { Choice }
 import ./play { Actor, ActorId, Play, Role, RoleId, Scene, SceneId, SceneMinutes, has_learned }
 import ./production { DateId, Production, TourDate }
 
@@ -129,12 +128,10 @@ pub fn tidy(edit production: Production) {
   claim every id, date in before.dates {
     production.dates.get(id) is some(after)
       and keeps_only(after.absent, date.absent, before.play.actors.keys())
-      and every choice: Choice {
-        after.choices.has(choice)
-          == (date.choices.has(choice)
-            and before.play.actors.has(choice.actor)
-            and before.play.roles.has(choice.role))
-      }
+      and after.choices == date.choices.filter(
+        choice => before.play.actors.keys().has(choice.actor)
+          and before.play.roles.keys().has(choice.role)
+      )
   }
 
   (actors, roles) = (production.play.actors.keys(), production.play.roles.keys())

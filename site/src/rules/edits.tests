@@ -1,3 +1,4 @@
+import ./chain { Choice }
 import ./sample { Member, Part, goat_play, goat_tour }
 
 test "a scene is changed in its place, and a new one goes last" {
