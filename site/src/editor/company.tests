@@ -44,3 +44,11 @@ test "an actor who leaves the company leaves their roles empty" {
   expect tab.is_visible("Everyone is on the bus to Ile-Ife.")
   expect tab.texts(css(".to-fill .role")) == ["Governor", "Lorry Driver"]
 }
+
+test "an actor who learns Risi doesn't learn Mama Risi instead" {
+  tab = open_tab("/play?part=company")
+  tab.click("Edit Chidi")
+  pick(tab, "Parts that they know", "Risi")
+  tab.click("Save")
+  expect row_of(tab, "Chidi")[2] == "Governor, Teacher, Risi, Goat, Lorry Driver, and Herbalist"
+}
