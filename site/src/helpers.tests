@@ -34,3 +34,9 @@ pub fn open_play(address: Str, play: Play, absent: [ActorId]) -> BrowserTab {
   tab.visit(address)
   tab
 }
+
+// What the next visit would open.
+pub fn saved_tour(tab: BrowserTab) -> Production {
+  text = tab.stored(:local, "production") else return goat_tour()
+  saving.parse(text) else panic("the page saves only what it can read")
+}

@@ -1,0 +1,85 @@
+// Every field where a name is typed, tried on names that are easy to mistake for each other.
+import random
+import test_tabs { BrowserTab }
+import ./helpers { centered, find, open_play, pick, saved_tour }
+import ./rules/edits
+import ./rules/play { ActorId, Play, Role, RoleId }
+
+with test_tabs
+
+const names: List<Text> = ["Ade", "Adé", "Ade Ola", "Baba Ade", "Sade"]
+
+// It has an actor, a role and a scene of each name, in an order that the seed chooses.
+fn play_of_namesakes(seed: u32) -> Play {
+  var rng = random.new(seed), shuffled = copy names, play = Play { title: "Namesakes" }
+  rng.shuffle(edit shuffled)
+  for name in shuffled {
+    role = Role {
+      name,
+      minutes_to_dress: 0,
+      minutes_to_undress: 0,
+      known_by: [],
+      usual_actor: none,
+    }
+
+    edits.save_actor(edit play, none, name, [])
+    edits.save_role(edit play, none, role, [])
+    edits.save_scene(edit play, none, name, 5, [])
+  }
+
+  play
+}
+
+table Field | part: Str | button: Str    | label: Str {
+  parts     | "company" | "Add an actor" | "Parts that they know"
+  knowers   | "roles"   | "Add a role"   | "Also known by"
+  scenes    | "roles"   | "Add a role"   | "On stage in"
+  on_stage  | "scenes"  | "Add a scene"  | "Roles on stage"
+}
+
+// Opens a new item's form, and fills in all but this field.
+fn open_form(field: Field, seed: u32) -> BrowserTab {
+  tab = open_play("/play?part={field.part}", play_of_namesakes(seed), [])
+  tab.click(field.button)
+  if field == :on_stage {
+    tab.type("Title", "New")
+    tab.type("Running time in minutes", "5")
+  } else {
+    tab.type("Name", "New")
+  }
+
+  tab
+}
+
+// The names that the new item was saved with.
+fn saved_names(tab: BrowserTab, field: Field) -> List<Text> {
+  play = saved_tour(tab).play
+  (actor, role) = (ActorId(names.size + 1), RoleId(names.size + 1))
+  match field {
+    :parts => play.roles.values().filter(it => it.known_by.has(actor)).map(it => it.name)
+    :knowers => play.roles[role].known_by.map(id => play.actor_name(id))
+    :scenes => play.scenes.filter(scene => scene.roles.has(role)).map(scene => scene.title)
+    :on_stage => play.scenes[names.size].roles.map(id => play.role_name(id))
+  }
+}
+
+// A phone's keyboard may change a name's case, or put a space after it.
+fn as_typed(name: Str, seed: u32) -> Text {
+  if seed % 2 == 0 { name } else { "{name.lower_ascii()} " }
+}
+
+test "a form is given the name that was typed in full, and no other" {
+  (field, name, seed) = (each(Field.all), each(names), u32(each(0..4)))
+  tab = open_form(field, seed)
+  pick(tab, field.label, as_typed(name, seed))
+  tab.click("Save")
+  expect saved_names(tab, field) == [name]
+}
+
+test "the stage centers the name that was typed in full" (seed: u32) {
+  tab = open_play("/", play_of_namesakes(seed), [])
+  for name in names {
+    find(tab, as_typed(name, seed))
+    expect centered(tab) == name
+  }
+}
