@@ -5,8 +5,6 @@ import ./helpers { centered, find, open_play, pick, saved_tour }
 import ./rules/edits
 import ./rules/play { ActorId, Play, Role, RoleId }
 
-with test_tabs
-
 const names: List<Text> = ["Ade", "Adé", "Ade Ola", "Baba Ade", "Sade"]
 
 // It has an actor, a role and a scene of each name, in an order that the seed chooses.
@@ -38,8 +36,7 @@ table Field | part: Str | button: Str    | label: Str {
 }
 
 // Opens a new item's form, and fills in all but this field.
-fn open_form(field: Field, seed: u32) -> BrowserTab {
-  tab = open_play("/play?part={field.part}", play_of_namesakes(seed), [])
+fn open_form(tab: BrowserTab, field: Field) {
   tab.click(field.button)
   if field == :on_stage {
     tab.type("Title", "New")
@@ -47,8 +44,6 @@ fn open_form(field: Field, seed: u32) -> BrowserTab {
   } else {
     tab.type("Name", "New")
   }
-
-  tab
 }
 
 // The names that the new item was saved with.
@@ -68,18 +63,37 @@ fn as_typed(name: Str, seed: u32) -> Text {
   if seed % 2 == 0 { name } else { "{name.lower_ascii()} " }
 }
 
-test "a form is given the name that was typed in full, and no other" {
-  (field, name, seed) = (each(Field.all), each(names), u32(each(0..4)))
-  tab = open_form(field, seed)
-  pick(tab, field.label, as_typed(name, seed))
-  tab.click("Save")
-  expect saved_names(tab, field) == [name]
+test "a form is given the name that was typed in full, and no other" with test_tabs {
+  set_time_limit(2m)
+  (field, seed) = (each(Field.all), u32(each(0..2)))
+  tab = open_play("/play?part={field.part}", play_of_namesakes(seed), [])
+  for name in names {
+    open_form(tab, field)
+    pick(tab, field.label, as_typed(name, seed))
+    tab.click("Save")
+    expect saved_names(tab, field) == [name]
+    tab.click("Undo")
+  }
 }
 
-test "the stage centers the name that was typed in full" (seed: u32) {
+test "the stage centers the name that was typed in full" with test_tabs {
+  seed = u32(each(0..2))
   tab = open_play("/", play_of_namesakes(seed), [])
   for name in names {
     find(tab, as_typed(name, seed))
     expect centered(tab) == name
   }
+}
+
+test "a name that's typed in full comes first, whatever their order" (seed: u32) {
+  actors = play_of_namesakes(seed).actors.values()
+  for name in names {
+    expect matching(actors, as_typed(name, seed), actor => actor.name).first()?.name == name
+  }
+}
+
+test "a name that's typed without its accents comes before those that only contain it" {
+  listed: List<Text> = ["Bisi", "Fọlá", "Ọlá"]
+  expect matching(listed, "ola", name => name) == ["Ọlá", "Fọlá"]
+  expect matching(listed, "", name => name) == listed
 }

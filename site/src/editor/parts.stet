@@ -1,10 +1,10 @@
 // The pieces that the editor's lists and forms share.
 import icons { Icon }
-import text_search
 import widgets/combobox { Option }
 import widgets/dialog
 import widgets/toasts
 import ../book
+import ../names
 
 pub view ListHead(summary: Str, add_label: Str, on.add) {
   <header class="list-head">
@@ -66,7 +66,7 @@ pub view Picker(label: Str, items: List<Item>, chosen: List<Int>, on.change: Lis
       placeholder="Type or choose"
       no_options="Nothing else matches."
       chosen={options(chosen.filter_map(id => items.first_where(item => item.id == id)))}
-      options={options(items.filter(item => text_search.contains(item.name, @typed)))}
+      options={options(names.matching(items, @typed, item => item.name))}
       on.search={@typed = value}
       on.change={on.change(value.filter_map(option => option.value.to_int()))}
     />

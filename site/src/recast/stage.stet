@@ -1,8 +1,8 @@
 // The browser of roles, actors and scenes.
 import icons { Icon }
-import text_search
 import widgets/combobox
 import ../book
+import ../names
 import ./center { Subject }
 import ./finale { Finale }
 import ./subjects { ActorOrbit, RoleOrbit, SceneOrbit }
@@ -56,7 +56,7 @@ fn named_like(typed: Str) -> List<Found> {
     kind: "scene",
   })
 
-  (roles + actors + scenes).filter(found => text_search.contains(found.name, typed))
+  names.matching(roles + actors + scenes, typed, found => found.name)
 }
 
 view Finder() {
