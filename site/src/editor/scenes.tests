@@ -63,3 +63,18 @@ test "a scene can be moved" {
   tab.reload()
   expect tab.texts(css(".about b"))[..3] == ["The Palace", "Prologue", "The Gong"]
 }
+
+test "a role that's typed but not chosen isn't left out of the scene unasked" {
+  tab = open_tab("/play")
+  tab.click("Add a scene")
+  tab.type("Title", "Bows")
+  tab.type("Running time in minutes", "3")
+  tab.type("Roles on stage", "Goat")
+  tab.click("Save")
+  expect tab.count(css(".scene-row")) == 12 and tab.value("Roles on stage") == "Goat"
+
+  tab.click("Roles on stage")
+  tab.click(role(:option, "Goat"))
+  tab.click("Save")
+  expect tab.texts(css(".about small")).last() == "Goat"
+}
