@@ -76,6 +76,38 @@ test "a form is given the name that was typed in full, and no other" with test_t
   }
 }
 
+type Ending = save | tab_and_save | enter_twice
+
+test "no form is saved without a name that was typed in it" with test_tabs {
+  set_time_limit(2m)
+  (field, ending) = (each(Field.all), each(Ending.all))
+  tab = open_play("/play?part={field.part}", play_of_namesakes(0), [])
+  for typed in ["Sade", "Baba", "Nobody"] {
+    open_form(tab, field)
+    tab.type(field.label, typed)
+    if ending == :tab_and_save { tab.press("tab") }
+    if ending == :enter_twice {
+      tab.press("enter")
+      if tab.is_visible("Save") { tab.press("enter") }
+    } else {
+      tab.click("Save")
+    }
+
+    if tab.is_visible("Save") {
+      // What was typed is still there to put right, and the form saves once it's cleared.
+      expect tab.value(field.label) == typed and tab.is_disabled("Undo")
+      tab.type(field.label, " ")
+      tab.press("escape")
+      tab.click("Save")
+      expect saved_names(tab, field).is_empty()
+    } else {
+      expect saved_names(tab, field).any(name => name.contains(typed))
+    }
+
+    tab.click("Undo")
+  }
+}
+
 test "the stage centers the name that was typed in full" with test_tabs {
   seed = u32(each(0..2))
   tab = open_play("/", play_of_namesakes(seed), [])
