@@ -56,6 +56,7 @@ pub fn role_items() -> List<Item> {
   book.play.roles.map((id, role) => Item { id: Int(id), name: role.name })
 }
 
+// The pattern stops a form from being saved while a name has been typed here but not chosen.
 pub view Picker(label: Str, items: List<Item>, chosen: List<Int>, on.change: List<Int>) {
   var typed = ""
 
@@ -65,6 +66,8 @@ pub view Picker(label: Str, items: List<Item>, chosen: List<Int>, on.change: Lis
       aria-label={label}
       placeholder="Type or choose"
       no_options="Nothing else matches."
+      pattern=" *"
+      title="Choose a name from the list, or clear this field."
       chosen={options(chosen.filter_map(id => items.first_where(item => item.id == id)))}
       options={options(names.matching(items, @typed, item => item.name))}
       on.search={@typed = value}
