@@ -30,7 +30,7 @@ pub fn open_play(address: Str, play: Play, absent: [ActorId]) -> BrowserTab {
   for id in 2..=4 { edits.remove_date(edit tour, DateId(id)) }
   tour.dates[DateId(1)].absent = absent
   tab = open_tab("/play")
-  tab.store(:local, "production", saving.write(tour))
+  save_elsewhere(tab, tour)
   tab.visit(address)
   tab
 }
@@ -39,4 +39,9 @@ pub fn open_play(address: Str, play: Play, absent: [ActorId]) -> BrowserTab {
 pub fn saved_tour(tab: BrowserTab) -> Production {
   text = tab.stored(:local, "production") else return goat_tour()
   saving.parse(text) else panic("the page saves only what it can read")
+}
+
+// Saves a production, as another tab would.
+pub fn save_elsewhere(tab: BrowserTab, tour: Production) {
+  tab.store(:local, "production", saving.write(tour))
 }

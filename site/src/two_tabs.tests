@@ -1,6 +1,11 @@
 // Nothing that's done in one tab may erase what was saved in another, unseen.
-import test_tabs { open_tab }
-import ./helpers { pick, row_of }
+import test_tabs { BrowserTab, open_tab, role }
+import ./helpers { pick, row_of, save_elsewhere, saved_tour }
+import ./rules/chain { Choice }
+import ./rules/edits
+import ./rules/play { Play, SceneId }
+import ./rules/production { DateId, Production }
+import ./rules/sample { Member, Part, goat_tour }
 
 with test_tabs
 
@@ -24,4 +29,93 @@ test "a form for an actor who has left doesn't replace their successor" {
   second.click("Save")
   first.press_in("Name", "enter")
   expect row_of(second, "Ime") == ["Ime", "Nothing", "Nothing", "4 moves"]
+}
+
+const chidi = Member.chidi.id()
+const crier = Part.crier.id()
+const gong = 2
+const zaria = DateId(4)
+
+table Form | part: Str | opener: Str       | field: Str {
+  scene    | "scenes"  | "Edit The Gong"   | "Title"
+  role     | "roles"   | "Edit Town Crier" | "Name"
+  actor    | "company" | "Edit Chidi"      | "Name"
+  date     | "tour"    | "Edit Zaria"      | "Place"
+  title    | "tour"    | "Rename the play" | "Title"
+}
+
+fn open_form(form: Form) -> BrowserTab {
+  tab = open_tab("/play?part={form.part}")
+  if form == :title { tab.click("More") }
+  tab.click(form.opener)
+  tab.type(form.field, "Renamed")
+  tab
+}
+
+fn renamed(take tour: Production, form: Form) -> Production {
+  match form {
+    :scene => tour.play.scenes[gong].title = "Renamed"
+    :role => tour.play.roles[crier].name = "Renamed"
+    :actor => tour.play.actors[chidi].name = "Renamed"
+    :date => tour.dates[zaria].place = "Renamed"
+    :title => tour.play.title = "Renamed"
+  }
+
+  tour
+}
+
+// What another tab may do, and which of those forms would then be out of date.
+table Edit       | outdates: List<Form> {
+  lengthen_scene | [:scene]
+  empty_scene    | [:scene, :role]
+  remove_scene   | [:scene, :role]
+  slow_costume   | [:role]
+  remove_role    | [:scene, :role, :actor]
+  teach_role     | [:role]
+  teach_actor    | [:actor]
+  rename_actor   | [:actor]
+  replace_actor  | [:role, :actor]
+  delay_curtain  | [:date]
+  remove_date    | [:date]
+  recast_date    | []
+  rename_play    | [:title]
+}
+
+fn edited(change: Edit) -> Production {
+  var tour = goat_tour()
+  match change {
+    :lengthen_scene => tour.play.scenes[gong].minutes = 8
+    :empty_scene => tour.play.scenes[gong].roles = []
+    :remove_scene => _ = tour.play.scenes.remove(gong)
+    :slow_costume => tour.play.roles[crier].minutes_to_undress = 9
+    :remove_role => _ = tour.play.roles.swap_remove(crier)
+    :teach_role => tour.play.roles[crier].known_by.push(Member.bisi.id())
+    :teach_actor => tour.play.roles[Part.tapper.id()].known_by.push(chidi)
+    :rename_actor => tour.play.actors[chidi].name = "Chidiebere"
+    :replace_actor => edits.save_actor(edit tour.play, chidi, "Ime", [])
+    :delay_curtain => tour.dates[zaria].curtain.hour = 20
+    :remove_date => edits.remove_date(edit tour, zaria)
+    :recast_date => {
+      tour.dates[zaria].absent = [Member.tunde.id()]
+      tour.dates[zaria].choices = [Choice { role: Part.driver.id(), actor: chidi }]
+    }
+    :rename_play => tour.play.title = "The Goat"
+  }
+
+  edits.tidy(edit tour)
+  tour
+}
+
+test "a form adds its change to another tab's, or else says that it's out of date" {
+  set_time_limit(2m)
+  (form, change) = (each(Form.all), each(Edit.all))
+  tab = open_form(form)
+  save_elsewhere(tab, edited(change))
+  tab.press_in(form.field, "enter")
+  if change.outdates.has(form) {
+    expect saved_tour(tab) == edited(change)
+    expect tab.has_text(role(:alert), "another tab") and tab.value(form.field) == "Renamed"
+  } else {
+    expect saved_tour(tab) == renamed(edited(change), form)
+  }
 }
