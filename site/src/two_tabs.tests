@@ -107,7 +107,6 @@ fn edited(change: Edit) -> Production {
 }
 
 test "a form adds its change to another tab's, or else says that it's out of date" {
-  set_time_limit(2m)
   (form, change) = (each(Form.all), each(Edit.all))
   tab = open_form(form)
   save_elsewhere(tab, edited(change))

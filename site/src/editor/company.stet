@@ -109,6 +109,7 @@ view ActorForm(id: ActorId?, on.close) {
 
   <FormDialog
     title={if id is none { "New actor" } else { "Edit actor" }}
+    saved={id.map(actor => (book.play.actors.get(actor)?.name, known_by(actor)))}
     problem={@problem}
     on.save={save()}
     on.close={on.close()}

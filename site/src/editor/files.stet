@@ -99,7 +99,13 @@ view TitleForm(on.close) {
     }
   }
 
-  <FormDialog title="Rename the play" problem={@problem} on.save={save()} on.close={on.close()}>
+  <FormDialog
+    title="Rename the play"
+    saved={book.play.title}
+    problem={@problem}
+    on.save={save()}
+    on.close={on.close()}
+  >
     <label>"Title" <input autofocus value={edit @title}/></label>
   </FormDialog>
 }

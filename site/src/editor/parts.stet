@@ -34,16 +34,35 @@ pub view RowButtons(name: Str, can_remove: Bool = true, on.edit, on.remove) {
   </span>
 }
 
+// `saved` is all that the form would overwrite, as it's saved now. If that changes while the form
+// is open, the form can't be saved, since it would put the old values back.
+//
 // A stray click outside doesn't close this, since that would lose a half-filled form.
-pub view FormDialog(title: Str, problem: Str?, on.save, on.close, children: view()) {
+pub view FormDialog<T: Copy + Equal + Owned>(
+  title: Str,
+  saved: T,
+  problem: Str?,
+  on.save,
+  on.close,
+  children: view(),
+) {
+  var opened_with = saved
+  live is_out_of_date = saved != @opened_with
+
   <dialog.AlertDialog class="form-dialog" aria-label={title} on.close={on.close()}>
     <form on.submit={on.save()}>
       <h2>{title}</h2>
       children()
-      if problem is some(message) { <p class="alert danger" role="alert">{message}</p> }
+      if @is_out_of_date {
+        <p class="alert warning" role="alert">
+          "This has been changed in another tab. Cancel, and open it again to see how it stands."
+        </p>
+      } else if problem is some(message) {
+        <p class="alert danger" role="alert">{message}</p>
+      }
       <footer>
         <button type="button" on.click={on.close()}>"Cancel"</button>
-        <button class="primary">"Save"</button>
+        <button class="primary" disabled={@is_out_of_date}>"Save"</button>
       </footer>
     </form>
   </dialog.AlertDialog>

@@ -85,15 +85,17 @@ fn role_or_blank(id: RoleId?) -> Role {
   Role { name: "", minutes_to_dress: 3, minutes_to_undress: 2, known_by: [], usual_actor: none }
 }
 
+fn scenes_with(id: RoleId?) -> List<Int> {
+  book.play.scenes.filter(scene => scene.roles.any(role => id == role)).map(scene => Int(scene.id))
+}
+
 view RoleForm(id: RoleId?, on.close) {
   var name = role_or_blank(id).name
   var dress: ChangeMinutes? = role_or_blank(id).minutes_to_dress
   var undress: ChangeMinutes? = role_or_blank(id).minutes_to_undress
   var usual: Int? = role_or_blank(id).usual_actor.map(actor => Int(actor))
   var known_by = role_or_blank(id).known_by.map(actor => Int(actor))
-  var scenes = book.play.scenes
-    .filter(scene => scene.roles.any(role => id == role))
-    .map(scene => Int(scene.id))
+  var scenes = scenes_with(id)
   var problem: Text? = none
 
   live actors = book.play.actors.map((key, actor) => Item { id: Int(key), name: actor.name })
@@ -124,6 +126,7 @@ view RoleForm(id: RoleId?, on.close) {
 
   <FormDialog
     title={if id is none { "New role" } else { "Edit role" }}
+    saved={(role_or_blank(id), scenes_with(id))}
     problem={@problem}
     on.save={save()}
     on.close={on.close()}

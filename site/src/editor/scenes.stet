@@ -79,6 +79,7 @@ view SceneForm(scene: Scene?, on.close) {
 
   <FormDialog
     title={if scene is none { "New scene" } else { "Edit scene" }}
+    saved={book.play.scenes.first_where(other => scene?.id == other.id)}
     problem={@problem}
     on.save={save()}
     on.close={on.close()}

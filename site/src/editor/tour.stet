@@ -70,6 +70,9 @@ view DateForm(id: DateId?, on.close) {
 
   <FormDialog
     title={if id is none { "New date" } else { "Edit date" }}
+    saved={id.map(
+      key => book.production.dates.get(key).map(date => (date.place, date.day, date.curtain))
+    )}
     problem={@problem}
     on.save={save()}
     on.close={on.close()}
