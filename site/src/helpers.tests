@@ -41,7 +41,7 @@ pub fn saved_tour(tab: BrowserTab) -> Production {
   saving.parse(text) else panic("the page saves only what it can read")
 }
 
-// Saves a production, as another tab would.
-pub fn save_elsewhere(tab: BrowserTab, tour: Production) {
-  tab.store(:local, "production", saving.write(tour))
+// Saves a production, as another tab would. A tab that the browser has frozen doesn't hear of it.
+pub fn save_elsewhere(tab: BrowserTab, tour: Production, is_heard: Bool = true) {
+  tab.store(:local, "production", saving.write(tour), is_heard: is_heard)
 }

@@ -118,3 +118,23 @@ test "a form adds its change to another tab's, or else says that it's out of dat
     expect saved_tour(tab) == renamed(edited(change), form)
   }
 }
+
+test "Undo in a tab that was frozen doesn't erase a scene that was entered meanwhile" {
+  tab = open_tab("/")
+  tab.click("Choose Ibrahim")
+  var theirs = saved_tour(tab)
+  edits.save_scene(edit theirs.play, none, "Bows", 3, [])
+  save_elsewhere(tab, theirs, is_heard: false)
+  tab.click("Undo")
+  expect saved_tour(tab).play.scenes.last()?.title == "Bows"
+}
+
+test "a move in a tab that was frozen doesn't erase one that was made meanwhile" {
+  tab = open_tab("/")
+  var theirs = goat_tour()
+  move = Choice { role: Part.driver.id(), actor: chidi }
+  theirs.dates[DateId(1)].choices = [move]
+  save_elsewhere(tab, theirs, is_heard: false)
+  tab.click("Choose Ibrahim")
+  expect saved_tour(tab).dates[DateId(1)].choices.has(move)
+}
