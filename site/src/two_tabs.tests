@@ -1,5 +1,5 @@
 // Nothing that's done in one tab may erase what was saved in another, unseen.
-import test_tabs { BrowserTab, open_tab, role }
+import test_tabs { BrowserTab, css, open_tab, role }
 import ./helpers { pick, row_of, save_elsewhere, saved_tour }
 import ./rules/chain { Choice }
 import ./rules/edits
@@ -137,4 +137,57 @@ test "a move in a tab that was frozen doesn't erase one that was made meanwhile"
   save_elsewhere(tab, theirs, is_heard: false)
   tab.click("Choose Ibrahim")
   expect saved_tour(tab).dates[DateId(1)].choices.has(move)
+}
+
+// Every way to change what's saved.
+table Press    | address: Str         | before: List<Text>             | button: Str {
+  choose       | "/"                  | []                             | "Choose Ngozi"
+  take_back    | "/"                  | []                             | "Take back move 1"
+  start_over   | "/"                  | []                             | "Start over"
+  finish       | "/"                  | []                             | "Finish it for me"
+  miss_bus     | "/"                  | []                             | "Bisi is on the bus"
+  undo         | "/"                  | ["Bisi is on the bus"]         | "Undo"
+  redo         | "/"                  | ["Bisi is on the bus", "Undo"] | "Redo"
+  remove_scene | "/play"              | []                             | "Remove The Gong"
+  remove_role  | "/play?part=roles"   | []                             | "Remove Town Crier"
+  remove_actor | "/play?part=company" | []                             | "Remove Chidi"
+  remove_date  | "/play?part=tour"    | []                             | "Remove Zaria"
+  save_scene   | "/play"              | ["Edit The Gong"]              | "Save"
+  save_role    | "/play?part=roles"   | ["Edit Town Crier"]            | "Save"
+  save_actor   | "/play?part=company" | ["Edit Chidi"]                 | "Save"
+  save_date    | "/play?part=tour"    | ["Edit Zaria"]                 | "Save"
+  save_title   | "/play"              | ["More", "Rename the play"]    | "Save"
+  replace_play | "/play"              | ["More", "Load the sample"]    | "Replace"
+}
+
+// It has the sample's ids, but each names something else, so any change to it would be a blind one.
+fn another_tour() -> Production {
+  var tour = goat_tour()
+  tour.play.title = "Another Play"
+  for edit scene in tour.play.scenes { scene.title = "Scene {Int(scene.id)}" }
+  for id, edit part in tour.play.roles { part.name = "Role {Int(id)}" }
+  for id, edit actor in tour.play.actors { actor.name = "Actor {Int(id)}" }
+  for id, edit date in tour.dates {
+    date.place = "Place {Int(id)}"
+    date.choices = [Choice { role: Part.driver.id(), actor: chidi }]
+  }
+
+  tour
+}
+
+test "no press changes a production that its tab hasn't shown" {
+  press = each(Press.all)
+  tab = open_tab("/")
+  tab.click("Choose Ibrahim")
+  tab.visit(press.address)
+  for button in press.before { tab.click(button) }
+  save_elsewhere(tab, another_tour(), is_heard: false)
+  tab.click(press.button)
+  expect saved_tour(tab) == another_tour()
+
+  // The tab catches up and says why nothing was done. A form keeps what's in it.
+  expect tab.has_text(css("main"), "Another Play") and tab.is_disabled("Undo")
+  expect tab.has_text(css("body"), "Another tab has changed the play")
+  expect not tab.has_text(css("body"), "Undo brings it back")
+  expect tab.is_visible("Save") == (press.button == "Save")
 }
