@@ -1,6 +1,7 @@
 // The prompt book: the saved production, and the tour date that's open.
 import storage
 import extra/undo
+import widgets/toasts
 import ./rules/chain { Choice }
 import ./rules/edits
 import ./rules/play { ActorId, Play }
@@ -36,8 +37,21 @@ pub live can_redo = @history.can_redo()
 
 pub fn open_date(id: DateId) { @opened.set(Int(id)) }
 
-pub fn change(make_change: pure fn(edit Production)) {
+// A tab that was frozen may have missed another's saves, and a press that's meant for the old
+// production could erase them. If so, this shows the new one, says so, and returns false.
+pub fn check_is_current() -> Bool {
+  shown = copy @production
   @store.read_again()
+  if @production == shown { return true }
+  toasts.show(
+    "Another tab has changed the play, so that wasn’t done. This one has now caught up.",
+    kind: :warning,
+  )
+  false
+}
+
+pub fn change(make_change: pure fn(edit Production)) {
+  if not check_is_current() { return }
   before = snapshot()
   @store.change(it => {
     make_change(edit it)
@@ -60,11 +74,13 @@ pub fn set_absent(actor: ActorId, is_absent: Bool) {
 pub fn set_choices(choices: List<Choice>) { change_date(date => date.choices = copy choices) }
 
 pub fn undo_change() {
+  if not check_is_current() { return }
   var state = snapshot()
   if @history.undo(edit state) { restore(state) }
 }
 
 pub fn redo_change() {
+  if not check_is_current() { return }
   var state = snapshot()
   if @history.redo(edit state) { restore(state) }
 }

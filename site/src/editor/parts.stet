@@ -15,6 +15,7 @@ pub view ListHead(summary: Str, add_label: Str, on.add) {
 
 pub view RowButtons(name: Str, can_remove: Bool = true, on.edit, on.remove) {
   fn remove() {
+    if not book.check_is_current() { return }
     toasts.show("Removed {name}. Undo brings it back.")
     on.remove()
   }
@@ -50,7 +51,7 @@ pub view FormDialog<T: Copy + Equal + Owned>(
   live is_out_of_date = saved != @opened_with
 
   <dialog.AlertDialog class="form-dialog" aria-label={title} on.close={on.close()}>
-    <form on.submit={on.save()}>
+    <form on.submit={if book.check_is_current() { on.save() }}>
       <h2>{title}</h2>
       children()
       if @is_out_of_date {
