@@ -68,7 +68,7 @@ view Layout(children: view()) {
     <main>
       if book.is_unreadable {
         <p class="alert warning" role="alert">
-          "The play that was saved here couldn’t be read, so this is the sample."
+          "The play that was saved here couldn’t be read, so this is {if book.has_earlier_copy { "an older copy" } else { "the sample" }}."
         </p>
       }
       children()

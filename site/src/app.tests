@@ -39,7 +39,7 @@ test "an unknown address leads back to the stage" {
 
 test "a play that's too tangled to search still draws, and says so" {
   tab = open_tab("/play")
-  tab.store(:local, "production", saving.write(Production {
+  tab.store(:unsent, "production", saving.write(Production {
     ..goat_tour(),
     play: crowded_play(15, 3),
   }))

@@ -14,11 +14,16 @@ data Snapshot { production: Production, date_id: DateId }
 
 var history = undo.History<Snapshot>.new(max_steps: 200)
 
-// Undo would erase what another tab has saved, so the history ends there.
+// Earlier builds saved here. This one only reads it, and only until its own first save.
+live earlier = storage.slot("production", sample.goat_tour(), from_text: saving.parse)
+
+// Only the area :unsent outlasts a killed browser. Undo would erase what another tab has saved, so
+// the history ends there.
 live store = storage.slot(
   "production",
-  sample.goat_tour(),
+  @earlier.value,
   from_text: saving.parse,
+  area: :unsent,
   on.outside_change: @history.clear(),
 )
 
@@ -31,7 +36,8 @@ pub live date_ids = @production.dates_in_order()
 pub live date_id = @date_ids.first_where(id => Int(id) == @opened.value) else @date_ids[0]
 pub live date = @production.dates[@date_id]
 pub live chain = @date.chain(@play)
-pub live is_unreadable = @store.is_unreadable
+pub live is_unreadable = @store.is_unreadable or (@store.found is none and @earlier.is_unreadable)
+pub live has_earlier_copy = @earlier.found is not none
 pub live can_undo = @history.can_undo()
 pub live can_redo = @history.can_redo()
 

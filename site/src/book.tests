@@ -1,5 +1,5 @@
-import test_tabs { css, open_tab }
-import ./helpers { cover_for_tunde }
+import test_tabs { css, open_blank_tab, open_tab }
+import ./helpers { cover_for_tunde, saved_tour }
 
 with test_tabs
 
@@ -10,4 +10,42 @@ test "a chain is saved where a killed browser can't lose it" {
   cover_for_tunde(tab)
   saved = saving.parse(tab.stored(:unsent, "production") else "")
   expect saved.map(tour => tour.dates[DateId(1)].choices.size) == 4
+}
+
+const earlier_save = `{"play":{"title":"Tortoise","actors":[[1,{"name":"Ada"}],[2,{"name":"Obi"}]],`
+  + `"roles":[[1,{"name":"Drummer","minutes_to_dress":3,"minutes_to_undress":2,"known_by":[1,2],`
+  + `"usual_actor":1}]],"scenes":[{"id":1,"title":"Feast","minutes":9,"roles":[1]}]},`
+  + `"dates":[[1,{"place":"Jos","day":"2027-02-12","curtain":"19:00:00","absent":[1],"choices":[]}]]}`
+
+test "a play that an earlier build saved is opened, and the next change keeps it" {
+  tab = open_blank_tab()
+  tab.store(:local, "production", earlier_save)
+  tab.visit("/")
+  expect tab.texts(css("h1")) == ["Ada missed the bus to Jos."]
+  tab.click("Choose Obi")
+  tab.reload()
+  expect tab.is_visible("The show goes on.") and saved_tour(tab).play.title == "Tortoise"
+
+  tab.store(:unsent, "production", "oops")
+  expect tab.texts(css(".alert"))
+    == ["The play that was saved here couldn’t be read, so this is an older copy."]
+}
+
+test "an earlier build's damaged save is reported only until there's a good one" {
+  tab = open_tab("/")
+  tab.store(:local, "production", "oops")
+  expect tab.count(css(".alert")) == 1
+  tab.click("Choose Ibrahim")
+  expect tab.count(css(".alert")) == 0 and tab.stored(:local, "production") == "oops"
+}
+
+test "a chain goes on while the storage is full, and is saved once there's room" {
+  tab = open_tab("/")
+  tab.click("Choose Ibrahim")
+  tab.set_storage_full(true)
+  for name in ["Ngozi", "Bisi"] { tab.click("Choose {name}") }
+  tab.set_storage_full(false)
+  tab.click("Choose Chidi")
+  tab.reload()
+  expect tab.is_visible("The show goes on.")
 }

@@ -37,11 +37,11 @@ pub fn open_play(address: Str, play: Play, absent: [ActorId]) -> BrowserTab {
 
 // What the next visit would open.
 pub fn saved_tour(tab: BrowserTab) -> Production {
-  text = tab.stored(:local, "production") else return goat_tour()
+  text = tab.stored(:unsent, "production") else return goat_tour()
   saving.parse(text) else panic("the page saves only what it can read")
 }
 
 // Saves a production, as another tab would. A tab that the browser has frozen doesn't hear of it.
 pub fn save_elsewhere(tab: BrowserTab, tour: Production, is_heard: Bool = true) {
-  tab.store(:local, "production", saving.write(tour), is_heard: is_heard)
+  tab.store(:unsent, "production", saving.write(tour), is_heard: is_heard)
 }

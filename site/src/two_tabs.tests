@@ -44,12 +44,10 @@ table Form | part: Str | opener: Str       | field: Str {
   title    | "tour"    | "Rename the play" | "Title"
 }
 
-fn open_form(form: Form) -> BrowserTab {
-  tab = open_tab("/play?part={form.part}")
+fn open_form(tab: BrowserTab, form: Form) {
   if form == :title { tab.click("More") }
   tab.click(form.opener)
   tab.type(form.field, "Renamed")
-  tab
 }
 
 fn renamed(take tour: Production, form: Form) -> Production {
@@ -107,15 +105,21 @@ fn edited(change: Edit) -> Production {
 }
 
 test "a form adds its change to another tab's, or else says that it's out of date" {
-  (form, change) = (each(Form.all), each(Edit.all))
-  tab = open_form(form)
-  save_elsewhere(tab, edited(change))
-  tab.press_in(form.field, "enter")
-  if change.outdates.has(form) {
-    expect saved_tour(tab) == edited(change)
-    expect tab.has_text(role(:alert), "another tab") and tab.value(form.field) == "Renamed"
-  } else {
-    expect saved_tour(tab) == renamed(edited(change), form)
+  set_time_limit(3m)
+  form = each(Form.all)
+  tab = open_tab("/play?part={form.part}")
+  for change in Edit.all {
+    save_elsewhere(tab, goat_tour())
+    open_form(tab, form)
+    save_elsewhere(tab, edited(change))
+    tab.press_in(form.field, "enter")
+    if change.outdates.has(form) {
+      expect saved_tour(tab) == edited(change)
+      expect tab.has_text(role(:alert), "another tab") and tab.value(form.field) == "Renamed"
+      tab.click("Cancel")
+    } else {
+      expect saved_tour(tab) == renamed(edited(change), form)
+    }
   }
 }
 

@@ -72,7 +72,7 @@ test "a file that isn't a play changes nothing" {
 
 test "damaged storage is reported" {
   tab = open_tab("/")
-  tab.store(:local, "production", "oops")
+  tab.store(each(:local, :unsent), "production", "oops")
   tab.reload()
   expect tab.is_visible("The play that was saved here couldn’t be read, so this is the sample.")
 }
