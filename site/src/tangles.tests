@@ -1,7 +1,9 @@
 // What the page says when a search stops early. It may be unsure, but it mustn't be wrong.
 import test_tabs { css }
 import ./helpers { open_play, row_of }
-import ./rules/examples { play_with_hidden_way_out, play_with_long_way_out }
+import ./rules/examples {
+  play_with_hidden_way_out, play_with_long_way_out, play_with_missed_shortcut,
+}
 import ./rules/play { ActorId }
 
 with test_tabs
@@ -51,4 +53,10 @@ test "the company marks a count that may not be the fewest" {
   tab = open_play("/play?part=company", play_with_long_way_out(), [])
   expect row_of(tab, "Actor 0").last() == "At most 7 moves"
   expect row_of(tab, "Spare").last() == "6 moves"
+}
+
+test "the forecast doesn't pass off seven moves as the answer when three would do" {
+  tab = open_play("/", play_with_missed_shortcut(), [ActorId(0)])
+  expect tab.texts(css(".mark")).first() == "Then 2 more moves"
+  expect tab.texts(css(".forecast p")) == ["It can be finished in at most 7 moves."]
 }

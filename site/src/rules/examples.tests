@@ -93,3 +93,15 @@ pub fn play_with_long_way_out() -> Play {
   play.actors = Map.of(order, id => (id, play.actors[id]))
   play
 }
+
+// The same, but Shortcut can take Role 0 and leave two roles to Helper, for three moves in all. The
+// search stops before it comes to that.
+pub fn play_with_missed_shortcut() -> Play {
+  var play = play_with_long_way_out()
+  shortcut = add_actor(edit play, "Shortcut", [RoleId(0)])
+  (early, late) = (add_walk_on(edit play, "Early", shortcut), add_walk_on(edit play, "Late", shortcut))
+  _ = play.scenes[0].roles.pop()
+  play.scenes[2].roles.push(late)
+  _ = add_actor(edit play, "Helper", [early, late])
+  play
+}
