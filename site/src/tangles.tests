@@ -1,10 +1,11 @@
 // What the page says when a search stops early. It may be unsure, but it mustn't be wrong.
 import test_tabs { css }
 import ./helpers { open_play, row_of }
+import ./rules/edits
 import ./rules/examples {
   play_with_hidden_way_out, play_with_long_way_out, play_with_missed_shortcut,
 }
-import ./rules/play { ActorId }
+import ./rules/play { ActorId, Role }
 
 with test_tabs
 
@@ -59,4 +60,37 @@ test "the forecast doesn't pass off seven moves as the answer when three would d
   tab = open_play("/", play_with_missed_shortcut(), [ActorId(0)])
   expect tab.texts(css(".mark")).first() == "Then 2 more moves"
   expect tab.texts(css(".forecast p")) == ["It can be finished in at most 7 moves."]
+}
+
+type Count = forecast | cost_of_absence | lesson
+
+// The offers aren't here, since their counts are proved.
+test "a count of moves is the fewest, or else says that it's an upper limit" {
+  count = each(Count.all)
+  var play = play_with_missed_shortcut(), fewest = 3
+  if count == :lesson {
+    // Nobody else knows this, and it takes one more move once someone has learned it.
+    song = Role {
+      name: "Song",
+      minutes_to_dress: 0,
+      minutes_to_undress: 0,
+      known_by: [ActorId(0)],
+      usual_actor: ActorId(0),
+    }
+
+    edits.save_role(edit play, none, song, [])
+    fewest += 1
+  }
+
+  tab = open_play(if count == :cost_of_absence { "/play?part=company" } else { "/" }, play, [
+    ActorId(0),
+  ])
+  lines = if count == :cost_of_absence {
+    row_of(tab, "Actor 0")
+  } else {
+    tab.texts(css(".forecast p"))
+  }
+
+  [said] = lines.filter(line => line.contains(" moves")) else panic("there's one count")
+  expect said.contains("{fewest} moves") or said.lower_ascii().contains("at most")
 }
