@@ -17,7 +17,7 @@ test "an ending that may not be the shortest is marked as an upper limit" {
   expect tab.texts(css(".mark"))
     == ["Then 6 more moves"] + List<Text>.filled(9, "Then at most 7 more moves")
   expect tab.texts(css("li:has([aria-label=Promising]) .actor-name")) == ["Spare"]
-  expect tab.texts(css(".forecast p")) == ["It can be finished in 7 moves."]
+  expect tab.texts(css(".forecast p")) == ["It can be finished in at most 7 moves."]
   tab.click("Finish it for me")
   expect tab.count(css(".takes")) == 7 and tab.is_visible("The show goes on.")
 }

@@ -18,3 +18,8 @@ pub fn progress(chain: Chain) -> Text {
 
   "{chain.cast.empty_roles().size.with_noun("role", "roles")} empty"
 }
+
+// If a search stopped early, the chain that it found may not be the shortest.
+pub fn move_count(moves: Int, is_shortest: Bool) -> Text {
+  "{if is_shortest { "" } else { "at most " }}{moves.with_noun("move", "moves")}"
+}

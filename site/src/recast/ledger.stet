@@ -4,6 +4,7 @@ import ../book
 import ../rules/chain { Choice, Move }
 import ../rules/rescue
 import ../rules/search { look_ahead }
+import ../wording { move_count }
 import ./center
 import ./links { ActorLink, RoleLink }
 
@@ -70,9 +71,9 @@ view Forecast() {
 
   <div class="forecast" class.stuck={@outlook is :dead_end} role="status">
     match @outlook {
-      :finishes(ending, _) => {
+      :finishes(ending, is_shortest) => {
         more = ending.moves.size - book.chain.moves.size
-        <p>"It can be finished in {more.with_noun("move", "moves")}."</p>
+        <p>"It can be finished in {move_count(more, is_shortest)}."</p>
         <button on.click={show_chain(ending.choices())}>
           <Icon name={icons.wand_sparkles}/>"Finish it for me"
         </button>
@@ -93,7 +94,7 @@ view WayOut() {
     <p><b>"No chain can cover this date."</b></p>
     for lesson in rescue.lessons(book.chain) key lesson.role {
       <p>
-        "If {book.play.actor_name(lesson.actor)} learned {book.play.role_name(lesson.role)}, {lesson.moves.with_noun("move", "moves")} would do it."
+        "If {book.play.actor_name(lesson.actor)} learned {book.play.role_name(lesson.role)}, {move_count(lesson.moves, lesson.is_shortest)} would do it."
       </p>
     }
   }

@@ -170,7 +170,7 @@ fn check_lessons(usual: Cast, edit seen: List<Seen>) {
     found = lessons.filter(lesson => lesson.role == role)
     expect found.map(lesson => lesson.moves) == [best].filter_map(it => it)
     for lesson in found {
-      expect fewest_after_lesson(usual, lesson.actor, role) == best
+      expect fewest_after_lesson(usual, lesson.actor, role) == best and lesson.is_shortest
       seen.push(:lesson)
     }
   }

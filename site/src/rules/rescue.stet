@@ -4,8 +4,9 @@ import ./chain { Chain }
 import ./play { ActorId, Play, Role, RoleId }
 import ./search { look_ahead, shared_effort }
 
-// If this actor learned this role, the date could be covered in this many moves.
-pub data Lesson { actor: ActorId, role: RoleId, moves: Int }
+// If this actor learned this role, the date could be covered in this many moves. If the search
+// stopped early, fewer may do.
+pub data Lesson { actor: ActorId, role: RoleId, moves: Int, is_shortest: Bool }
 
 // No full cast keeps the rules and the chain's first `count` moves. With a count of 0, no full cast
 // keeps the rules at all.
@@ -91,6 +92,6 @@ fn try_lesson(cast: Cast, actor: ActorId, role: RoleId, effort: Size) -> Lesson?
   var play = copy cast.play.value
   play.roles[role].known_by.push(actor)
   chain = Chain(Cast.usual(Frozen.of(play), cast.absent))
-  :finishes(ending, _) = look_ahead(chain, effort: effort) else return none
-  Lesson { actor, role, moves: ending.moves.size }
+  :finishes(ending, is_shortest) = look_ahead(chain, effort: effort) else return none
+  Lesson { actor, role, moves: ending.moves.size, is_shortest }
 }

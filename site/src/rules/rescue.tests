@@ -25,7 +25,7 @@ test "no lesson fills an empty bus" { expect lessons(chain_of(Member.all, [])).i
 // These answers are from a separate program. Nobody's learning the Aide would help.
 test "lessons name the best person for each role" {
   expect lessons(chain_of([:ibrahim], [])) == [
-    Lesson { actor: Member.adaeze.id(), role: Part.teacher.id(), moves: 10 },
-    Lesson { actor: Member.chidi.id(), role: Part.tapper.id(), moves: 8 },
+    Lesson { actor: Member.adaeze.id(), role: Part.teacher.id(), moves: 10, is_shortest: true },
+    Lesson { actor: Member.chidi.id(), role: Part.tapper.id(), moves: 8, is_shortest: true },
   ]
 }
