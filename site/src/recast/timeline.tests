@@ -1,4 +1,4 @@
-import test_tabs { BrowserTab, css, open_tab }
+import test_tabs { BrowserTab, css, open_tab, role, wait }
 import ../helpers { centered, cover_for_tunde }
 
 with test_tabs
@@ -52,4 +52,12 @@ test "a cover's drawing has the roles that they've taken in this chain" {
   tab.click("Choose Ibrahim")
   card = ".right li:has([aria-label=Ibrahim])"
   expect tab.count(css("{card} .held")) == 5 and tab.count(css("{card} .clashing")) == 2
+}
+
+test "the keyboard can find out a change's minutes before the chain is finished" {
+  tab = open_tab("/")
+  tab.focus(css("[aria-label='Halima’s night'] [data-tip^=Reporter]"))
+  tab.press("shift+tab")
+  wait(1s)
+  expect tab.texts(role(:tooltip)) == ["The change needs 6 min, and has 32."]
 }
