@@ -61,6 +61,15 @@ test "every screen fits a phone" {
   }
 }
 
+test "whatever has a tooltip can take the keyboard's focus" {
+  tab = open_tab(
+    each("/", "/sheets", "/play", "/play?part=roles", "/play?part=company", "/play?part=tour")
+  )
+  expect tab.count(css("[data-tip]")) > 0
+  expect tab.count(css("[data-tip]:not(button, a[href], [tabindex='0'])")) == 0
+  expect tab.count(css("[data-tip][aria-hidden], [aria-hidden] [data-tip]")) == 0
+}
+
 test "no order of presses breaks the page" {
   set_time_limit(3m)
   address = each("/", "/play", "/play?part=roles")
