@@ -73,6 +73,9 @@ view ActorLane(actor: ActorId) {
         if change_before(book.play.value, track, at) is some(change) {
           <i
             class="change"
+            role="img"
+            aria-label="Change to {book.play.role_name(change.to)}"
+            tabindex="0"
             data-tip="The change needs {change.needs} min, and has {change.has}."
             style.left="{percent(it.starts - change.needs)}%"
             style.width="{percent(change.needs)}%"
@@ -131,7 +134,9 @@ fn joined(track: [Appearance]) -> List<Appearance> {
 pub view Overlay(actor: ActorId, role: RoleId, given_up: [RoleId]) {
   <div
     class="overlay"
-    aria-hidden="true"
+    role="img"
+    aria-label="{book.play.role_name(role)} against {book.play.actor_name(actor)}’s night"
+    tabindex="0"
     data-tip="{book.play.role_name(role)} is above, and {book.play.actor_name(actor)}’s night is below. Red roles clash."
   >
     for it in appearances_of(book.play.value, role) key it.scene {
