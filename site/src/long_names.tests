@@ -1,6 +1,6 @@
 // The sample's names are short, but a real company's may be long, and start alike.
-import test_tabs { css }
-import ./helpers { open_play }
+import test_tabs { BrowserTab, css }
+import ./helpers { find, open_play }
 import ./rules/play { Play }
 import ./rules/sample { Member, goat_play }
 
@@ -25,4 +25,32 @@ test "a cover who has a long name can be chosen on a phone" {
 test "the bus doesn't call everyone Oluwa…" {
   tab = open_play("/", play_with_names("Oluwadamilola "), [])
   expect not tab.overflows_horizontally(css(".seat .name"))
+}
+
+// These are all the boxes that have a name in them, except for the night's chart, which is to
+// scale.
+const boxes: List<Text> = [
+  "html", ".bus", ".seat .name", ".spotlight", ".orbit-card", ".finale li", ".ledger", ".paper",
+  ".scene-row",
+]
+
+fn overflowing(tab: BrowserTab) -> List<Text> {
+  boxes.filter(box => tab.count(css(box)) > 0 and tab.overflows_horizontally(css(box)))
+}
+
+test "no name spills out of its box or is cut off" {
+  set_time_limit(2m)
+  start = each("Oluwadamilola Adébáyọ̀-", "Oluwafunmilayoanuoluwapo")
+  tab = open_play("/", play_with_names(start), [Member.tunde.id()])
+  tab.resize(each(360, 1000), 740)
+  expect overflowing(tab) == []
+  for name in ["Town Crier", "Chidi", "The Motorcade"] {
+    find(tab, "{start}{name}")
+    expect overflowing(tab) == []
+  }
+
+  for button in ["Finish it for me", "Running sheets", "The play"] {
+    tab.click(button)
+    expect overflowing(tab) == []
+  }
 }
