@@ -52,7 +52,9 @@
 .seat {
   display: grid;
   grid-template-columns: 100%;
-  width: 3.2rem;
+  align-content: start;
+  min-width: 3.2rem;
+  max-width: 5.9rem;
   gap: 0.1rem;
   padding: 0;
   background: none;
@@ -79,11 +81,10 @@
 }
 
 .name {
-  overflow: hidden;
   font-size: 0.72rem;
   font-weight: 600;
-  text-overflow: ellipsis;
-  white-space: nowrap;
+  overflow-wrap: anywhere;
+  white-space: normal;
 }
 
 .seat[aria-pressed="false"] .window :global(.avatar) {

@@ -1,5 +1,6 @@
 .offer {
   display: flex;
+  flex-wrap: wrap;
   align-items: center;
   gap: 0.3rem 0.6rem;
   font-size: 1.05rem;
@@ -7,7 +8,7 @@
 
 .mark {
   display: inline-flex;
-  flex: 1 1 0;
+  flex: 1 1 4.5rem;
   line-height: 1.15;
   align-items: center;
   gap: 0.25rem;
@@ -31,6 +32,7 @@
 
 .choose {
   flex: none;
+  margin-left: auto;
   border: 1px solid #6f77b8;
   background: none;
 }

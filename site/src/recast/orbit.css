@@ -120,6 +120,7 @@ ul {
   border: 1px solid #3a4180;
   border-radius: 0.6rem;
   background: #222858;
+  overflow-wrap: anywhere;
 }
 
 .orbit-card[data-thread="bright"] {
