@@ -25,6 +25,7 @@ pub fn save_scene(
       }
   }
 
+  claim (play.scenes.size == old play.scenes.size) == (old play.scenes).any(scene => id == scene.id)
   claim identical(play, Play { ..old play, scenes: play.scenes })
 
   scene_id = id else SceneId(unused(play.scenes.map(scene => Int(scene.id))))
@@ -52,6 +53,12 @@ pub fn save_role(edit play: Play, id: RoleId?, role: Role, scenes: [SceneId]) {
       }
   }
 
+  // No scene gets longer or shorter, or moves.
+  claim identical(play, Play { ..old play, roles: play.roles, scenes: play.scenes })
+  claim every position, before in old play.scenes {
+    play.scenes[position] == Scene { ..before, roles: play.scenes[position].roles }
+  }
+
   role_id = id else RoleId(unused(play.roles.keys().map(key => Int(key))))
   play.roles[role_id] = role
   for edit scene in play.scenes { include(edit scene.roles, role_id, scenes.has(scene.id)) }
@@ -74,6 +81,12 @@ pub fn save_actor(edit play: Play, id: ActorId?, name: Str, knows: [RoleId]) {
       }
   }
 
+  // No scene, costume or usual actor changes.
+  claim identical(play, Play { ..old play, actors: play.actors, roles: play.roles })
+  claim every key, before in old play.roles {
+    play.roles.get(key) is some(after) and after == Role { ..before, known_by: after.known_by }
+  }
+
   actor_id = id else ActorId(unused(play.actors.keys().map(key => Int(key))))
   play.actors[actor_id] = Actor { name }
   set_parts(edit play.roles, actor_id, knows)
@@ -88,6 +101,10 @@ fn set_parts(edit roles: Map<RoleId, Role>, actor: ActorId, knows: [RoleId]) {
     }
   }
 
+  claim every id, before in old roles {
+    roles[id] == Role { ..before, known_by: roles[id].known_by }
+  }
+
   for id, edit role in roles { include(edit role.known_by, actor, knows.has(id)) }
 }
 
@@ -97,6 +114,19 @@ pub fn save_date(edit production: Production, id: DateId?, date: TourDate) {
     production.dates.get(saved)
       == TourDate { ..date, absent: before.absent, choices: before.choices }
   }
+
+  // A new date is added, and no other date loses its chain.
+  claim if id is none {
+    any added, entered in production.dates {
+      entered == date and not (old production.dates).has(added)
+    }
+  }
+
+  claim every other, before in old production.dates {
+    id == other or production.dates.get(other) == before
+  }
+
+  claim identical(production.play, old production.play)
 
   date_id = id else DateId(unused(production.dates.keys().map(key => Int(key))))
   edit saved = production.dates.get_or_insert(date_id, date)
@@ -132,6 +162,22 @@ pub fn tidy(edit production: Production) {
         choice => before.play.actors.keys().has(choice.actor)
           and before.play.roles.keys().has(choice.role)
       )
+  }
+
+  // No scene or costume gets longer or shorter, and a usual actor who knows the part keeps it.
+  claim every position, scene in before.play.scenes {
+    production.play.scenes[position]
+      == Scene { ..scene, roles: production.play.scenes[position].roles }
+  }
+
+  claim every id, role in before.play.roles {
+    spec keeps_part = role.usual_actor is some(actor) and has_learned(before.play, actor, id)
+    production.play.roles.get(id) is some(after)
+      and after == Role {
+        ..role,
+        known_by: after.known_by,
+        usual_actor: if keeps_part { role.usual_actor } else { none },
+      }
   }
 
   (actors, roles) = (production.play.actors.keys(), production.play.roles.keys())

@@ -99,7 +99,8 @@ pub fn play_with_long_way_out() -> Play {
 pub fn play_with_missed_shortcut() -> Play {
   var play = play_with_long_way_out()
   shortcut = add_actor(edit play, "Shortcut", [RoleId(0)])
-  (early, late) = (add_walk_on(edit play, "Early", shortcut), add_walk_on(edit play, "Late", shortcut))
+  (early, late) =
+    (add_walk_on(edit play, "Early", shortcut), add_walk_on(edit play, "Late", shortcut))
   _ = play.scenes[0].roles.pop()
   play.scenes[2].roles.push(late)
   _ = add_actor(edit play, "Helper", [early, late])
