@@ -1,5 +1,6 @@
 import test_tabs { css, open_blank_tab, open_tab }
 import ./helpers { cover_for_tunde, saved_tour }
+import ./rules/examples { tortoise_file }
 
 with test_tabs
 
@@ -12,14 +13,9 @@ test "a chain is saved where a killed browser can't lose it" {
   expect saved.map(tour => tour.dates[DateId(1)].choices.size) == 4
 }
 
-const earlier_save = `{"play":{"title":"Tortoise","actors":[[1,{"name":"Ada"}],[2,{"name":"Obi"}]],`
-  + `"roles":[[1,{"name":"Drummer","minutes_to_dress":3,"minutes_to_undress":2,"known_by":[1,2],`
-  + `"usual_actor":1}]],"scenes":[{"id":1,"title":"Feast","minutes":9,"roles":[1]}]},`
-  + `"dates":[[1,{"place":"Jos","day":"2027-02-12","curtain":"19:00:00","absent":[1],"choices":[]}]]}`
-
 test "a play that an earlier build saved is opened, and the next change keeps it" {
   tab = open_blank_tab()
-  tab.store(:local, "production", earlier_save)
+  tab.store(:local, "production", tortoise_file)
   tab.visit("/")
   expect tab.texts(css("h1")) == ["Ada missed the bus to Jos."]
   tab.click("Choose Obi")

@@ -106,3 +106,10 @@ pub fn play_with_missed_shortcut() -> Play {
   _ = add_actor(edit play, "Helper", [early, late])
   play
 }
+
+// A small production, as the page saves it.
+pub const tortoise_file =
+  `{"play":{"title":"Tortoise","actors":[[1,{"name":"Ada"}],[2,{"name":"Obi"}]],`
+    + `"roles":[[1,{"name":"Drummer","minutes_to_dress":3,"minutes_to_undress":2,"known_by":[1,2],`
+    + `"usual_actor":1}]],"scenes":[{"id":1,"title":"Feast","minutes":9,"roles":[1]}]},`
+    + `"dates":[[1,{"place":"Jos","day":"2027-02-12","curtain":"19:00:00","absent":[1],"choices":[]}]]}`

@@ -1,7 +1,12 @@
+import ./examples { tortoise_file }
 import ./play { RoleId, SceneId }
 import ./sample { goat_tour }
 
 test "a production reads back as it was written" { expect parse(write(goat_tour())) == goat_tour() }
+
+test "a file that was saved before is read in full" {
+  expect parse(tortoise_file).map(tour => write(tour)) == tortoise_file
+}
 
 test "text that isn't a whole production is refused" {
   expect parse("") is none
