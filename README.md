@@ -21,6 +21,20 @@ Press any role, actor or scene to center it. Enter your own scenes, roles, compa
 It's written in Stet, whose pages are experimental. It has been tried only in Chromium. A host has
 to serve it at the top of a site, and answer /sheets and /play with index.html.
 
+## Questions for the owner
+
+- **Can a role change costume?** Here each has one, so a change within a role gets no time and no
+  cue. Entering it as two roles times the change, but they may then go to two actors. The
+  alternative is a costume for each scene that a role is in.
+- **Should a lesson be for any role?** At a date that can't be covered, only the roles that start out
+  empty are tried. Sometimes the one lesson that would help is for a role that a cover would give up,
+  and then none is shown. Trying every role would take several times as long.
+- **Should "Finish it for me" use the starred chain?** The forecast and the offers search separately.
+  If they stop early, either may find a shorter chain than the other, or find one where the other
+  can't tell. Their words stay true. Sharing the searches would make them agree.
+- **Will two tabs ever save at the same moment?** If they do so within about 40 ms, one change is
+  lost, since a browser has no lock on this storage. One person can't press that fast.
+
 ## The rules
 
 - Nobody plays two roles that are on stage together.
@@ -42,7 +56,13 @@ The brief left these open, and this is what the page does:
   next move. If two of an actor's usual roles clash, the later one in the list is left empty.
 - The search stops after 2,000 tries, or fewer when several share a screen. A cover or an actor is
   then marked "at most" or "too tangled to tell", and never "dead end" or "can't be covered". The
-  chain's forecast and a lesson give a number of moves that will do, which may not be the fewest.
+  chain's forecast and a lesson say "at most" too, and a lesson may be missed.
+- Enter takes a name that's typed in full before any that contains it. A form isn't saved while a
+  name has been typed in one of its lists but not chosen.
+- A form can't be saved once another tab has changed what it shows. A tab that finds it has missed
+  another's save catches up and says so, in place of doing what was pressed.
+- What's saved outlasts a killed browser. Earlier builds saved in another place, which is read until
+  the first change, and is all that they'd see after a rollback.
 
 ## What's proved
 
@@ -76,7 +96,8 @@ These hold for any play. The claims are in site/src/rules and site/src/sheets.
 - **An edit saves what it's given** (edits.stet): a scene, a role and the scenes that it's in, the
   parts that an actor knows, or a date's new place and time. The tidying that follows changes who
   knows what, who's in a scene, the absences and the saved moves only by dropping repeats and
-  mentions of something that's been removed.
+  mentions of something that's been removed, and keeps a usual actor who still knows the part. None
+  of these changes the minutes of a scene or a costume, except the one that's being saved.
 
 The proofs stop at those functions' answers. They don't cover what a view passes in or draws, and
 they say nothing of a call that panics or never ends. They'd also allow a search that always stopped
@@ -84,19 +105,21 @@ early, or no lessons at all.
 
 ## What's only tested
 
-- That the search does reach an answer, that a lesson is offered wherever one would help, and that
-  it names the best person. These, the prospects and the wrong turn are compared with trying every
-  cast of small, generated plays (brute_force.tests).
-- The words for a prospect, a forecast and the cost of an absence, including when the search stops
-  early (tangles.tests).
+- That the search does reach an answer, that a lesson is offered for each empty role where one would
+  help, and that it names the best person and the fewest moves. These, the prospects and the wrong
+  turn are compared with trying every cast of small, generated plays (brute_force.tests).
+- The words for a prospect, a forecast, a lesson and the cost of an absence, including when the
+  search stops early (tangles.tests).
 - Which empty role is centered next.
 - On a sheet, the list of roles, the mark on a covered scene and the copied message, and the order
   of the sheets.
 - Everything that's drawn, and that each screen uses the open date and the current cast.
-- The forms, removing and reordering, what else an edit leaves alone, storage, files, Undo, and two
-  tabs that take turns. Two tabs that save in the same instant aren't tested.
+- The forms, typed names, removing and reordering, what else an edit leaves alone, storage, files
+  and Undo.
+- Two tabs, including one that has a form open or has missed a save (two_tabs.tests).
 
-A test reads a sheet under the print styles, but the printed layout has only been looked at.
+A test reads a sheet under the print styles, but the printed layout has only been looked at. A test
+checks where the play is saved, but killing the browser has only been tried by hand.
 
 ## The code
 
