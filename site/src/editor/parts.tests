@@ -9,3 +9,35 @@ test "a running time of 2.5 is refused with a reason" {
   tab.click("Save")
   expect tab.texts(css("form [role=alert]")) == ["Enter whole minutes, from 1 to 600."]
 }
+
+table Field | part: Str | opener: Str     | label: Str                | low: Int | high: Int {
+  running   | "scenes"  | "Edit The Gong" | "Running time in minutes" | 1        | 600
+  dress     | "roles"   | "Edit Risi"     | "Minutes to dress"        | 0        | 120
+  undress   | "roles"   | "Edit Risi"     | "Minutes to undress"      | 0        | 120
+}
+
+test "each field for minutes says what it takes, and takes just that" {
+  set_time_limit(2m)
+  field = each(Field.all)
+  range = "from {field.low} to {field.high}."
+  tab = open_tab("/play?part={field.part}")
+  tab.click(field.opener)
+
+  // The table has all of this form's numbers.
+  expect tab.count(css("form [inputmode]")) == Field.all.count(other => other.part == field.part)
+  expect tab.has_text(css("form"), "Whole minutes, {range}")
+  for typed in ["2.5", "2,5", "two", "5 min", "{field.low - 1}", "{field.high + 1}"] {
+    tab.type(field.label, typed)
+    expect tab.count(css("form [role=alert]")) == 0
+    tab.click("Save")
+    expect tab.texts(css("form [role=alert]")) == ["Enter whole minutes, {range}"]
+    expect tab.value(field.label) == typed and tab.is_focused(field.label)
+  }
+
+  for minutes in [field.low, field.high] {
+    tab.type(field.label, "{minutes}")
+    tab.click("Save")
+    tab.click(field.opener)
+    expect tab.value(field.label) == "{minutes}"
+  }
+}
