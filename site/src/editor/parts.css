@@ -23,6 +23,7 @@ form > * {
   max-width: none;
 }
 
+.minutes,
 .picker {
   display: grid;
   gap: 0.35rem;
@@ -35,5 +36,6 @@ form > * {
 form :global(.pair) {
   display: grid;
   grid-template-columns: 1fr 1fr;
+  align-items: start;
   gap: 1rem;
 }

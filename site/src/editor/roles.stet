@@ -4,9 +4,9 @@ import unicode
 import extra/data_table
 import ../book
 import ../rules/edits
-import ../rules/play { ActorId, ChangeMinutes, Role, RoleId, SceneId }
+import ../rules/play { ActorId, ChangeMinutes, Role, RoleId, SceneId, max_change_minutes }
 import ../wording
-import ./parts { FormDialog, Item, ListHead, Picker, RowButtons }
+import ./parts { FormDialog, Item, ListHead, MinutesField, Picker, RowButtons }
 
 data RoleRow {
   id: Int,
@@ -133,8 +133,13 @@ view RoleForm(id: RoleId?, on.close) {
   >
     <label>"Name" <input autofocus value={edit @name}/></label>
     <div class="pair">
-      <label>"Minutes to dress" <input inputmode="numeric" value={edit @dress}/></label>
-      <label>"Minutes to undress" <input inputmode="numeric" value={edit @undress}/></label>
+      <MinutesField label="Minutes to dress" low={0} high={max_change_minutes} value={edit @dress}/>
+      <MinutesField
+        label="Minutes to undress"
+        low={0}
+        high={max_change_minutes}
+        value={edit @undress}
+      />
     </div>
     <label>
       "Usual actor"

@@ -3,9 +3,9 @@ import unicode
 import extra/sortable { Sortable }
 import ../book
 import ../rules/edits
-import ../rules/play { RoleId, Scene, SceneId, SceneMinutes }
+import ../rules/play { RoleId, Scene, SceneId, SceneMinutes, max_scene_minutes }
 import ../wording
-import ./parts { FormDialog, ListHead, Picker, RowButtons, role_items }
+import ./parts { FormDialog, ListHead, MinutesField, Picker, RowButtons, role_items }
 
 pub view Scenes() {
   var is_adding = false
@@ -85,7 +85,12 @@ view SceneForm(scene: Scene?, on.close) {
     on.close={on.close()}
   >
     <label>"Title" <input autofocus value={edit @title}/></label>
-    <label>"Running time in minutes" <input inputmode="numeric" value={edit @minutes}/></label>
+    <MinutesField
+      label="Running time in minutes"
+      low={1}
+      high={max_scene_minutes}
+      value={edit @minutes}
+    />
     <Picker label="Roles on stage" items={role_items()} chosen={@roles} on.change={@roles = value}/>
   </FormDialog>
 }
