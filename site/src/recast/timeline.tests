@@ -1,5 +1,7 @@
 import test_tabs { BrowserTab, css, open_tab, role, wait }
-import ../helpers { centered, cover_for_tunde }
+import ../helpers { centered, cover_for_tunde, open_play }
+import ../rules/play { Play, Scene, SceneId, SceneMinutes }
+import ../rules/sample { goat_play }
 
 with test_tabs
 
@@ -60,4 +62,23 @@ test "the keyboard can find out a change's minutes before the chain is finished"
   tab.press("shift+tab")
   wait(1s)
   expect tab.texts(role(:tooltip)) == ["The change needs 6 min, and has 32."]
+}
+
+// The sample's scenes over and over, with these lengths.
+fn play_of_scenes(lengths: [SceneMinutes]) -> Play {
+  sample = goat_play()
+  scenes = List.filled_by(lengths.size, at => Scene {
+    id: SceneId(at),
+    title: "Scene {at + 1}, in which the goat is lost",
+    minutes: lengths[at],
+    roles: sample.scenes[at % sample.scenes.size].roles,
+  })
+
+  Play { ..sample, scenes }
+}
+
+test "the start times of forty scenes don't run into each other" {
+  tab = open_play("/", play_of_scenes(List<SceneMinutes>.filled(40, 3)), [])
+  tab.resize(1280, 900)
+  expect not tab.overflows_horizontally(css(".heading"))
 }
