@@ -1,3 +1,4 @@
+import random
 import test_tabs { BrowserTab, css, open_tab, role, wait }
 import ../helpers { centered, cover_for_tunde, open_play }
 import ../rules/play { Play, Scene, SceneId, SceneMinutes }
@@ -81,4 +82,64 @@ test "the start times of forty scenes don't run into each other" {
   tab = open_play("/", play_of_scenes(List<SceneMinutes>.filled(40, 3)), [])
   tab.resize(1280, 900)
   expect not tab.overflows_horizontally(css(".heading"))
+}
+
+table Night     | scenes: Size | shortest: Int | longest: Int {
+  one_scene     | 1            | 1             | 1
+  split_up      | 40           | 1             | 6
+  all_day       | 40           | 8             | 20
+  at_the_limits | 60           | 1             | 600
+}
+
+fn lengths_for(night: Night) -> List<SceneMinutes> {
+  var rng = random.new(7), lengths = List<SceneMinutes>()
+  for at in 0..night.scenes {
+    extra = if at % 3 == 0 { 0 } else { rng.below(night.longest - night.shortest + 1) }
+    lengths.push(night.shortest + extra)
+  }
+
+  lengths
+}
+
+test "any night is drawn to one scale, with room for each time, and scrolls under the names" {
+  set_time_limit(2m)
+  lengths = lengths_for(each(Night.all))
+  tab = open_play("/", play_of_scenes(lengths), [])
+  tab.resize(each(360, 1280), 900)
+  expect not tab.overflows_horizontally(css("html, .timeline, .heading, .heading small"))
+
+  // A minute is at least as wide as in the sample, and a scene as its shortest.
+  headings = tab.bounding_boxes(css(".heading"))
+  scale = tab.bounding_box(css(".headings .track")).width / F64(lengths.sum(it => Int(it)))
+  expect scale > 8.4 and headings.all(it => it.width > 41.0)
+  for at, heading in headings {
+    starts = F64(lengths[..at].sum(it => Int(it)))
+    expect (heading.x - headings[0].x - starts * scale).abs() < 1.0
+    expect (heading.width - F64(lengths[at]) * scale).abs() < 1.0
+  }
+
+  names = tab.bounding_boxes(css(".who")).map(it => it.x)
+  tab.focus(css(".heading:last-child"))
+  expect tab.bounding_box(css(".heading:last-child")).x < tab.bounding_box(css("html")).width
+  expect tab.bounding_boxes(css(".who")).map(it => it.x) == names
+}
+
+test "the mouse and the keyboard get each title whole, and it isn't left under the names" {
+  set_time_limit(2m)
+  lengths = lengths_for(:split_up)
+  tab = open_play("/", play_of_scenes(lengths), [])
+  tab.resize(each(360, 1280), 900)
+  tab.focus(css(".heading:last-child"))
+  for at in reverse 0..lengths.size - 1 {
+    tab.press("shift+tab")
+    wait(1s)
+    expect tab.texts(role(:tooltip))
+      == ["Scene {at + 1}, in which the goat is lost, {lengths[at]} min"]
+    names = tab.bounding_box(css(".headings .who"))
+    expect tab.bounding_box(css(".heading:focus")).x > names.x + names.width - 1.0
+  }
+
+  tab.hover(css(".heading:last-child"))
+  wait(1s)
+  expect tab.texts(role(:tooltip)) == ["Scene 40, in which the goat is lost, 1 min"]
 }
