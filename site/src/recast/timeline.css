@@ -37,10 +37,7 @@ header,
 .scroller {
   margin-top: 0.75rem;
   overflow-x: auto;
-}
-
-.lanes {
-  min-width: 73rem;
+  scroll-padding-left: 6.5rem;
 }
 
 .lane {
@@ -100,6 +97,8 @@ header,
   grid-template-columns: minmax(0, 1fr);
   align-content: start;
   gap: 0;
+  width: 100%;
+  height: 100%;
   padding: 0 0 0 0.2rem;
   overflow: hidden;
   font-size: 0.72rem;
@@ -109,8 +108,17 @@ header,
 }
 
 .heading span {
+  display: -webkit-box;
+  -webkit-box-orient: vertical;
+  -webkit-line-clamp: 2;
   overflow: hidden;
   text-overflow: ellipsis;
+}
+
+:global(.scene-tip) {
+  --popover-width: max-content;
+  max-width: min(19rem, 90vw);
+  overflow-wrap: anywhere;
 }
 
 .block {

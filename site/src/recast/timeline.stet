@@ -1,4 +1,6 @@
 // The whole night drawn to scale, with a lane for each actor and each empty role.
+import widgets/floating
+import widgets/tooltips
 import ../book
 import ../rules/play { ActorId, RoleId }
 import ../rules/track { Appearance, appearances_of, change_before, track_of }
@@ -19,7 +21,7 @@ pub view Timeline() {
       </ul>
     </header>
     <div class="scroller">
-      <div class="lanes">
+      <div class="lanes" style.min-width="max(73rem, {chart_width()}rem)">
         <SceneHeadings/>
         for role in cast.empty_roles() key role { <EmptyLane role={role}/> }
         for actor in book.play.actors.keys() if not cast.absent.has(actor) {
@@ -36,17 +38,24 @@ view SceneHeadings() {
     <div class="track">
       for position, scene in book.play.scenes {
         starts = book.play.start_of(position)
-        <button
-          class="plain heading"
-          data-tip="{scene.title}, {scene.minutes} min"
+        // A tooltip would be hidden whenever Tab scrolls the chart.
+        <tooltips.HoverCard
+          class="slot"
+          popup_class="scene-tip"
+          placement={floating.Placement { side: :top }}
+          delay={300ms}
           style.left="{percent(starts)}%"
           style.width="{percent(scene.minutes)}%"
-          on.click={center.visit(:scene(scene.id))}
         >
-          <small>{book.date.clock(starts)}</small>
-          " "
-          <span>{scene.title}</span>
-        </button>
+          view label() {
+            <button class="plain heading" on.click={center.visit(:scene(scene.id))}>
+              <small>{book.date.clock(starts)}</small>
+              " "
+              <span>{scene.title}</span>
+            </button>
+          }
+          "{scene.title}, {scene.minutes} min"
+        </tooltips.HoverCard>
       }
     </div>
   </div>
@@ -157,7 +166,17 @@ pub view Overlay(actor: ActorId, role: RoleId, given_up: [RoleId]) {
   </div>
 }
 
+// These are in rem. The first is the column in timeline.css, and the second fits a start time.
+const names_width = 6.5
+const heading_width = 2.65
+
+// The shortest scene gets room for its heading, and so do any five minutes.
+fn chart_width() -> F64 {
+  shortest = book.play.scenes.map(scene => min(Int(scene.minutes), 5)).min() else 5
+  names_width + heading_width * F64(book.play.running_minutes()) / F64(shortest)
+}
+
 // Only things that are in a scene are drawn, so the play's length is never zero here.
 fn percent(minutes: Int) -> F64 {
-  (F64(minutes) * 10_000.0 / F64(book.play.running_minutes())).round() / 100.0
+  (F64(minutes) * 1_000_000.0 / F64(book.play.running_minutes())).round() / 10_000.0
 }

@@ -28,19 +28,19 @@ test "each lane has an actor's scenes, and the empty roles come first" {
 // out of the Goat and 2 to dress.
 test "scenes and changes are drawn to scale" {
   tab = open_tab("/")
-  expect span_of(tab, "[data-tip='Lorry Driver, 19:37–19:54']") == "left:29.84%;width:13.71%;"
+  expect span_of(tab, "[data-tip='Lorry Driver, 19:37–19:54']") == "left:29.8387%;width:13.7097%;"
   lane = "[aria-label='Halima’s night']"
-  expect span_of(tab, "{lane} [data-tip='Reporter, 20:09–20:19']") == "left:55.65%;width:8.06%;"
+  expect span_of(tab, "{lane} [data-tip='Reporter, 20:09–20:19']") == "left:55.6452%;width:8.0645%;"
   expect span_of(tab, "{lane} [data-tip='The change needs 6 min, and has 32.']")
-    == "left:50.81%;width:4.84%;"
+    == "left:50.8065%;width:4.8387%;"
 }
 
 // Chidi's Magistrate is on from minute 86 to 102, and the Governor's first scene from 69 to 79.
 test "a cover's drawing marks the scenes that clash" {
   tab = open_tab("/")
   card = "li:has([aria-label='Choose Chidi'])"
-  expect span_of(tab, "{card} .clashing") == "left:69.35%;width:12.9%;"
-  expect span_of(tab, "{card} .wanted:first-child") == "left:55.65%;width:8.06%;"
+  expect span_of(tab, "{card} .clashing") == "left:69.3548%;width:12.9032%;"
+  expect span_of(tab, "{card} .wanted:first-child") == "left:55.6452%;width:8.0645%;"
   expect tab.count(css("{card} .held")) == 3 and tab.count(css("{card} .wanted")) == 2
 }
 
@@ -118,28 +118,32 @@ test "any night is drawn to one scale, with room for each time, and scrolls unde
     expect (heading.width - F64(lengths[at]) * scale).abs() < 1.0
   }
 
+  titles = tab.bounding_boxes(css(".heading span"))
+  for at, time in tab.bounding_boxes(css(".heading small")) { expect not time.overlaps(titles[at]) }
+
   names = tab.bounding_boxes(css(".who")).map(it => it.x)
-  tab.focus(css(".heading:last-child"))
-  expect tab.bounding_box(css(".heading:last-child")).x < tab.bounding_box(css("html")).width
+  tab.focus(css(".slot:last-child .heading"))
+  expect tab.bounding_box(css(".slot:last-child .heading")).x < tab.bounding_box(css("html")).width
   expect tab.bounding_boxes(css(".who")).map(it => it.x) == names
 }
 
-test "the mouse and the keyboard get each title whole, and it isn't left under the names" {
+test "the mouse and the keyboard get each title whole, and the names don't hide the focus" {
   set_time_limit(2m)
   lengths = lengths_for(:split_up)
   tab = open_play("/", play_of_scenes(lengths), [])
   tab.resize(each(360, 1280), 900)
-  tab.focus(css(".heading:last-child"))
+  tab.focus(css(".slot:last-child .heading"))
   for at in reverse 0..lengths.size - 1 {
     tab.press("shift+tab")
     wait(1s)
-    expect tab.texts(role(:tooltip))
+    expect tab.texts(css(".scene-tip"))
       == ["Scene {at + 1}, in which the goat is lost, {lengths[at]} min"]
-    names = tab.bounding_box(css(".headings .who"))
-    expect tab.bounding_box(css(".heading:focus")).x > names.x + names.width - 1.0
+    (names, heading) = (tab.bounding_box(css(".headings .who")), tab.bounding_box(css(":focus")))
+    expect heading.x + heading.width > names.x + names.width
   }
 
-  tab.hover(css(".heading:last-child"))
+  tab.press("escape")
+  tab.hover(css(".slot:last-child .heading"))
   wait(1s)
-  expect tab.texts(role(:tooltip)) == ["Scene 40, in which the goat is lost, 1 min"]
+  expect tab.texts(css(".scene-tip")) == ["Scene 40, in which the goat is lost, 1 min"]
 }
