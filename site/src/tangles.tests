@@ -56,10 +56,12 @@ test "the company marks a count that may not be the fewest" {
   expect row_of(tab, "Spare").last() == "6 moves"
 }
 
-test "the forecast doesn't pass off seven moves as the answer when three would do" {
+test "the forecast and its button take the star's three moves, where their own search finds seven" {
   tab = open_play("/", play_with_missed_shortcut(), [ActorId(0)])
   expect tab.texts(css(".mark")).first() == "Then 2 more moves"
-  expect tab.texts(css(".forecast p")) == ["It can be finished in at most 7 moves."]
+  expect tab.texts(css(".forecast p")) == ["It can be finished in at most 3 moves."]
+  tab.click("Finish it for me")
+  expect tab.count(css(".takes")) == 3 and tab.is_visible("The show goes on.")
 }
 
 type Count = forecast | cost_of_absence | lesson
