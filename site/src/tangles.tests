@@ -1,11 +1,11 @@
 // What the page says when a search stops early. It may be unsure, but it mustn't be wrong.
 import test_tabs { css }
-import ./helpers { open_play, row_of }
+import ./helpers { find, open_play, row_of }
 import ./rules/edits
 import ./rules/examples {
   play_with_hidden_way_out, play_with_long_way_out, play_with_missed_shortcut,
 }
-import ./rules/play { ActorId, Role }
+import ./rules/play { ActorId, Role, RoleId }
 
 with test_tabs
 
@@ -62,6 +62,29 @@ test "the forecast and its button take the star's three moves, where their own s
   expect tab.texts(css(".forecast p")) == ["It can be finished in at most 3 moves."]
   tab.click("Finish it for me")
   expect tab.count(css(".takes")) == 3 and tab.is_visible("The show goes on.")
+}
+
+// Actor 0's Song is listed first, so it's centered first, and its cover's search misses the
+// shortcut.
+test "the button keeps up with the star of a role that's centered out of turn" {
+  var play = play_with_missed_shortcut()
+  song = RoleId(play.roles.size)
+  play.roles[song] = Role {
+    name: "Song",
+    minutes_to_dress: 0,
+    minutes_to_undress: 0,
+    known_by: [ActorId(0), ActorId(1)],
+    usual_actor: ActorId(0),
+  }
+
+  play.roles = Map.of(play.roles.keys().sorted_by(id => id != song), id => (id, play.roles[id]))
+  tab = open_play("/", play, [ActorId(0)])
+  expect tab.texts(css(".mark")) == ["Then at most 7 more moves"]
+  expect tab.texts(css(".forecast p")) == ["It can be finished in at most 8 moves."]
+  find(tab, "Role 0")
+  expect tab.texts(css(".mark")).first() == "Then 3 more moves"
+  tab.click("Finish it for me")
+  expect tab.count(css(".takes")) == 4 and tab.is_visible("The show goes on.")
 }
 
 type Count = forecast | cost_of_absence | lesson

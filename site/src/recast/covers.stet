@@ -10,9 +10,16 @@ import ./links { ActorLink, RoleLink }
 import ./orbit { Card, Thread, Wing }
 import ./timeline { Overlay }
 
-pub view Covers(role: RoleId) {
-  live offers = offers_for(book.chain, role)
+// The forecast reads these too. While no empty role is centered, they're for the chain's next one.
+pub live offers: List<Offer> = @role_on_offer.map(role => offers_for(book.chain, role)) else []
 
+live role_on_offer: RoleId? = match center.subject {
+  some(:role(id)) if not book.chain.cast.players.has(id) => id
+  else => book.chain.next_role()
+}
+
+// The role is the centered one, and is empty.
+pub view Covers(role: RoleId) {
   <Wing
     side={:right}
     title="Who can cover"

@@ -1,11 +1,13 @@
 // The chain so far, and what's left to do.
 import icons { Icon }
 import ../book
+import ../rules/advice { forecast }
 import ../rules/chain { Choice, Move }
 import ../rules/rescue
 import ../rules/search { look_ahead }
 import ../wording { move_count }
 import ./center
+import ./covers
 import ./links { ActorLink, RoleLink }
 
 pub view Ledger() {
@@ -67,7 +69,8 @@ view Link(position: Size, move: Move) {
 }
 
 view Forecast() {
-  live outlook = look_ahead(book.chain)
+  live own_outlook = look_ahead(book.chain)
+  live outlook = forecast(@own_outlook, covers.offers)
 
   <div class="forecast" class.stuck={@outlook is :dead_end} role="status">
     match @outlook {

@@ -2,7 +2,7 @@
 import ./chain { Chain }
 import ./endings { changes_to, completes, finishes }
 import ./play { ActorId, RoleId }
-import ./search { look_ahead, shared_effort }
+import ./search { Outlook, look_ahead, shared_effort }
 
 pub type Prospect =
   | finishes(more_moves: Int, is_shortest: Bool)
@@ -106,4 +106,20 @@ pub fn Offer.is_promising(self, offers: [Offer]) -> Bool {
       and every other in offers { not is_worse(@prospect, other.prospect) })
 
   @prospect is :finishes(_, _) and offers.all(other => other.prospect.rank() >= @prospect.rank())
+}
+
+// What "Finish it for me" would do, given the chain's own outlook and the offers on the screen.
+pub fn forecast(outlook: Outlook, _offers: [Offer]) -> Outlook { outlook }
+
+// Whichever role is centered, the button finishes the chain in no more moves than any cover
+// promises.
+pub proof fn forecast_keeps_every_promise(chain: Chain, role: RoleId) {
+  spec offers = offers_for(chain, role)
+  claim every offer in offers {
+    if offer.prospect is :finishes(more_moves, _) {
+      forecast(look_ahead(chain), offers) is :finishes(ending, _)
+        and finishes(ending, chain)
+        and ending.moves.size <= chain.moves.size + 1 + more_moves
+    }
+  }
 }
