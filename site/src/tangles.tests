@@ -3,7 +3,7 @@ import test_tabs { css }
 import ./helpers { find, open_play, row_of }
 import ./rules/edits
 import ./rules/examples {
-  play_with_hidden_way_out, play_with_long_way_out, play_with_missed_shortcut,
+  crowded_play, play_with_hidden_way_out, play_with_long_way_out, play_with_missed_shortcut,
 }
 import ./rules/play { ActorId, Role, RoleId }
 
@@ -31,8 +31,19 @@ test "a cover that's too tangled to tell comes before a dead end, and isn't draw
 }
 
 test "a date isn't given up for lost because the search stopped" {
-  tab = open_play("/", play_with_hidden_way_out(), [ActorId(0)])
+  tab = open_play("/", crowded_play(10, 1), [ActorId(0)])
   expect tab.texts(css(".forecast p")) == [too_many_ways] and tab.count(css(".stuck")) == 0
+}
+
+test "the forecast has the star's chain where its own search can't tell, even after a wrong turn" {
+  tab = open_play("/", play_with_hidden_way_out(), [ActorId(0)])
+  expect tab.texts(css(".forecast p")) == ["It can be finished in at most 3 moves."]
+  expect tab.count(css(".stuck")) == 0
+
+  // It keeps that chain while something else is centered.
+  find(tab, "Soloist")
+  expect tab.texts(css(".forecast p")) == ["It can be finished in at most 3 moves."]
+  tab.click("Back")
 
   tab.click("Choose Soloist")
   expect tab.texts(css(".stuck p")) == ["There’s no way to finish the chain after move 1."]

@@ -3,10 +3,10 @@ import ./sample { Member, Part }
 
 test "offers go from the shortest chain to the dead end" {
   offers = offers_for(chain_of([:tunde], []), Part.governor.id())
-  expect offers == [
-    Offer { actor: Member.ibrahim.id(), prospect: :finishes(3, true) },
-    Offer { actor: Member.chidi.id(), prospect: :finishes(4, true) },
-    Offer { actor: Member.efosa.id(), prospect: :dead_end },
+  expect offers.map(offer => (offer.actor, offer.prospect)) == [
+    (Member.ibrahim.id(), :finishes(3, true)),
+    (Member.chidi.id(), :finishes(4, true)),
+    (Member.efosa.id(), :dead_end),
   ]
   expect offers.map(offer => offer.is_promising(offers)) == [true, false, false]
 }
