@@ -21,34 +21,27 @@ Press any role, actor or scene to center it. Enter your own scenes, roles, compa
 It's written in Stet, whose pages are experimental. It has been tried only in Chromium. A host has
 to serve it at the top of a site, and answer /sheets and /play with index.html.
 
-## Questions for the owner
-
-- **Can a role change costume?** Here each has one, so a change within a role gets no time and no
-  cue. Entering it as two roles times the change, but they may then go to two actors. The
-  alternative is a costume for each scene that a role is in.
-- **Should a lesson be for any role?** At a date that can't be covered, only the roles that start out
-  empty are tried. Sometimes the one lesson that would help is for a role that a cover would give up,
-  and then none is shown. Trying every role would take several times as long.
-- **Should "Finish it for me" use the starred chain?** The forecast and the offers search separately.
-  If they stop early, either may find a shorter chain than the other, or find one where the other
-  can't tell. Their words stay true. Sharing the searches would make them agree.
-- **Will two tabs ever save at the same moment?** If they do so within about 40 ms, one change is
-  lost, since a browser has no lock on this storage. One person can't press that fast.
-
 ## The rules
 
 - Nobody plays two roles that are on stage together.
-- Every costume change gets its required time.
+- Every costume change gets its required time and its cue, within a role too.
 - Only actors who know a part, and are on the bus, are offered for it.
 - A chain is finished only when every role has exactly one actor.
+- A lesson that's shown really saves the date, in the moves that it says.
+- "Finish it for me" never makes more moves than the star on the same screen promises.
 
 The brief left these open, and this is what the page does:
 
 - A role is on stage for the whole of a scene. Split a scene where someone has to leave early. An
   interval is a scene with nobody in it.
-- A change needs the minutes to get out of one costume plus those to get into the next. It has the
-  scenes in between, and exactly enough is enough. With two minutes or less to spare, the sheet calls
-  it quick. A role has one costume, so changes within a role aren't timed.
+- A role wears its first costume in each of its scenes, unless a further one is chosen there. Each
+  further costume has a name that's unique in the role. Taking the role out of a scene, or removing
+  the scene, forgets what it wore there.
+- A change, within a role or between two, needs the minutes to get out of the costume last worn plus
+  those to get into the next. Staying in a costume needs none. A change has the scenes in between,
+  and exactly enough is enough. With two minutes or less to spare, the sheet calls it quick.
+- If a role's own change lacks time, the edit is saved, but nobody can play the role, and nobody is
+  offered for it. The page says why.
 - A cover gives up every role of theirs that clashes, so a chain can branch. They can't give up a
   role that they took earlier in the chain, so it can't go round in a circle.
 - After an edit or a new absence, the saved moves are made again in order, and any that don't fit
@@ -60,7 +53,8 @@ The brief left these open, and this is what the page does:
 - Enter takes a name that's typed in full before any that contains it. A form isn't saved while a
   name has been typed in one of its lists but not chosen.
 - A form can't be saved once another tab has changed what it shows. A tab that finds it has missed
-  another's save catches up and says so, in place of doing what was pressed.
+  another's save catches up and says so, in place of doing what was pressed. If two tabs save within
+  about 40 ms, one change is lost, since a browser has no lock on this storage.
 - What's saved outlasts a killed browser. Earlier builds saved in another place, which is read until
   the first change, and is all that they'd see after a rollback.
 
