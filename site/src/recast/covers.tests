@@ -1,5 +1,7 @@
 import test_tabs { css, open_tab }
-import ../helpers { centered, find }
+import ../helpers { centered, find, open_play }
+import ../rules/examples { play_with_costume }
+import ../rules/sample { Member }
 
 with test_tabs
 
@@ -66,4 +68,36 @@ test "a role that's been covered isn't offered again" {
   find(tab, "governor")
   expect tab.texts(css(".spotlight .actor-name")) == ["Ibrahim"] and tab.count(css(".offer")) == 0
   expect tab.texts(css(".right .actor-name")) == ["Chidi", "Efosa", "Tunde"]
+}
+
+test "a costume that's a minute too slow to take off empties the next role" {
+  tab = open_play("/", play_with_costume(:risi, "white wrapper", 6, 14, ["The Shrine"]), [])
+  expect tab.texts(css(".to-fill .role")) == ["Masquerade"]
+  expect tab.is_visible("It can be finished in 4 moves.")
+  expect tab.texts(css(".offer .actor-name")) == ["Tunde", "Adaeze", "Funke"]
+  expect tab.texts(css(".mark")) == ["Then 3 more moves", "Then 6 more moves", "Then 6 more moves"]
+  expect tab.texts(css("li:has([aria-label=Promising]) .actor-name")) == ["Tunde"]
+}
+
+test "a further costume's minutes decide what a cover gives up" {
+  tab = open_play("/", play_with_costume(:governor, "agbada", 8, 3, ["The Festival"]), [
+    Member.tunde.id(),
+  ])
+  ibrahim = "li:has([aria-label='Choose Ibrahim'])"
+  expect tab.texts(css("{ibrahim} .mark")) == ["Dead end"]
+  expect tab.texts(css("{ibrahim} .cost")).sorted() == [
+    "Gives up Aide Both are on in The Motorcade.",
+    "Gives up Teacher The change before The Festival needs 10 min, and would get 9.",
+  ]
+  expect tab.texts(css("li:has([aria-label=Promising]) :is(.actor-name, .mark)"))
+    == ["Chidi", "Then 4 more moves"]
+  expect tab.is_visible("It can be finished in 5 moves.")
+}
+
+test "a further costume that just has its time costs a cover nothing" {
+  tab = open_play("/", play_with_costume(:governor, "agbada", 7, 3, ["The Festival"]), [
+    Member.tunde.id(),
+  ])
+  expect tab.texts(css("li:has([aria-label=Promising]) :is(.actor-name, .mark)"))
+    == ["Ibrahim", "Then 3 more moves"]
 }

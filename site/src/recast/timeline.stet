@@ -83,7 +83,7 @@ view ActorLane(actor: ActorId) {
           <i
             class="change"
             role="img"
-            aria-label="Change to {book.play.role_name(change.to)}"
+            aria-label="Change to {book.play.outfit_name(change.to)}"
             tabindex="0"
             data-tip="The change needs {change.needs} min, and has {change.has}."
             style.left="{percent(it.starts - change.needs)}%"

@@ -4,7 +4,7 @@ import random
 import ./advice { Prospect, offers_for }
 import ./cast { Cast }
 import ./chain { Chain, Choice }
-import ./play { Actor, ActorId, Play, Role, RoleId, Scene, SceneId }
+import ./play { Actor, ActorId, Costume, Play, Role, RoleId, Scene, SceneId }
 import ./rescue
 
 const actor_count = 4
@@ -35,28 +35,67 @@ fn small_play(seed: u32) -> Play {
     play.scenes.push(Scene { id: SceneId(number), title: "", minutes: 1 + rng.below(4), roles })
   }
 
+  for _, edit role in play.roles {
+    for number in 0..max(rng.below(5) - 2, 0) {
+      role.further_costumes.push(Costume {
+        name: "Costume {number}",
+        minutes_to_dress: rng.below(4),
+        minutes_to_undress: rng.below(3),
+        scenes: play.scenes.map(scene => scene.id).filter(_ => rng.below(3) == 0),
+      })
+    }
+  }
+
   play
+}
+
+data Garment { role: RoleId, name: Text, minutes_on: Int, minutes_off: Int }
+
+fn garment_for(play: Play, id: RoleId, scene: Scene) -> Garment {
+  role = play.roles[id]
+  for it in role.further_costumes {
+    if not it.scenes.has(scene.id) { continue }
+    return Garment {
+      role: id,
+      name: it.name,
+      minutes_on: it.minutes_to_dress,
+      minutes_off: it.minutes_to_undress,
+    }
+  }
+
+  Garment {
+    role: id,
+    name: "",
+    minutes_on: role.minutes_to_dress,
+    minutes_off: role.minutes_to_undress,
+  }
 }
 
 // Follows one actor from the curtain to the end.
 fn gets_through(play: Play, lineup: Lineup, actor: ActorId) -> Bool {
-  var wearing: RoleId? = none, minutes_off = 0
+  var wearing: Garment? = none, minutes_off = 0
   for scene in play.scenes {
     match scene.roles.filter(role => lineup[Int(role)] == actor) {
       [] => minutes_off += scene.minutes
       [role] => {
-        if wearing is some(last) and last != role {
-          needs = play.roles[last].minutes_to_undress + play.roles[role].minutes_to_dress
-          if minutes_off < needs { return false }
+        next = garment_for(play, role, scene)
+        if wearing is some(last)
+            and last != next
+            and minutes_off < last.minutes_off + next.minutes_on {
+          return false
         }
 
-        (wearing, minutes_off) = (role, 0)
+        (wearing, minutes_off) = (next, 0)
       }
       else => return false
     }
   }
 
   true
+}
+
+fn gets_through_alone(play: Play, role: RoleId) -> Bool {
+  gets_through(play, play.roles.keys().map(other => ActorId(Int(other))), ActorId(Int(role)))
 }
 
 fn working_lineups(play: Play, absent: ActorId) -> List<Lineup> {
@@ -92,6 +131,7 @@ type Seen =
   | takes_several
   | dead_end
   | tied_up
+  | unplayable
   | first_wrong_turn
   | later_wrong_turn
   | lesson
@@ -125,9 +165,11 @@ fn check_offers(chain: Chain, lineups: [Lineup], edit seen: List<Seen>) -> List<
   var open = List<Choice>()
   for role in chain.cast.empty_roles() {
     offers = offers_for(chain, role)
+    is_playable = gets_through_alone(chain.cast.play.value, role)
+    if not is_playable { seen.push(:unplayable) }
     expect offers.map(offer => Int(offer.actor)).sorted()
       == chain.cast.play.roles[role].known_by
-        .filter(actor => actor != chain.cast.absent[0])
+        .filter(actor => is_playable and actor != chain.cast.absent[0])
         .map(actor => Int(actor))
 
     for offer in offers {

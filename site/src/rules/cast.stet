@@ -1,5 +1,5 @@
 // Who plays what on one night. A role may be empty, but no cast can break the company's rules.
-import ./doubling { can_double, find_clash }
+import ./doubling { can_double, find_clash, is_playable, own_rush }
 import ./play { ActorId, Play, RoleId, has_learned }
 
 pub type Cast {
@@ -9,10 +9,15 @@ pub type Cast {
 }
   claim keeps_rules(@play.value, @absent, @players)
 
-// Everyone is present and knows their parts, and can double any two of them.
+// The actor is there and knows the part, and its own changes have their time.
+pub spec fn may_play(play: Play, absent: [ActorId], actor: ActorId, role: RoleId) -> Bool {
+  has_learned(play, actor, role) and not absent.has(actor) and is_playable(play, role)
+}
+
+// Everyone may play each of their parts, and can double any two of them.
 pub spec fn keeps_rules(play: Play, absent: [ActorId], players: Map<RoleId, ActorId>) -> Bool {
   every role, actor in players {
-    has_learned(play, actor, role) and not absent.has(actor) and every other, player in players {
+    may_play(play, absent, actor, role) and every other, player in players {
       other == role or player != actor or can_double(play, role, other)
     }
   }
@@ -33,17 +38,20 @@ pub proof fn nobody_is_let_down(cast: Cast, actor: ActorId, first: RoleId, secon
     if scene.roles.has(first) and scene.roles.has(second) { first == second }
   }
 
-  // No scene starts while one of its actors is still changing.
+  // No scene starts while one of its actors is still changing, even within a role.
   claim every earlier, exit in play.scenes {
     every later, entrance in play.scenes {
-      if first != second
+      spec before = play.roles[first].further_costumes.first_where(it => it.scenes.has(exit.id))
+      spec after = play.roles[second].further_costumes.first_where(it => it.scenes.has(entrance.id))
+      if (first != second or before != after)
           and earlier < later
           and exit.roles.has(first)
           and entrance.roles.has(second) {
         spec comes_off = play.scenes[..earlier].sum(scene => scene.minutes) + exit.minutes
         spec goes_on = play.scenes[..later].sum(scene => scene.minutes)
-        comes_off + play.roles[first].minutes_to_undress + play.roles[second].minutes_to_dress
-          <= goes_on
+        spec undresses = before?.minutes_to_undress else play.roles[first].minutes_to_undress
+        spec dresses = after?.minutes_to_dress else play.roles[second].minutes_to_dress
+        comes_off + undresses + dresses <= goes_on
       }
     }
   }
@@ -54,14 +62,13 @@ pub spec fn is_usual(cast: Cast) -> Bool {
     and (every at in 0..cast.play.roles.size { gets_usual_actor(cast, at) })
 }
 
-// Nobody who's there is kept from the role at this position in the list, if it's usually theirs,
-// except by a clash with one that's listed before it.
+// Nobody who may play it is kept from the role at this position in the list, if it's usually
+// theirs, except by a clash with one that's listed before it.
 spec fn gets_usual_actor(cast: Cast, at: Int) -> Bool {
   spec play = cast.play.value
   spec ids = play.roles.keys()
   if play.roles[ids[at]].usual_actor is some(actor)
-      and has_learned(play, actor, ids[at])
-      and not cast.absent.has(actor) {
+      and may_play(play, cast.absent, actor, ids[at]) {
     cast.players.has(ids[at]) or any earlier in 0..at {
       cast.players.get(ids[earlier]) == actor and not can_double(play, ids[at], ids[earlier])
     }
@@ -92,13 +99,13 @@ pub fn Cast.usual(take play: Frozen<Play>, absent: [ActorId]) -> Cast {
 }
 
 pub fn Cast.can_offer(self, actor: ActorId, role: RoleId) -> Bool {
-  @play.knows(actor, role) and not @absent.has(actor)
+  @play.knows(actor, role) and not @absent.has(actor) and own_rush(@play.value, role) is none
 }
 
 // The actors who are offered for a role.
 pub fn Cast.covers_for(self, role: RoleId) -> List<ActorId> {
   claim every actor: ActorId {
-    result.has(actor) == (has_learned(@play.value, actor, role) and not @absent.has(actor))
+    result.has(actor) == may_play(@play.value, @absent, actor, role)
   }
 
   @play.actors.keys().filter(actor => @can_offer(actor, role))

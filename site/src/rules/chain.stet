@@ -1,7 +1,7 @@
 // A chain of recasting. Each move fills an empty role, and may empty others.
-import ./cast { Cast }
+import ./cast { Cast, may_play }
 import ./doubling { can_double, find_clash }
-import ./play { ActorId, RoleId, has_learned }
+import ./play { ActorId, RoleId }
 import ./replays { all_fit, choices_in, gave_up_just_clashes, player_after, those_that_fit }
 
 pub data Choice { role: RoleId, actor: ActorId }
@@ -69,8 +69,7 @@ pub fn Chain.move_into(self, role: RoleId) -> Size? { @moves.find_where(move => 
 
 pub fn Chain.can_cover(self, actor: ActorId, role: RoleId) -> Bool {
   claim result
-    == (has_learned(@cast.play.value, actor, role)
-      and not @cast.absent.has(actor)
+    == (may_play(@cast.play.value, @cast.absent, actor, role)
       and not @cast.players.has(role)
       and every move in @moves {
         move.actor != actor or can_double(@cast.play.value, role, move.role)

@@ -1,5 +1,5 @@
-// Whether one actor can play two roles on the same night, and if not, why.
-import ./play { Play, RoleId, required_minutes }
+// Whether one actor can play a role, or two on the same night, and if not, why.
+import ./play { Outfit, Play, RoleId, required_minutes }
 
 // The scenes here are positions in the running order.
 pub type Clash = together(scene: Size) | rushed(Rush)
@@ -15,32 +15,60 @@ pub spec fn minutes_between(play: Play, earlier: Int, later: Int) -> Int {
   play.scenes[earlier + 1..later].sum(scene => scene.minutes)
 }
 
+pub spec fn outfit_at(play: Play, role: RoleId, position: Int) -> Outfit {
+  Outfit { role, scene: play.scenes[position].id }
+}
+
 // Whenever `to` comes on after `from`, the scenes in between last long enough for the change.
 pub spec fn has_time(play: Play, from: RoleId, to: RoleId) -> Bool {
   every earlier in 0..play.scenes.size {
     every later in earlier + 1..play.scenes.size {
       if play.scenes[earlier].roles.has(from) and play.scenes[later].roles.has(to) {
-        minutes_between(play, earlier, later) >= required_minutes(play, from, to)
+        minutes_between(play, earlier, later)
+          >= required_minutes(play, outfit_at(play, from, earlier), outfit_at(play, to, later))
       }
     }
   }
 }
 
+// Each of the role's own changes has its time.
+pub spec fn is_playable(play: Play, role: RoleId) -> Bool { has_time(play, role, role) }
+
 pub spec fn can_double(play: Play, a: RoleId, b: RoleId) -> Bool {
   never_meet(play, a, b) and has_time(play, a, b) and has_time(play, b, a)
 }
 
-// The change runs from an exit to the very next entrance, and its minutes are right and too few.
+// The change runs from an exit to a later entrance, and its minutes are right and too few.
 spec fn is_true_rush(play: Play, rush: Rush) -> Bool {
   rush.leaves < rush.enters < play.scenes.size
     and play.scenes[rush.leaves].roles.has(rush.from)
     and play.scenes[rush.enters].roles.has(rush.to)
     and rush.has == minutes_between(play, rush.leaves, rush.enters)
-    and rush.needs == required_minutes(play, rush.from, rush.to)
+    and rush.needs == required_minutes(
+      play,
+      outfit_at(play, rush.from, rush.leaves),
+      outfit_at(play, rush.to, rush.enters),
+    )
     and rush.has < rush.needs
-    and every between in rush.leaves + 1..rush.enters {
-      not play.scenes[between].roles.has(rush.from) and not play.scenes[between].roles.has(rush.to)
-    }
+}
+
+// The entrance is the very next one, so this is a change that the actor would really make.
+spec fn is_direct(play: Play, rush: Rush) -> Bool {
+  every between in rush.leaves + 1..rush.enters {
+    not play.scenes[between].roles.has(rush.from) and not play.scenes[between].roles.has(rush.to)
+  }
+}
+
+// A change within the role that lacks time. If there is one, nobody can play the role.
+pub fn own_rush(play: Play, role: RoleId) -> Rush? {
+  claim (result is none) == is_playable(play, role)
+  claim if result is some(rush) {
+    is_true_rush(play, rush) and is_direct(play, rush) and rush.from == role and rush.to == role
+  }
+
+  // The search asks this at every step, and most roles have one costume.
+  if (try play.roles.get(role)).further_costumes.is_empty() { return none }
+  find_rush(play, role, role)
 }
 
 pub fn find_clash(play: Play, a: RoleId, b: RoleId) -> Clash? {
@@ -53,6 +81,10 @@ pub fn find_clash(play: Play, a: RoleId, b: RoleId) -> Clash? {
 
   claim if result is some(:rushed(rush)) {
     is_true_rush(play, rush) and ((rush.from, rush.to) == (a, b) or (rush.from, rush.to) == (b, a))
+  }
+
+  claim if result is some(:rushed(rush)) and is_playable(play, a) and is_playable(play, b) {
+    is_direct(play, rush)
   }
 
   shared = play.scenes.find_where(scene => scene.roles.has(a) and scene.roles.has(b))
@@ -69,6 +101,11 @@ fn find_rush(play: Play, from: RoleId, to: RoleId) -> Rush? {
     is_true_rush(play, rush) and rush.from == from and rush.to == to
   }
 
+  claim if result is some(rush)
+      and (from == to or (is_playable(play, from) and is_playable(play, to))) {
+    is_direct(play, rush)
+  }
+
   for leaves in reverse 0..play.scenes.size {
     if not play.scenes[leaves].roles.has(from) { continue }
     if rush_after(play, leaves, from, to) is some(rush) { return rush }
@@ -80,11 +117,14 @@ fn find_rush(play: Play, from: RoleId, to: RoleId) -> Rush? {
 fn rush_after(play: Play, leaves: Size, from: RoleId, to: RoleId) -> Rush? {
   require leaves < play.scenes.size
 
-  needs = play.change_minutes(from, to)
   var has = 0
   for enters in leaves + 1..play.scenes.size {
     scene = play.scenes[enters]
-    if has < needs and scene.roles.has(to) { return Rush { from, to, leaves, enters, has, needs } }
+    if scene.roles.has(to) {
+      needs = play.change_minutes(play.outfit(from, leaves), play.outfit(to, enters))
+      if has < needs { return Rush { from, to, leaves, enters, has, needs } }
+    }
+
     has += scene.minutes
   }
 

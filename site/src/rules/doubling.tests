@@ -1,4 +1,4 @@
-import ./play { ChangeMinutes, Role, Scene, SceneId, SceneMinutes }
+import ./play { ChangeMinutes, Costume, Role, Scene, SceneId, SceneMinutes }
 
 const king = RoleId(1)
 const thief = RoleId(2)
@@ -49,6 +49,35 @@ test "a rushed change is timed from the last exit" {
 test "a role that's in no scene clashes with nothing" {
   expect find_clash(play_of([(9, [king])]), king, thief) is none
   expect find_clash(play_of([]), king, thief) is none
+}
+
+// The king's robe takes 7 minutes to put on and 1 to take off.
+fn with_robe(take play: Play, scenes: [Int]) -> Play {
+  play.roles[king].further_costumes = [
+    Costume {
+      name: "robe",
+      minutes_to_dress: 7,
+      minutes_to_undress: 1,
+      scenes: scenes.map(id => SceneId(id)),
+    },
+  ]
+  play
+}
+
+test "a role's own change needs its time, and staying in a costume needs none" {
+  play = play_of([(9, [king]), (9, [king]), (7, []), (9, [king])])
+  expect own_rush(play, king) is none and own_rush(with_robe(play, [0, 1, 3]), king) is none
+  expect own_rush(with_robe(play, [0, 1]), king) is none
+  expect own_rush(with_robe(play, [3]), king)
+    == Rush { from: king, to: king, leaves: 1, enters: 3, has: 7, needs: 9 }
+}
+
+test "a change between roles is timed by the costumes on either side of it" {
+  play = play_of([(9, [king]), (9, []), (9, [king]), (4, []), (9, [thief]), (10, []), (9, [king])])
+  expect find_clash(play, king, thief) is not none
+  expect find_clash(with_robe(play, [2]), king, thief) is none
+  expect find_clash(with_robe(play, [2, 6]), king, thief)
+    == some(:rushed(Rush { from: thief, to: king, leaves: 4, enters: 6, has: 10, needs: 11 }))
 }
 
 type ShortScene = Int where 1 <= it <= 8

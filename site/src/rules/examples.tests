@@ -1,6 +1,6 @@
 import ./cast { Cast }
 import ./chain { Chain, Choice }
-import ./play { Actor, ActorId, Play, Role, RoleId, Scene, SceneId }
+import ./play { Actor, ActorId, ChangeMinutes, Costume, Play, Role, RoleId, Scene, SceneId }
 import ./sample { Member, Part, goat_play }
 
 // A chain in the sample play.
@@ -9,6 +9,26 @@ pub fn chain_of(absent: [Member], choices: [(Member, Part)]) -> Chain {
     Cast.usual(Frozen.of(goat_play()), absent.map(member => member.id())),
     choices.map(((member, part)) => Choice { role: part.id(), actor: member.id() }),
   )
+}
+
+// The sample play, with one further costume that's worn in the scenes of these titles.
+pub fn play_with_costume(
+  part: Part,
+  name: Str,
+  dress: ChangeMinutes,
+  undress: ChangeMinutes,
+  worn_in: [Text],
+) -> Play {
+  var play = goat_play()
+  scenes = play.scenes.filter(scene => worn_in.has(scene.title)).map(scene => scene.id)
+  play.roles[part.id()].further_costumes.push(Costume {
+    name,
+    minutes_to_dress: dress,
+    minutes_to_undress: undress,
+    scenes,
+  })
+
+  play
 }
 
 // A play that's as hard as can be for the search. Everyone knows every part, and each crowd scene

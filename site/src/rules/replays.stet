@@ -1,9 +1,9 @@
 // What it means to make a list of choices, one after another, from a starting cast. Nothing here is
 // compiled into the page.
-import ./cast { Cast }
+import ./cast { Cast, may_play }
 import ./chain { Choice, Move }
 import ./doubling { can_double }
-import ./play { ActorId, RoleId, has_learned }
+import ./play { ActorId, RoleId }
 
 pub spec fn choices_in(moves: [Move]) -> [Choice] {
   moves.map(move => Choice { role: move.role, actor: move.actor })
@@ -17,11 +17,10 @@ pub spec fn player_after(start: Cast, made: [Choice], role: RoleId) -> ActorId? 
   if held == last.actor and not can_double(start.play.value, last.role, role) { none } else { held }
 }
 
-// The role is empty, and its cover knows it, is there, and has taken nothing that clashes with it.
+// The role is empty, and its cover may play it, and has taken nothing that clashes with it.
 pub spec fn fits(start: Cast, made: [Choice], next: Choice) -> Bool {
   player_after(start, made, next.role) is none
-    and has_learned(start.play.value, next.actor, next.role)
-    and not start.absent.has(next.actor)
+    and may_play(start.play.value, start.absent, next.actor, next.role)
     and every earlier in made {
       earlier.actor != next.actor or can_double(start.play.value, next.role, earlier.role)
     }

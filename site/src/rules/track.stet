@@ -1,13 +1,15 @@
 // An actor's track: each time that they go on stage, in order. It's what a running sheet lists.
 import ./cast { Cast }
-import ./doubling { minutes_between }
-import ./play { ActorId, Play, RoleId, required_minutes }
+import ./doubling { minutes_between, outfit_at }
+import ./play { ActorId, Outfit, Play, RoleId, is_same_costume, required_minutes }
 
 // `scene` is a position in the running order, and the times are minutes after the curtain.
 pub data Appearance { role: RoleId, scene: Size, starts: Int, ends: Int }
 
-// The time off stage between two appearances in different roles.
-pub data Change { from: RoleId, to: RoleId, starts: Int, has: Int, needs: Int }
+// The time off stage between two appearances in different costumes.
+pub data Change { from: Outfit, to: Outfit, starts: Int, has: Int, needs: Int }
+
+pub spec fn outfit_of(play: Play, it: Appearance) -> Outfit { outfit_at(play, it.role, it.scene) }
 
 spec fn is_on_time(play: Play, it: Appearance) -> Bool {
   it.scene < play.scenes.size
@@ -17,12 +19,7 @@ spec fn is_on_time(play: Play, it: Appearance) -> Bool {
 }
 
 spec fn has_time_between(play: Play, before: Appearance, after: Appearance) -> Bool {
-  spec needs = if before.role == after.role {
-    0
-  } else {
-    required_minutes(play, before.role, after.role)
-  }
-
+  spec needs = required_minutes(play, outfit_of(play, before), outfit_of(play, after))
   before.scene < after.scene and after.starts - before.ends >= needs
 }
 
@@ -78,25 +75,31 @@ fn appearance(play: Play, role: RoleId, scene: Size) -> Appearance {
   Appearance { role, scene, starts, ends: starts + play.scenes[scene].minutes }
 }
 
+pub fn Appearance.outfit(self, play: Play) -> Outfit { play.outfit(@role, @scene) }
+
 // The costume change that comes just before this position in a track, if there is one.
 pub fn change_before(play: Play, track: [Appearance], at: Size) -> Change? {
   require at < track.size
-  claim (result is none) == (at == 0 or track[at - 1].role == track[at].role)
+  claim (result is none)
+    == (at == 0
+      or is_same_costume(play, outfit_of(play, track[at - 1]), outfit_of(play, track[at])))
   claim if result is some(change) {
-    (change.from, change.to) == (track[at - 1].role, track[at].role)
+    (change.from, change.to) == (outfit_of(play, track[at - 1]), outfit_of(play, track[at]))
       and change.starts == track[at - 1].ends
       and change.starts + change.has == track[at].starts
       and change.needs == required_minutes(play, change.from, change.to)
   }
 
-  if at == 0 or track[at - 1].role == track[at].role { return none }
+  if at == 0 { return none }
   (before, after) = (track[at - 1], track[at])
+  (from, to) = (before.outfit(play), after.outfit(play))
+  if not play.needs_change(from, to) { return none }
   Change {
-    from: before.role,
-    to: after.role,
+    from,
+    to,
     starts: before.ends,
     has: after.starts - before.ends,
-    needs: play.change_minutes(before.role, after.role),
+    needs: play.change_minutes(from, to),
   }
 }
 

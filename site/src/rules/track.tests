@@ -1,3 +1,4 @@
+import ./play { SceneId }
 import ./sample { Member, Part, goat_play }
 
 fn usual_cast() -> Cast { Cast.usual(Frozen.of(goat_play()), []) }
@@ -12,10 +13,12 @@ test "a track has each scene in order, with its times" {
   ]
 }
 
-test "there's a change only where the role changes" {
+test "there's a change only where the costume changes" {
   cast = usual_cast()
   track = track_of(cast, Member.tunde.id())
-  change = Change { from: Part.driver.id(), to: Part.governor.id(), starts: 54, has: 15, needs: 8 }
+  from = Outfit { role: Part.driver.id(), scene: SceneId(6) }
+  to = Outfit { role: Part.governor.id(), scene: SceneId(8) }
+  change = Change { from, to, starts: 54, has: 15, needs: 8 }
   expect [0, 1, 2, 3].map(at => change_before(cast.play.value, track, at))
     == [none, none, change, none]
   expect not change.is_quick()

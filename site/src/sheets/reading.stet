@@ -1,19 +1,32 @@
 // What an actor has to be able to read on their sheet. Nothing here is compiled into the page, and
 // none of it calls the code that writes the words.
 import ../rules/cast { Cast }
-import ../rules/play { ActorId, Play, RoleId, required_minutes }
+import ../rules/play {
+  ActorId, Outfit, Play, Role, RoleId, dressing, is_same_costume, worn, required_minutes,
+}
 import ../rules/production { TourDate, time_at }
-import ../rules/track { Appearance, track_of }
+import ../rules/track { Appearance, outfit_of, track_of }
 import ./sheet { Cue, Sheet }
+
+// A cue names any costume but the role's first.
+spec fn called(play: Play, role: Role, it: Outfit) -> Str {
+  at = worn(play, it) else return role.name
+  "{role.name} ({role.further_costumes[at].name})"
+}
+
+spec fn stays_dressed(play: Play, before: Appearance, after: Appearance) -> Bool {
+  is_same_costume(play, outfit_of(play, before), outfit_of(play, after))
+}
 
 // Dressing for the first entrance starts just early enough.
 pub spec fn is_dressing(cue: Cue, play: Play, date: TourDate, first: Appearance) -> Bool {
   opaque
   role = play.roles.get(first.role) else return false
+  outfit = outfit_of(play, first)
   cue.kind == :dress
-    and cue.time == time_at(date, first.starts - role.minutes_to_dress)
-    and cue.title == "Dress as {role.name}"
-    and cue.detail == "It takes {role.minutes_to_dress} min."
+    and cue.time == time_at(date, first.starts - dressing(play, outfit))
+    and cue.title == "Dress as {called(play, role, outfit)}"
+    and cue.detail == "It takes {dressing(play, outfit)} min."
 }
 
 pub spec fn is_entrance(cue: Cue, play: Play, date: TourDate, it: Appearance) -> Bool {
@@ -36,25 +49,26 @@ pub spec fn is_change(
 ) -> Bool {
   opaque
   role = play.roles.get(after.role) else return false
-  needs = required_minutes(play, before.role, after.role)
+  name = called(play, role, outfit_of(play, after))
+  needs = required_minutes(play, outfit_of(play, before), outfit_of(play, after))
   has = after.starts - before.ends
   cue.time == time_at(date, before.ends)
     and cue.detail == "It takes {needs} min, and you have {has}."
     and if has <= needs + 2 {
-      cue.kind == :quick_change and cue.title == "Quick change to {role.name}"
+      cue.kind == :quick_change and cue.title == "Quick change to {name}"
     } else {
-      cue.kind == :change and cue.title == "Change to {role.name}"
+      cue.kind == :change and cue.title == "Change to {name}"
     }
 }
 
 // The cues are the first dressing, and then each entrance in order, with a change before it
-// wherever the role differs from the last. There are no others.
+// wherever the costume differs from the last. There are no others.
 pub spec fn follows_track(cues: [Cue], play: Play, date: TourDate, track: [Appearance]) -> Bool {
   last = track.last() else return cues.is_empty()
   if cues.size < 2 or not is_entrance(cues[cues.size - 1], play, date, last) { return false }
   (earlier, cue_before) = (track[..track.size - 1], cues[cues.size - 2])
   before = earlier.last() else return cues.size == 2 and is_dressing(cue_before, play, date, last)
-  if before.role == last.role {
+  if stays_dressed(play, before, last) {
     return follows_track(cues[..cues.size - 1], play, date, earlier)
   }
 
@@ -129,7 +143,12 @@ proof fn no_entrance_is_left_out(cues: [Cue], play: Play, date: TourDate, track:
   }
 
   if track.size > 1 {
-    spec added = if track[track.size - 2].role == track[track.size - 1].role { 1 } else { 2 }
+    spec added = if stays_dressed(play, track[track.size - 2], track[track.size - 1]) {
+      1
+    } else {
+      2
+    }
+
     no_entrance_is_left_out(cues[..cues.size - added], play, date, track[..track.size - 1])
   }
 }

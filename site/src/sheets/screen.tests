@@ -1,5 +1,6 @@
 import test_tabs { BrowserTab, css, open_tab }
-import ../helpers { cover_for_tunde }
+import ../helpers { cover_for_tunde, open_play }
+import ../rules/examples { play_with_costume }
 
 with test_tabs
 
@@ -89,4 +90,35 @@ test "a sheet has its own date's place and curtain" {
   expect tab.texts(css("{sheet} .occasion"))
     == ["A Goat for the Governor. Nsukka, Feb 18, 2027, curtain 18:00"]
   expect tab.count(css(".paper")) == 9 and tab.count(css("{sheet} li")) == 6
+}
+
+const funke = "[aria-label='Funke’s sheet'] li"
+
+test "a change within a role has a cue, and the next change starts from that costume" {
+  tab = open_play("/sheets", play_with_costume(:risi, "white wrapper", 6, 4, ["The Shrine"]), [])
+  expect tab.texts(css(funke)) == [
+    "19:20 Dress as Risi It takes 3 min.",
+    "19:23 Market Day On as Risi until 19:37.",
+    "19:37 The Motor Park On as Risi until 19:46.",
+    "19:46 Change to Risi (white wrapper) It takes 8 min, and you have 33.",
+    "20:19 The Shrine On as Risi until 20:26.",
+    "20:26 Change to Masquerade It takes 16 min, and you have 25.",
+    "20:51 The Festival On as Masquerade until 21:04.",
+  ]
+}
+
+test "a further costume can make the next change a quick one" {
+  tab = open_play("/sheets", play_with_costume(:risi, "white wrapper", 6, 13, ["The Shrine"]), [])
+  expect tab.texts(css(funke))[5]
+    == "20:26 Quick change to Masquerade It takes 25 min, and you have 25."
+}
+
+test "the night can start in a further costume, and go on to the first" {
+  play = play_with_costume(:risi, "white wrapper", 6, 4, ["Market Day", "The Motor Park"])
+  expect open_play("/sheets", play, []).texts(css(funke))[..4] == [
+    "19:17 Dress as Risi (white wrapper) It takes 6 min.",
+    "19:23 Market Day On as Risi until 19:37.",
+    "19:37 The Motor Park On as Risi until 19:46.",
+    "19:46 Change to Risi It takes 7 min, and you have 33.",
+  ]
 }

@@ -83,14 +83,16 @@ fn sheet_for(chain: Chain, date: TourDate, actor: ActorId) -> Sheet {
 }
 
 fn dress_cue(play: Play, date: TourDate, first: Appearance) -> Cue {
+  require play.roles.has(first.role)
   claim is_dressing(result, play, date, first)
 
-  role = play.roles[first.role]
+  outfit = first.outfit(play)
+  minutes = play.minutes_to_dress(outfit)
   Cue {
     kind: :dress,
-    time: date.clock(first.starts - role.minutes_to_dress),
-    title: "Dress as {role.name}",
-    detail: "It takes {role.minutes_to_dress} min.",
+    time: date.clock(first.starts - minutes),
+    title: "Dress as {play.outfit_name(outfit)}",
+    detail: "It takes {minutes} min.",
   }
 }
 
@@ -98,7 +100,7 @@ fn change_cue(play: Play, date: TourDate, change: Change) -> Cue {
   Cue {
     kind: if change.is_quick() { :quick_change } else { :change },
     time: date.clock(change.starts),
-    title: "{if change.is_quick() { "Quick change" } else { "Change" }} to {play.role_name(change.to)}",
+    title: "{if change.is_quick() { "Quick change" } else { "Change" }} to {play.outfit_name(change.to)}",
     detail: "It takes {change.needs} min, and you have {change.has}.",
   }
 }
