@@ -1,6 +1,8 @@
 // Edits to a production. Each `save` adds a new item if it's given no id.
 import unicode
-import ./play { Actor, ActorId, Play, Role, RoleId, Scene, SceneId, SceneMinutes, has_learned }
+import ./play {
+  Actor, ActorId, Costume, Play, Role, RoleId, Scene, SceneId, SceneMinutes, has_learned,
+}
 import ./production { DateId, Production, TourDate }
 
 pub fn save_scene(
@@ -177,10 +179,18 @@ pub fn tidy(edit production: Production) {
         ..role,
         known_by: after.known_by,
         usual_actor: if keeps_part { role.usual_actor } else { none },
+        further_costumes: after.further_costumes,
       }
   }
 
+  // A costume is forgotten in just those scenes that its role is no longer in.
+  claim every id, role in before.play.roles {
+    production.play.roles.get(id) is some(after)
+      and keeps_costumes(after.further_costumes, role.further_costumes, before.play.scenes, id)
+  }
+
   (actors, roles) = (production.play.actors.keys(), production.play.roles.keys())
+  forget_costumes_off_stage(edit production.play.roles, production.play.scenes)
   for edit scene in production.play.scenes { scene.roles = only(scene.roles, roles) }
   for _, edit role in production.play.roles {
     role.known_by = only(role.known_by, actors)
@@ -190,6 +200,40 @@ pub fn tidy(edit production: Production) {
   for _, edit date in production.dates {
     date.absent = only(date.absent, actors)
     date.choices.retain(choice => actors.has(choice.actor) and roles.has(choice.role))
+  }
+}
+
+fn forget_costumes_off_stage(edit roles: Map<RoleId, Role>, scenes: [Scene]) {
+  claim roles.keys() == (old roles).keys()
+  claim every id, before in old roles {
+    roles[id] == Role { ..before, further_costumes: roles[id].further_costumes }
+      and keeps_costumes(roles[id].further_costumes, before.further_costumes, scenes, id)
+  }
+
+  for id, edit role in roles {
+    role.further_costumes = worn_on_stage(role.further_costumes, scenes, id)
+  }
+}
+
+fn worn_on_stage(costumes: [Costume], scenes: [Scene], role: RoleId) -> List<Costume> {
+  claim keeps_costumes(result, costumes, scenes, role)
+
+  on_stage = scenes.filter(scene => scene.roles.has(role)).map(scene => scene.id)
+  costumes.map(costume => Costume { ..costume, scenes: only(costume.scenes, on_stage) })
+}
+
+spec fn keeps_costumes(
+  kept: [Costume],
+  costumes: [Costume],
+  scenes: [Scene],
+  role: RoleId,
+) -> Bool {
+  kept.size == costumes.size and every at, costume in costumes {
+    kept[at] == Costume { ..costume, scenes: kept[at].scenes } and every id: SceneId {
+      kept[at].scenes.has(id)
+        == (costume.scenes.has(id)
+          and any scene in scenes { scene.id == id and scene.roles.has(role) })
+    }
   }
 }
 

@@ -1,4 +1,5 @@
 import ./chain { Choice }
+import ./examples { play_with_costume }
 import ./sample { Member, Part, goat_play, goat_tour }
 
 test "a scene is changed in its place, and a new one goes last" {
@@ -37,6 +38,25 @@ test "a new actor or role inherits nothing from one that was removed" {
   save_actor(edit tour.play, none, "Ime", [])
   expect tour.play.actor_name(tunde) == "Ime" and tour.dates[DateId(1)].absent.is_empty()
   expect not tour.play.roles.any((_, role) => role.usual_actor == tunde)
+}
+
+type Exit = by_scene | by_role | scene_removed
+
+test "a role that leaves a scene comes back to it in its first costume" {
+  (risi, shrine) = (Part.risi.id(), SceneId(9))
+  play = play_with_costume(:risi, "white wrapper", 6, 4, ["Market Day", "The Shrine"])
+  var tour = Production { ..goat_tour(), play }
+  match each(Exit.all) {
+    :by_scene => save_scene(edit tour.play, shrine, "The Shrine", 7, [])
+    :by_role => save_role(edit tour.play, risi, play.roles[risi], [SceneId(4), SceneId(5)])
+    :scene_removed => tour.play.scenes.retain(scene => scene.id != shrine)
+  }
+
+  tidy(edit tour)
+  save_scene(edit tour.play, shrine, "The Shrine", 7, [risi])
+  tidy(edit tour)
+  expect tour.play.roles[risi].further_costumes
+    == play_with_costume(:risi, "white wrapper", 6, 4, ["Market Day"]).roles[risi].further_costumes
 }
 
 test "a date keeps its absences when it's moved, and the last date stays" {

@@ -1,4 +1,4 @@
-import ./examples { tortoise_file }
+import ./examples { play_with_costume, tortoise_file }
 import ./play { RoleId, SceneId }
 import ./sample { goat_tour }
 
@@ -6,6 +6,13 @@ test "a production reads back as it was written" { expect parse(write(goat_tour(
 
 test "a file that was saved before is read in full" {
   expect parse(tortoise_file).map(tour => write(tour)) == tortoise_file
+}
+
+test "a further costume is saved, within the limits of the first" {
+  play = play_with_costume(:risi, "white wrapper", 6, 119, ["The Shrine"])
+  tour = Production { ..goat_tour(), play }
+  expect parse(write(tour)) == tour
+  expect parse(write(tour).replace(":119", ":121")) is none
 }
 
 test "text that isn't a whole production is refused" {
