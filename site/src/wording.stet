@@ -1,6 +1,7 @@
 // Phrases that several screens share.
 import locale
 import ./rules/chain { Chain }
+import ./rules/doubling { Rush, own_rush }
 import ./rules/play { ActorId, Play, RoleId }
 
 pub fn actor_names(play: Play, actors: [ActorId]) -> Text {
@@ -9,6 +10,16 @@ pub fn actor_names(play: Play, actors: [ActorId]) -> Text {
 
 pub fn role_names(play: Play, roles: [RoleId]) -> Text {
   locale.list(roles.map(role => play.role_name(role)))
+}
+
+// This follows "The" or "Risi’s".
+pub fn rushed_change(play: Play, rush: Rush) -> Text {
+  "change before {play.scenes[rush.enters].title} needs {rush.needs} min, and would get {rush.has}."
+}
+
+// Why nobody can play a role, if that's so.
+pub fn why_unplayable(play: Play, role: RoleId) -> Text? {
+  "{play.role_name(role)}’s {rushed_change(play, try own_rush(play, role))}"
 }
 
 pub fn progress(chain: Chain) -> Text {

@@ -50,7 +50,7 @@ pub view Roles() {
   live table = data_table.table(@rows, row => "{row.id}", @columns)
 
   <ListHead
-    summary="A costume change needs the time to get out of one role, plus the time to get into the next."
+    summary="A costume change needs the time to get out of one costume, plus the time to get into the next."
     add_label="Add a role"
     on.add={@is_adding = true}
   />

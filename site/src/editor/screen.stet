@@ -51,6 +51,10 @@ view UsualCastWarning() {
   cast = Cast.usual(book.play, [])
 
   for id in cast.empty_roles() key id {
+    if wording.why_unplayable(cast.play.value, id) is some(why) {
+      <p class="alert warning" role="status">"{why} Nobody can play it, so it’s left empty."</p>
+      continue
+    }
     actor = cast.play.roles[id].usual_actor else continue
     <p class="alert warning" role="status">
       "{cast.play.actor_name(actor)} can’t play {cast.play.role_name(id)} as well as {wording.role_names(cast.play.value, cast.must_give_up(actor, id))}, so it’s left empty."

@@ -1,5 +1,6 @@
 // The cards that more than one kind of subject has in its wings.
 import ../book
+import ../rules/doubling { own_rush }
 import ../rules/play { ActorId, RoleId }
 import ../wording
 import ./links { ActorLink, RoleLink, SceneLink }
@@ -40,6 +41,7 @@ pub view RoleCard(role: RoleId, children: view()) {
 // Whether an actor could take a role on top of those that they have.
 pub fn availability(actor: ActorId, role: RoleId) -> Text {
   if book.date.absent.has(actor) { return "Missed the bus" }
+  if own_rush(book.play.value, role) is not none { return "Its own change lacks time" }
   clashing = book.chain.cast.must_give_up(actor, role)
   if clashing.is_empty() {
     "Free for it"

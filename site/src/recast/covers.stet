@@ -3,8 +3,9 @@ import icons { Icon }
 import ../book
 import ../rules/advice { Offer, Prospect, offers_for }
 import ../rules/chain { Choice }
-import ../rules/doubling { Clash, find_clash }
+import ../rules/doubling { Clash, find_clash, own_rush }
 import ../rules/play { ActorId, RoleId }
+import ../wording { rushed_change }
 import ./center
 import ./links { ActorLink, RoleLink }
 import ./orbit { Card, Thread, Wing }
@@ -24,7 +25,13 @@ pub view Covers(role: RoleId) {
     side={:right}
     title="Who can cover"
     threads={@offers.map(offer => thread_of(offer, @offers))}
-    if_empty="Nobody on the bus knows this part."
+    if_empty={
+      if own_rush(book.play.value, role) is none {
+        "Nobody on the bus knows this part."
+      } else {
+        "Nobody can play this part until its change has time."
+      }
+    }
   >
     for offer in @offers {
       <Cover role={role} offer={offer} thread={thread_of(offer, @offers)}/>
@@ -94,9 +101,8 @@ fn describe(prospect: Prospect) -> Text {
 }
 
 fn explain(clash: Clash) -> Text {
-  scenes = book.play.scenes
   match clash {
-    :together(scene) => "Both are on in {scenes[scene].title}."
-    :rushed(rush) => "The change before {scenes[rush.enters].title} needs {rush.needs} min, and would get {rush.has}."
+    :together(scene) => "Both are on in {book.play.scenes[scene].title}."
+    :rushed(rush) => "The {rushed_change(book.play.value, rush)}"
   }
 }

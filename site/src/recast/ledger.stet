@@ -5,7 +5,7 @@ import ../rules/advice { forecast }
 import ../rules/chain { Choice, Move }
 import ../rules/rescue
 import ../rules/search { look_ahead }
-import ../wording { move_count }
+import ../wording { move_count, why_unplayable }
 import ./center
 import ./covers
 import ./links { ActorLink, RoleLink }
@@ -95,6 +95,9 @@ view WayOut() {
     <button on.click={keep_moves(position)}>"Go back to before move {position + 1}"</button>
   } else {
     <p><b>"No chain can cover this date."</b></p>
+    for role in book.chain.cast.empty_roles() key role {
+      if why_unplayable(book.play.value, role) is some(why) { <p>{why}</p> }
+    }
     for lesson in rescue.lessons(book.chain) key lesson.role {
       <p>
         "If {book.play.actor_name(lesson.actor)} learned {book.play.role_name(lesson.role)}, {move_count(lesson.moves, lesson.is_shortest)} would do it."

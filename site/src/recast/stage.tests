@@ -1,5 +1,6 @@
 import test_tabs { css, open_tab }
-import ../helpers { centered, find }
+import ../helpers { centered, find, open_play }
+import ../rules/examples { play_with_costume }
 
 with test_tabs
 
@@ -87,4 +88,31 @@ test "a role that an edit has emptied doesn't blame the bus" {
   find(tab, "palm")
   expect tab.texts(css(".spotlight > p")).last()
     == "It clashes with another of Ibrahim’s usual roles."
+}
+
+test "a centered role lists its costumes" {
+  play = play_with_costume(:risi, "white wrapper", 6, 4, ["Market Day", "The Motor Park"])
+  tab = open_play("/", play, [])
+  find(tab, "risi")
+  expect tab.texts(css(".spotlight small")) == [
+    "First costume: 3 min on, 2 off",
+    "white wrapper: 6 min on, 4 off, in Market Day and The Motor Park",
+  ]
+}
+
+test "nobody can play a role whose own change lacks time, and each screen says why" {
+  why = "Risi’s change before The Motor Park needs 8 min, and would get 0."
+  play = play_with_costume(:risi, "white wrapper", 6, 4, ["The Motor Park", "The Shrine"])
+  tab = open_play("/", play, [])
+  expect centered(tab) == "Risi" and tab.texts(css(".spotlight > p")) == ["Empty role", why]
+  expect tab.count(css(".choose")) == 0
+  expect tab.is_visible("Nobody can play this part until its change has time.")
+  expect tab.texts(css(".forecast p")) == ["No chain can cover this date.", why]
+
+  find(tab, "funke")
+  expect tab.texts(css(".role-card:has(.vacant) small")) == ["Its own change lacks time"]
+  tab.click("Running sheets")
+  expect tab.count(css(".paper")) == 0 and tab.is_visible("Nobody is playing Risi in Ile-Ife.")
+  tab.click("The play")
+  expect tab.texts(css(".alert")) == ["{why} Nobody can play it, so it’s left empty."]
 }

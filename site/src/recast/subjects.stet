@@ -1,6 +1,8 @@
 // The stage with a role, an actor or a scene in the center.
+import locale
 import ../book
-import ../rules/play { ActorId, RoleId, SceneId }
+import ../rules/play { ActorId, Role, RoleId, SceneId }
+import ../wording { why_unplayable }
 import ./cards { RoleCard, SceneCard, availability, scene_times }
 import ./covers { Covers }
 import ./links { ActorLink, RoleLink }
@@ -18,9 +20,7 @@ pub view RoleOrbit(id: RoleId) {
       is_empty={player is none}
     >
       if player is some(actor) { <ActorLink id={actor}/> } else { <p>{why_empty(id)}</p> }
-      <small class="muted">
-        "Costume: {role.minutes_to_dress} min on, {role.minutes_to_undress} off"
-      </small>
+      for at, line in costume_lines(role) key at { <small class="muted">{line}</small> }
     </Spotlight>
     if player is none { <Covers role={id}/> } else { <Understudies role={id}/> }
     <Wing
@@ -34,7 +34,21 @@ pub view RoleOrbit(id: RoleId) {
   </Orbit>
 }
 
+fn costume_lines(role: Role) -> List<Text> {
+  first = if role.further_costumes.is_empty() { "Costume" } else { "First costume" }
+  var lines: List<Text> = ["{first}: {role.minutes_to_dress} min on, {role.minutes_to_undress} off"]
+  for at, it in role.further_costumes {
+    titles =
+      book.play.scenes.filter(scene => role.costume_in(scene.id) == at).map(scene => scene.title)
+    scenes = if titles.is_empty() { "no scene" } else { locale.list(titles) }
+    lines.push("{it.name}: {it.minutes_to_dress} min on, {it.minutes_to_undress} off, in {scenes}")
+  }
+
+  lines
+}
+
 fn why_empty(role: RoleId) -> Text {
+  if why_unplayable(book.play.value, role) is some(why) { return why }
   if book.chain.moves.first_where(move => move.gave_up.has(role)) is some(move) {
     return "{book.play.actor_name(move.actor)} gave it up to play {book.play.role_name(move.role)}."
   }

@@ -64,35 +64,36 @@ view SceneHeadings() {
 view EmptyLane(role: RoleId) {
   <div class="lane" role="group" aria-label="Nobody for {book.play.role_name(role)}">
     <span class="who danger">"Nobody"</span>
-    <div class="track">
-      <SceneLines/>
-      for it in joined(appearances_of(book.play.value, role)) key it.scene { <Block it={it}/> }
-    </div>
+    <Track appearances={appearances_of(book.play.value, role)}/>
   </div>
 }
 
 view ActorLane(actor: ActorId) {
-  track = joined(track_of(book.chain.cast, actor))
-
   <div class="lane" role="group" aria-label="{book.play.actor_name(actor)}’s night">
     <span class="who"><ActorLink id={actor}/></span>
-    <div class="track">
-      <SceneLines/>
-      for at, it in track key it.scene {
-        if change_before(book.play.value, track, at) is some(change) {
-          <i
-            class="change"
-            role="img"
-            aria-label="Change to {book.play.outfit_name(change.to)}"
-            tabindex="0"
-            data-tip="The change needs {change.needs} min, and has {change.has}."
-            style.left="{percent(it.starts - change.needs)}%"
-            style.width="{percent(change.needs)}%"
-          ></i>
-        }
-        <Block it={it}/>
+    <Track appearances={track_of(book.chain.cast, actor)}/>
+  </div>
+}
+
+view Track(appearances: [Appearance]) {
+  track = joined(appearances)
+
+  <div class="track">
+    <SceneLines/>
+    for at, it in track key it.scene {
+      if change_before(book.play.value, track, at) is some(change) {
+        <i
+          class="change"
+          role="img"
+          aria-label="Change to {book.play.outfit_name(change.to)}"
+          tabindex="0"
+          data-tip="The change needs {change.needs} min, and has {change.has}."
+          style.left="{percent(it.starts - change.needs)}%"
+          style.width="{percent(change.needs)}%"
+        ></i>
       }
-    </div>
+      <Block it={it}/>
+    }
   </div>
 }
 
@@ -108,28 +109,31 @@ view SceneLines() {
 }
 
 view Block(it: Appearance) {
-  name = book.play.role_name(it.role)
+  outfit = book.play.outfit_name(it.outfit(book.play.value))
 
   <button
     class="plain block"
     class.vacant={not book.chain.cast.players.has(it.role)}
     class.new={book.chain.move_into(it.role) is not none}
     class.centered={center.subject == some(:role(it.role))}
-    data-tip="{name}, {book.date.clock(it.starts)}–{book.date.clock(it.ends)}"
+    data-tip="{outfit}, {book.date.clock(it.starts)}–{book.date.clock(it.ends)}"
     style.left="{percent(it.starts)}%"
     style.width="{percent(it.ends - it.starts)}%"
     on.click={center.visit(:role(it.role))}
   >
-    <span>{name}</span>
+    <span>{book.play.role_name(it.role)}</span>
   </button>
 }
 
-// A role that stays on from one scene to the next is drawn as one block, which has more room for
-// its name.
+// A role that stays on from one scene to the next in one costume is drawn as one block, which has
+// more room for its name.
 fn joined(track: [Appearance]) -> List<Appearance> {
+  play = book.play.value
   var runs = List<Appearance>()
   for it in track {
-    if edit runs.last() is some(run) and run.role == it.role and run.ends == it.starts {
+    if edit runs.last() is some(run)
+        and run.ends == it.starts
+        and not play.needs_change(run.outfit(play), it.outfit(play)) {
       run.ends = it.ends
     } else {
       runs.push(it)

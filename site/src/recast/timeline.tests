@@ -1,8 +1,9 @@
 import random
 import test_tabs { BrowserTab, css, open_tab, role, wait }
 import ../helpers { centered, cover_for_tunde, open_play }
+import ../rules/examples { play_with_costume }
 import ../rules/play { Play, Scene, SceneId, SceneMinutes }
-import ../rules/sample { goat_play }
+import ../rules/sample { Part, goat_play }
 
 with test_tabs
 
@@ -63,6 +64,27 @@ test "the keyboard can find out a change's minutes before the chain is finished"
   tab.press("shift+tab")
   wait(1s)
   expect tab.texts(role(:tooltip)) == ["The change needs 6 min, and has 32."]
+}
+
+// The Shrine starts at minute 79, and The Festival at 111.
+test "a change within a role is drawn like any other" {
+  tab = open_play("/", play_with_costume(:risi, "white wrapper", 6, 4, ["The Shrine"]), [])
+  lane = "[aria-label='Funke’s night']"
+  within = "{lane} [aria-label='Change to Risi (white wrapper)'][data-tip$='8 min, and has 33.']"
+  expect span_of(tab, within) == "left:57.2581%;width:6.4516%;"
+  expect span_of(tab, "{lane} [data-tip$='16 min, and has 25.']") == "left:76.6129%;width:12.9032%;"
+  expect tab.texts(css("{lane} [data-tip='Risi (white wrapper), 20:19–20:26']")) == ["Risi"]
+  expect tab.count(css("{lane} .change")) == 2
+}
+
+test "scenes that follow each other aren't joined across a change, whether or not it has time" {
+  play = play_with_costume(:risi, "white wrapper", 0, 4, ["The Motor Park", "The Shrine"])
+  var instant = copy play
+  instant.roles[Part.risi.id()].minutes_to_undress = 0
+  (shown, lane) = each((play, "Nobody for Risi"), (instant, "Funke’s night"))
+  tab = open_play("/", shown, [])
+  expect tab.count(css("[aria-label='{lane}'] [data-tip^=Risi]")) == 3
+  expect tab.count(css("[aria-label='{lane}'] [aria-label='Change to Risi (white wrapper)']")) == 1
 }
 
 // The sample's scenes over and over, with these lengths.
