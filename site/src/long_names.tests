@@ -1,8 +1,8 @@
 // The sample's names are short, but a real company's may be long, and start alike.
 import test_tabs { BrowserTab, css }
 import ./helpers { find, open_play }
-import ./rules/play { Play }
-import ./rules/sample { Member, goat_play }
+import ./rules/play { Costume, Play, SceneId }
+import ./rules/sample { Member, Part, goat_play }
 
 with test_tabs
 
@@ -10,6 +10,14 @@ fn play_with_names(start: Str) -> Play {
   var play = goat_play()
   for _, edit actor in play.actors { actor.name = "{start}{actor.name}" }
   for _, edit role in play.roles { role.name = "{start}{role.name}" }
+  play.roles[Part.crier.id()].further_costumes = [
+    Costume {
+      name: "{start}cloak",
+      minutes_to_dress: 2,
+      minutes_to_undress: 1,
+      scenes: [SceneId(2), SceneId(3)],
+    },
+  ]
   for edit scene in play.scenes { scene.title = "{start}{scene.title}" }
   play
 }

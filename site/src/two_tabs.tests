@@ -3,6 +3,7 @@ import test_tabs { BrowserTab, css, open_tab, role }
 import ./helpers { pick, row_of, save_elsewhere, saved_tour }
 import ./rules/chain { Choice }
 import ./rules/edits
+import ./rules/examples { play_with_costume }
 import ./rules/play { Play, SceneId }
 import ./rules/production { DateId, Production }
 import ./rules/sample { Member, Part, goat_tour }
@@ -68,6 +69,7 @@ table Edit       | outdates: List<Form> {
   empty_scene    | [:scene, :role]
   remove_scene   | [:scene, :role]
   slow_costume   | [:role]
+  add_costume    | [:role]
   remove_role    | [:scene, :role, :actor]
   teach_role     | [:role]
   teach_actor    | [:actor]
@@ -86,6 +88,7 @@ fn edited(change: Edit) -> Production {
     :empty_scene => tour.play.scenes[gong].roles = []
     :remove_scene => _ = tour.play.scenes.remove(gong)
     :slow_costume => tour.play.roles[crier].minutes_to_undress = 9
+    :add_costume => tour.play = play_with_costume(:crier, "cloak", 0, 0, ["The Gong"])
     :remove_role => _ = tour.play.roles.swap_remove(crier)
     :teach_role => tour.play.roles[crier].known_by.push(Member.bisi.id())
     :teach_actor => tour.play.roles[Part.tapper.id()].known_by.push(chidi)

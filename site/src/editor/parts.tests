@@ -1,4 +1,4 @@
-import test_tabs { css, open_tab }
+import test_tabs { css, in_row, open_tab }
 
 with test_tabs
 
@@ -39,5 +39,19 @@ test "each field for minutes says what it takes, and takes just that" {
     tab.click("Save")
     tab.click(field.opener)
     expect tab.value(field.label) == "{minutes}"
+  }
+}
+
+test "a further costume's minutes are refused in the same way" {
+  tab = open_tab("/play?part=roles")
+  tab.click("Edit Risi")
+  tab.click("Add a costume")
+  tab.type("Costume’s name", "gele")
+  field = in_row("Costume 2", each("Minutes to dress", "Minutes to undress"))
+  for typed in ["2.5", "121"] {
+    tab.type(field, typed)
+    tab.click("Save")
+    expect tab.texts(css("fieldset [role=alert]")) == ["Enter whole minutes, from 0 to 120."]
+    expect tab.is_focused(field) and tab.is_disabled("Undo")
   }
 }

@@ -4,9 +4,10 @@ import unicode
 import extra/data_table
 import ../book
 import ../rules/edits
-import ../rules/play { ActorId, ChangeMinutes, Role, RoleId, SceneId, max_change_minutes }
+import ../rules/play { ActorId, ChangeMinutes, Role, RoleId, SceneId }
 import ../wording
-import ./parts { FormDialog, Item, ListHead, MinutesField, Picker, RowButtons }
+import ./costumes { CostumeMinutes, FurtherCostumes, costumes_of, drafts_of, missing_minutes }
+import ./parts { FormDialog, Item, ListHead, Picker, RowButtons }
 
 data RoleRow {
   id: Int,
@@ -96,18 +97,26 @@ view RoleForm(id: RoleId?, on.close) {
   var usual: Int? = role_or_blank(id).usual_actor.map(actor => Int(actor))
   var known_by = role_or_blank(id).known_by.map(actor => Int(actor))
   var scenes = scenes_with(id)
+  var drafts = drafts_of(role_or_blank(id).further_costumes)
   var problem: Text? = none
 
   live actors = book.play.actors.map((key, actor) => Item { id: Int(key), name: actor.name })
+  live all_scenes = book.play.scenes.map(scene => Item { id: Int(scene.id), name: scene.title })
 
   fn refuse(why: Str) { @problem = why }
+
+  fn set_scenes(chosen: List<Int>) {
+    for edit draft in @drafts { draft.scenes.retain(scene => chosen.has(scene)) }
+    @scenes = chosen
+  }
 
   fn save() {
     others =
       book.play.roles.keys().filter(other => id != other).map(other => book.play.role_name(other))
     if edits.name_problem(@name, others) is some(why) { return refuse(why) }
     (some(minutes_to_dress), some(minutes_to_undress)) =
-      (@dress, @undress) else return refuse("Enter both costume times. Either can be 0.")
+      (@dress, @undress) else return refuse(missing_minutes)
+    further_costumes = costumes_of(@drafts) catch e { return refuse(e.why) }
 
     // The usual actor knows the part, whether or not they're listed.
     knowers = (@known_by + [@usual].filter_map(it => it)).map(actor => ActorId(actor))
@@ -117,6 +126,7 @@ view RoleForm(id: RoleId?, on.close) {
       minutes_to_undress,
       known_by: knowers,
       usual_actor: @usual.map(actor => ActorId(actor)),
+      further_costumes,
     }
 
     (role_id, scene_ids) = (id, @scenes.map(scene => SceneId(scene)))
@@ -132,15 +142,7 @@ view RoleForm(id: RoleId?, on.close) {
     on.close={on.close()}
   >
     <label>"Name" <input autofocus value={edit @name}/></label>
-    <div class="pair">
-      <MinutesField label="Minutes to dress" low={0} high={max_change_minutes} value={edit @dress}/>
-      <MinutesField
-        label="Minutes to undress"
-        low={0}
-        high={max_change_minutes}
-        value={edit @undress}
-      />
-    </div>
+    <CostumeMinutes dress={edit @dress} undress={edit @undress}/>
     <label>
       "Usual actor"
       <select value={edit @usual}>
@@ -154,11 +156,10 @@ view RoleForm(id: RoleId?, on.close) {
       chosen={@known_by}
       on.change={@known_by = value + @known_by.filter(actor => @usual == actor)}
     />
-    <Picker
-      label="On stage in"
-      items={book.play.scenes.map(scene => Item { id: Int(scene.id), name: scene.title })}
-      chosen={@scenes}
-      on.change={@scenes = value}
+    <Picker label="On stage in" items={@all_scenes} chosen={@scenes} on.change={set_scenes(value)}/>
+    <FurtherCostumes
+      drafts={edit @drafts}
+      scenes={@all_scenes.filter(scene => @scenes.has(scene.id))}
     />
   </FormDialog>
 }

@@ -42,6 +42,11 @@
   color: #a82413;
 }
 
+.spotlight :global(small) {
+  overflow-wrap: anywhere;
+  text-wrap: balance;
+}
+
 .spotlight h2 {
   font-size: 1.65rem;
   line-height: 1.05;
