@@ -15,13 +15,15 @@ spec fn called(play: Play, role: Role, it: Outfit) -> Str {
 }
 
 spec fn stays_dressed(play: Play, before: Appearance, after: Appearance) -> Bool {
-  is_same_costume(play, outfit_of(play, before), outfit_of(play, after))
+  max(before.scene, after.scene) < play.scenes.size
+    and is_same_costume(play, outfit_of(play, before), outfit_of(play, after))
 }
 
 // Dressing for the first entrance starts just early enough.
 pub spec fn is_dressing(cue: Cue, play: Play, date: TourDate, first: Appearance) -> Bool {
   opaque
   role = play.roles.get(first.role) else return false
+  if first.scene >= play.scenes.size { return false }
   outfit = outfit_of(play, first)
   cue.kind == :dress
     and cue.time == time_at(date, first.starts - dressing(play, outfit))
@@ -49,6 +51,7 @@ pub spec fn is_change(
 ) -> Bool {
   opaque
   role = play.roles.get(after.role) else return false
+  if max(before.scene, after.scene) >= play.scenes.size { return false }
   name = called(play, role, outfit_of(play, after))
   needs = required_minutes(play, outfit_of(play, before), outfit_of(play, after))
   has = after.starts - before.ends
