@@ -1,5 +1,7 @@
 import test_tabs { css, open_tab }
-import ../helpers { centered, cover_for_tunde }
+import ../helpers { centered, cover_for_tunde, open_play }
+import ../rules/play { Play }
+import ../rules/sample { Member, Part, goat_play }
 
 with test_tabs
 
@@ -53,8 +55,36 @@ test "a date that can't be covered says who could learn what" {
   tab.click(css(".ticket b", text: "Zaria"))
   expect tab.texts(css(".forecast p")) == [
     "No chain can cover this date.",
-    "If Adaeze learned Teacher, 10 moves would do it.",
     "If Chidi learned Palm-wine Tapper, 8 moves would do it.",
+    "If Adaeze learned Teacher, 10 moves would do it.",
+    "If Chidi learned Pepper Seller, 10 moves would do it.",
+  ]
+}
+
+fn play_without(forgotten: [(Member, Part)]) -> Play {
+  var play = goat_play()
+  for (member, part) in forgotten {
+    play.roles[part.id()].known_by.retain(actor => actor != member.id())
+  }
+
+  play
+}
+
+test "the one lesson may be for a role that starts out with an actor" {
+  play = play_without([(:tunde, :reporter), (:efosa, :magistrate)])
+  expect open_play("/", play, [Member.halima.id()]).texts(css(".forecast p"))
+    == ["No chain can cover this date.", "If Efosa learned Magistrate, 5 moves would do it."]
+}
+
+test "the lesson that takes the fewest moves comes first" {
+  play = play_without([(:ibrahim, :governor), (:halima, :herbalist)])
+  expect open_play("/", play, [Member.chidi.id()]).texts(css(".forecast p")) == [
+    "No chain can cover this date.",
+    "If Bisi learned Herbalist, 3 moves would do it.",
+    "If Ngozi learned Governor, 5 moves would do it.",
+    "If Halima learned Chief, 6 moves would do it.",
+    "If Efosa learned Palm-wine Tapper, 13 moves would do it.",
+    "If Efosa learned Pepper Seller, 14 moves would do it.",
   ]
 }
 
