@@ -5,7 +5,7 @@ import ./advice { Prospect, offers_for }
 import ./cast { Cast }
 import ./chain { Chain, Choice }
 import ./play { Actor, ActorId, Costume, Play, Role, RoleId, Scene, SceneId }
-import ./rescue
+import ./rescue { Lesson }
 
 const actor_count = 4
 const role_count = 5
@@ -135,6 +135,7 @@ type Seen =
   | first_wrong_turn
   | later_wrong_turn
   | lesson
+  | lesson_for_filled_role
 
 // Makes moves at random until none is left, and checks all of the advice on the way.
 fn check_advice(seed: u32, edit seen: List<Seen>) {
@@ -204,18 +205,27 @@ fn check_wrong_turn(chain: Chain, lineups: [Lineup], edit seen: List<Seen>) {
   }
 }
 
+// The lessons by their count of moves, then in the roles' order, each for the first in the company
+// who needs no more.
 fn check_lessons(usual: Cast, edit seen: List<Seen>) {
-  lessons = rescue.lessons(Chain(usual))
-  for role in usual.empty_roles() {
-    best =
-      usual.play.actors.keys().filter_map(actor => fewest_after_lesson(usual, actor, role)).min()
-    found = lessons.filter(lesson => lesson.role == role)
-    expect found.map(lesson => lesson.moves) == [best].filter_map(it => it)
-    for lesson in found {
-      expect fewest_after_lesson(usual, lesson.actor, role) == best and lesson.is_shortest
-      seen.push(:lesson)
+  var all = List<Lesson>()
+  for role, _ in usual.play.roles {
+    for actor, _ in usual.play.actors {
+      moves = fewest_after_lesson(usual, actor, role) else continue
+      all.push(Lesson { actor, role, moves, is_shortest: true })
     }
   }
+
+  var expected = List<Lesson>()
+  for moves in 0..=role_count {
+    for lesson in all {
+      if lesson.moves != moves or expected.any(other => other.role == lesson.role) { continue }
+      expected.push(lesson)
+      seen.push(if usual.players.has(lesson.role) { :lesson_for_filled_role } else { :lesson })
+    }
+  }
+
+  expect rescue.lessons(Chain(usual)) == expected
 }
 
 test "the advice agrees with trying every cast" (seed: u32) {
