@@ -1,11 +1,11 @@
 // What the page says when a search stops early. It may be unsure, but it mustn't be wrong.
 import test_tabs { css }
 import ./helpers { find, open_play, row_of }
-import ./rules/edits
 import ./rules/examples {
-  crowded_play, play_with_hidden_way_out, play_with_long_way_out, play_with_missed_shortcut,
+  add_song, crowded_play, play_with_hidden_way_out, play_with_long_way_out,
+  play_with_missed_shortcut,
 }
-import ./rules/play { ActorId, Role, RoleId }
+import ./rules/play { ActorId }
 
 with test_tabs
 
@@ -79,15 +79,7 @@ test "the forecast and its button take the star's three moves, where their own s
 // shortcut.
 test "the button keeps up with the star of a role that's centered out of turn" {
   var play = play_with_missed_shortcut()
-  song = RoleId(play.roles.size)
-  play.roles[song] = Role {
-    name: "Song",
-    minutes_to_dress: 0,
-    minutes_to_undress: 0,
-    known_by: [ActorId(0), ActorId(1)],
-    usual_actor: ActorId(0),
-  }
-
+  song = add_song(edit play, [ActorId(0), ActorId(1)])
   play.roles = Map.of(play.roles.keys().sorted_by(id => id != song), id => (id, play.roles[id]))
   tab = open_play("/", play, [ActorId(0)])
   expect tab.texts(css(".mark")) == ["Then at most 7 more moves"]
@@ -98,23 +90,26 @@ test "the button keeps up with the star of a role that's centered out of turn" {
   expect tab.count(css(".takes")) == 4 and tab.is_visible("The show goes on.")
 }
 
+test "the page says that a lesson may have been missed, where it can't tell" {
+  set_time_limit(2m)
+  var play = crowded_play(10, 1)
+  _ = add_song(edit play, [ActorId(0)])
+  expect open_play("/", play, [ActorId(0)]).texts(css(".forecast p")) == [
+    "No chain can cover this date.",
+    "There are too many ways to try them all, so a lesson may have been missed.",
+  ]
+}
+
 type Count = forecast | cost_of_absence | lesson
 
 // The offers aren't here, since their counts are proved.
 test "a count of moves is the fewest, or else says that it's an upper limit" {
+  set_time_limit(2m)
   count = each(Count.all)
   var play = play_with_missed_shortcut(), fewest = 3
   if count == :lesson {
     // Nobody else knows this, and it takes one more move once someone has learned it.
-    song = Role {
-      name: "Song",
-      minutes_to_dress: 0,
-      minutes_to_undress: 0,
-      known_by: [ActorId(0)],
-      usual_actor: ActorId(0),
-    }
-
-    edits.save_role(edit play, none, song, [])
+    _ = add_song(edit play, [ActorId(0)])
     fewest += 1
   }
 

@@ -98,10 +98,14 @@ view WayOut() {
     for role in book.chain.cast.empty_roles() key role {
       if why_unplayable(book.play.value, role) is some(why) { <p>{why}</p> }
     }
-    for lesson in rescue.lessons(book.chain) key lesson.role {
+    lessons = rescue.lessons(book.chain)
+    for lesson in lessons.found key lesson.role {
       <p>
         "If {book.play.actor_name(lesson.actor)} learned {book.play.role_name(lesson.role)}, {move_count(lesson.moves, lesson.is_shortest)} would do it."
       </p>
+    }
+    if lessons.may_have_missed {
+      <p>"There are too many ways to try them all, so a lesson may have been missed."</p>
     }
   }
 }

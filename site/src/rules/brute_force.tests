@@ -5,7 +5,7 @@ import ./advice { Prospect, offers_for }
 import ./cast { Cast }
 import ./chain { Chain, Choice }
 import ./play { Actor, ActorId, Costume, Play, Role, RoleId, Scene, SceneId }
-import ./rescue { Lesson }
+import ./rescue { Lesson, Lessons }
 
 const actor_count = 4
 const role_count = 5
@@ -225,7 +225,7 @@ fn check_lessons(usual: Cast, edit seen: List<Seen>) {
     }
   }
 
-  expect rescue.lessons(Chain(usual)) == expected
+  expect rescue.lessons(Chain(usual)) == Lessons { found: expected, may_have_missed: false }
 }
 
 test "the advice agrees with trying every cast" (seed: u32) {

@@ -154,6 +154,8 @@ pub fn Cast.assign(edit self, actor: ActorId, role: RoleId) {
   @players[role] = actor
 }
 
+pub fn Cast.vacate(edit self, role: RoleId) { @players.retain((other, _) => other != role) }
+
 pub fn Cast.empty_roles(self) -> List<RoleId> {
   claim every role: RoleId {
     result.has(role) == (@play.roles.has(role) and not @players.has(role))

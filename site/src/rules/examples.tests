@@ -81,6 +81,20 @@ pub fn add_walk_on(edit play: Play, name: Str, usual: ActorId) -> RoleId {
   id
 }
 
+// Adds a role that's in no scene, and is usually played by the first of those who know it.
+pub fn add_song(edit play: Play, known_by: [ActorId]) -> RoleId {
+  id = RoleId(play.roles.size)
+  play.roles[id] = Role {
+    name: "Song",
+    minutes_to_dress: 0,
+    minutes_to_undress: 0,
+    known_by,
+    usual_actor: known_by[0],
+  }
+
+  id
+}
+
 // A crowd that Actor 0 can miss, though the search gives up before it finds out how. Only Spare can
 // save it, by taking Role 0 and leaving two roles to Extra, and a cover who gives up two is tried
 // last. If Soloist takes Role 0, nobody can play Solo, which the search sees at once.

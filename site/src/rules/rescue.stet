@@ -2,11 +2,14 @@
 import ./cast { Cast, is_usual, keeps_rules }
 import ./chain { Chain }
 import ./play { ActorId, Play, Role, RoleId }
-import ./search { look_ahead, shared_effort }
+import ./search { Search, look_ahead, shared_effort, usual_effort }
 
 // If this actor learned this role, the date could be covered in this many moves. If the search
 // stopped early, fewer may do.
 pub data Lesson { actor: ActorId, role: RoleId, moves: Int, is_shortest: Bool }
+
+// A lesson may have been missed if any search stopped early.
+pub data Lessons { found: List<Lesson>, may_have_missed: Bool }
 
 // No full cast keeps the rules and the chain's first `count` moves. With a count of 0, no full cast
 // keeps the rules at all.
@@ -65,33 +68,109 @@ spec fn saves_date(lesson: Lesson, play: Play, absent: [ActorId]) -> Bool {
   }
 }
 
-// For each role that an absence leaves empty, the best person to learn it, if that alone would save
-// the date.
-pub fn lessons(chain: Chain) -> List<Lesson> {
-  claim every lesson in result {
+// For a date that no chain can cover, the best person to learn each role, if that alone would save
+// it. The fewest moves come first, and ties follow the order of the roles and of the company.
+pub fn lessons(chain: Chain) -> Lessons {
+  claim every lesson in result.found {
     saves_date(lesson, chain.cast.play.value, chain.cast.absent)
       and not chain.cast.absent.has(lesson.actor)
   }
 
-  usual = Cast.usual(chain.cast.play, chain.cast.absent)
-  present = usual.play.actors.keys().filter(actor => not usual.absent.has(actor))
-  empty = usual.empty_roles()
-  effort = shared_effort(empty.size * present.size)
-  empty.filter_map(role => {
-    present
-      .filter_map(actor => try_lesson(usual, actor, role, effort))
-      .min_by(lesson => lesson.moves)
-  })
-}
+  claim every at in 1..result.found.size { result.found[at - 1].moves <= result.found[at].moves }
 
-fn try_lesson(cast: Cast, actor: ActorId, role: RoleId, effort: Size) -> Lesson? {
-  claim if result is some(lesson) {
-    lesson.actor == actor and saves_date(lesson, cast.play.value, cast.absent)
+  usual = Cast.usual(chain.cast.play, chain.cast.absent)
+
+  // A lesson in a role that this search never came to would leave all its dead ends as they are.
+  lost = Search.run(Chain(usual), usual_effort)
+  var budget = Budget {
+    left: effort_for_lessons(usual.play.value),
+    least: shared_effort(lost.roles_tried.size * usual.play.actors.size),
+    ran_out: lost.stopped_early,
   }
 
+  var found = List<Lesson>()
+  for role in lost.roles_tried {
+    if best_lesson(usual, role, edit budget) is some(lesson) { found.push(lesson) }
+  }
+
+  order = usual.play.roles.keys()
+  found.sort_by(lesson => (lesson.moves, order.find(lesson.role) else panic("it's in the play")))
+  Lessons { found, may_have_missed: budget.ran_out }
+}
+
+fn best_lesson(usual: Cast, role: RoleId, edit budget: Budget) -> Lesson? {
+  claim if result is some(lesson) {
+    saves_date(lesson, usual.play.value, usual.absent) and not usual.absent.has(lesson.actor)
+  }
+
+  // The date is lost unless the learner takes the role, so each search starts with that move. That
+  // spares it the dead ends, and it doesn't matter then who else has learned the role.
+  learners = usual.play.actors.keys().filter(actor => not usual.play.knows(actor, role))
+  var open = after_teaching(usual, role, learners)
+  open.vacate(role)
+  start = Chain(open)
+
+  var saving = List<Lesson>()
+  for actor in learners {
+    if not start.can_cover(actor, role) { continue }
+    var next = copy start
+    next.cover(actor, role)
+    if lesson_from(budget.search(next), usual, actor, role) is some(lesson) { saving.push(lesson) }
+  }
+
+  saving.min_by(lesson => lesson.moves)
+}
+
+// The search only proposes a cast. The moves are counted by making them, as the stage manager
+// would.
+fn lesson_from(search: Search, usual: Cast, actor: ActorId, role: RoleId) -> Lesson? {
+  claim if result is some(lesson) {
+    lesson.actor == actor and saves_date(lesson, usual.play.value, usual.absent)
+  }
+
+  ending = try chain_to((try search.best).cast.players, after_teaching(usual, role, [actor]))
+  Lesson { actor, role, moves: ending.moves.size, is_shortest: not search.stopped_early }
+}
+
+// The usual cast, once these actors have learned the role.
+fn after_teaching(cast: Cast, role: RoleId, actors: [ActorId]) -> Cast {
   var play = copy cast.play.value
-  play.roles[role].known_by.push(actor)
-  chain = Chain(Cast.usual(Frozen.of(play), cast.absent))
-  :finishes(ending, is_shortest) = look_ahead(chain, effort: effort) else return none
-  Lesson { actor, role, moves: ending.moves.size, is_shortest }
+  play.roles[role].known_by.extend(actors)
+  Cast.usual(Frozen.of(play), cast.absent)
+}
+
+// The chain that gives each role that comes up empty to its actor in `players`, if that can be
+// done.
+fn chain_to(players: Map<RoleId, ActorId>, take start: Cast) -> Chain? {
+  claim if result is some(ending) {
+    ending.is_finished() and identical(ending.start.value, old start)
+  }
+
+  var chain = Chain(start)
+  while chain.next_role() is some(role) {
+    actor = try players.get(role)
+    if not chain.can_cover(actor, role) { return none }
+    chain.cover(actor, role)
+  }
+
+  chain
+}
+
+// The tries that all of a date's lessons share. Each search gets at least `least`.
+type Budget { left: Size, least: Size, ran_out: Bool }
+
+// A play of the sample's size gets 100,000 tries, which take under two seconds. A larger one's are
+// slower, so it gets fewer.
+fn effort_for_lessons(play: Play) -> Size {
+  sample_size = 20 * 12
+  100_000 * sample_size / max(play.roles.size * play.scenes.size, sample_size)
+}
+
+fn Budget.search(edit self, chain: Chain) -> Search {
+  // A tangled search has to leave something for the rest.
+  effort = max(@left / 3, @least)
+  search = Search.run(chain, effort)
+  @left = max(@left - (effort - search.effort_left), 0)
+  if search.stopped_early { @ran_out = true }
+  search
 }

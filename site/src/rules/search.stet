@@ -28,13 +28,27 @@ pub fn look_ahead(chain: Chain, effort: Size = usual_effort) -> Outlook {
     }
   }
 
-  var search = Search { effort_left: effort }
-  search.explore(chain)
-  if search.best is some(ending) { return :finishes(ending, not search.stopped_early) }
-  if search.stopped_early { :unknown } else { :dead_end }
+  Search.run(chain, effort).outlook()
 }
 
-type Search { effort_left: Size, stopped_early: Bool = false, best: Chain? = none }
+// `roles_tried` are those whose covers it looked for, in the order that it came to them.
+pub type Search {
+  pub readonly effort_left: Size,
+  pub readonly stopped_early: Bool = false,
+  pub readonly best: Chain? = none,
+  pub readonly roles_tried: Set<RoleId> = Set(),
+}
+
+pub fn Search.run(chain: Chain, effort: Size) -> Search {
+  var search = Search { effort_left: effort }
+  search.explore(chain)
+  search
+}
+
+fn Search.outlook(self) -> Outlook {
+  if @best is some(ending) { return :finishes(ending, not @stopped_early) }
+  if @stopped_early { :unknown } else { :dead_end }
+}
 
 // Whether the search has found an ending with no more than this many moves.
 spec fn has_found(best: Chain?, moves: Int) -> Bool {
@@ -62,6 +76,8 @@ fn Search.explore(edit self, chain: Chain) {
     @best = chain
     return
   }
+
+  @roles_tried.add(role)
 
   // Trying the least disruptive cover first finds a short ending early, which rules out the most.
   covers = open_covers(chain, role).sorted_by(actor => chain.cast.must_give_up(actor, role).size)
