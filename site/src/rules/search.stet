@@ -1,5 +1,6 @@
 // Looks ahead from a chain for the shortest way to finish it.
 import ./chain { Chain }
+import ./doubling { find_clash }
 import ./endings { changes_to, completes, continues }
 import ./play { ActorId, RoleId }
 
@@ -37,6 +38,7 @@ pub type Search {
   pub readonly stopped_early: Bool = false,
   pub readonly best: Chain? = none,
   pub readonly roles_tried: Set<RoleId> = Set(),
+  facts: Map<RoleId, RoleFacts> = Map(),
 }
 
 pub fn Search.run(chain: Chain, effort: Size) -> Search {
@@ -72,7 +74,7 @@ fn Search.explore(edit self, chain: Chain) {
   if @best is some(ending) and ending.moves.size <= chain.moves.size + empty.size { return }
 
   // The role that has the fewest covers is the quickest to show a dead end.
-  role = empty.min_by(role => open_covers(chain, role).size) else {
+  role = empty.min_by(role => count_open_covers(edit @facts, chain, role)) else {
     @best = chain
     return
   }
@@ -106,4 +108,28 @@ fn open_covers(chain: Chain, role: RoleId) -> List<ActorId> {
   claim every actor: ActorId { result.has(actor) == chain.can_cover(actor, role) }
 
   chain.cast.covers_for(role).filter(actor => chain.can_cover(actor, role))
+}
+
+// What a search has found out about a role, which no move can change.
+data RoleFacts { covers: List<ActorId>, clashes_with: Map<RoleId, Bool> = Map() }
+
+// The size of `open_covers` for an empty role. Finding the same clashes again was most of a
+// search's time. This only chooses which role to try first, so no claim rests on it.
+fn count_open_covers(edit facts: Map<RoleId, RoleFacts>, chain: Chain, role: RoleId) -> Size {
+  if not facts.has(role) {
+    facts[role] = RoleFacts { covers: chain.cast.covers_for(role) }
+  }
+
+  edit known = facts[role]
+  var open = copy known.covers
+  for move in chain.moves {
+    at = open.find(move.actor) else continue
+    if not known.clashes_with.has(move.role) {
+      known.clashes_with[move.role] = find_clash(chain.cast.play.value, role, move.role) is not none
+    }
+
+    if known.clashes_with[move.role] { _ = open.swap_remove(at) }
+  }
+
+  open.size
 }

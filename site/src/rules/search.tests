@@ -1,3 +1,4 @@
+import random
 import ./examples { chain_of }
 import ./sample { Member }
 
@@ -28,4 +29,20 @@ test "a full cast needs no moves, and an empty bus has no ending" {
 
 test "a search that stops early doesn't call it a dead end" {
   expect look_ahead(chain_of([:tunde], []), effort: 1) is :unknown
+}
+
+test "what's remembered of a role gives the right count of covers, in any chain" (seed: u32) {
+  var rng = random.new(seed), facts = Map<RoleId, RoleFacts>()
+  for _ in 0..3 {
+    var chain = chain_of([:tunde, :halima], [])
+    while chain.next_role() is some(role) {
+      for empty in chain.cast.empty_roles() {
+        expect count_open_covers(edit facts, chain, empty) == open_covers(chain, empty).size
+      }
+
+      covers = open_covers(chain, role)
+      if covers.is_empty() { break }
+      chain.cover(covers[rng.below(covers.size)], role)
+    }
+  }
 }
