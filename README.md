@@ -10,8 +10,8 @@ a Governor who isn't coming to Ile-Ife.
 3. When no role is empty, **Running sheets** has each actor's entrances and costume changes, to
    print or to copy into a message.
 
-Press any role, actor or scene to center it. Enter your own scenes, roles, company and dates under
-**The play**. It's all kept in the browser, and can be downloaded as a file.
+Press any role, actor or scene to center it. Enter your own scenes, roles, costumes, company and
+dates under **The play**. It's all kept in the browser, and can be downloaded as a file.
 
     stet run --watch    # serves it at http://127.0.0.1:8080
     stet test
@@ -36,7 +36,7 @@ The brief left these open, and this is what the page does:
   interval is a scene with nobody in it.
 - A role wears its first costume in each of its scenes, unless a further one is chosen there. Each
   further costume has a name that's unique in the role. Taking the role out of a scene, or removing
-  the scene, forgets what it wore there.
+  the scene, forgets what it wore there. Choosing a scene for one costume takes it from any other.
 - A change, within a role or between two, needs the minutes to get out of the costume last worn plus
   those to get into the next. Staying in a costume needs none. A change has the scenes in between,
   and exactly enough is enough. With two minutes or less to spare, the sheet calls it quick.
@@ -49,23 +49,36 @@ The brief left these open, and this is what the page does:
   next move. If two of an actor's usual roles clash, the later one in the list is left empty.
 - The search stops after 2,000 tries, or fewer when several share a screen. A cover or an actor is
   then marked "at most" or "too tangled to tell", and never "dead end" or "can't be covered". The
-  chain's forecast and a lesson say "at most" too, and a lesson may be missed.
+  chain's forecast and a lesson say "at most" too.
+- The forecast takes the starred cover's chain if its own search found none as short. While no empty
+  role is centered, it uses the covers for the chain's next one.
+- A date that can't be covered lists the best person for each role where one lesson would save it,
+  counted from the usual cast. The fewest moves come first, and ties follow the order of the roles
+  and of the company. The lessons share about 100,000 tries, or fewer in a play that's larger than
+  the sample. If any of their searches stops early, the page says that a lesson may have been missed.
+- Minutes are whole: 1 to 600 for a scene, and 0 to 120 to dress or undress.
+- The night's chart has one time scale, which is wide enough for the shortest scene's start time, and
+  scrolls sideways under the actors' names. A scene's whole title shows on hover or focus. The
+  tooltip of a role or a change is hidden by a scroll, even Tab's, until the focus comes to it again.
 - Enter takes a name that's typed in full before any that contains it. A form isn't saved while a
   name has been typed in one of its lists but not chosen.
 - A form can't be saved once another tab has changed what it shows. A tab that finds it has missed
   another's save catches up and says so, in place of doing what was pressed. If two tabs save within
   about 40 ms, one change is lost, since a browser has no lock on this storage.
 - What's saved outlasts a killed browser. Earlier builds saved in another place, which is read until
-  the first change, and is all that they'd see after a rollback.
+  the first change, and is all that they'd see after a rollback. A build from before further
+  costumes ignores them, and drops them when it saves.
 
 ## What's proved
 
 These hold for any play. The claims are in site/src/rules and site/src/sheets.
 
-- **No cast breaks the first three rules,** whether or not its chain is finished (cast.stet). The
-  rules are stated from what was entered, and not through the code's own lookups (play.stet).
-- **Two roles are said to clash just when they do,** and the scene or the minutes that are given as
-  the reason are right (doubling.stet).
+- **No cast has an actor in two roles on stage together, late from a change, or in a part that they
+  don't know,** whether or not its chain is finished (cast.stet). That includes a change within a
+  role. The rules are stated from what was entered, and not through the code's own lookups
+  (play.stet).
+- **Two roles are said to clash just when they do, and a role to be unplayable just when it is,** and
+  the scene or the minutes that are given as the reason are right (doubling.stet).
 - **A date's chain has today's play, that date's absences, and just those saved moves that still
   fit,** made from the usual cast. Saving a chain that goes on from it, as "Finish it for me" does,
   gives the same moves and cast back (production.stet, replays.stet).
@@ -73,8 +86,10 @@ These hold for any play. The claims are in site/src/rules and site/src/sheets.
   (cast.stet, chain.stet).
 - **A chain is finished exactly when every role has an actor,** and a cast has room for only one in
   each. Until then there's an empty role to center, and there are no running sheets.
-- **The offers for a role are exactly those who know it and are there,** with the best prospect
-  first. The stars go to those with the shortest chain found (advice.stet).
+- **The offers for a role that can be played are exactly those who know it and are there,** with the
+  best prospect first. The stars go to those with the shortest chain found (advice.stet).
+- **The forecast's chain is finished, keeps the moves so far, and is no longer than any offer
+  promises,** whichever role the offers are for (advice.stet).
 - **Each offer for an empty role has a true prospect** (advice.stet, search.stet, endings.stet). If
   it's a dead end or tied up, no full cast keeps the rules, the moves so far and that cover. If it
   finishes in some number of moves, a chain of just that length does, and unless the search stopped
@@ -82,16 +97,17 @@ These hold for any play. The claims are in site/src/rules and site/src/sheets.
 - **The advice at a dead end is true** (rescue.stet). No full cast keeps the moves up to the one that
   it names, and the search finds no dead end just before that one. If it names none, no full cast
   keeps the rules at all. A lesson goes to someone who's there, and saves the date in the number of
-  moves that it says.
-- **Everyone who's there has one running sheet** (sheet.stet, reading.stet, track.stet). Its cues are
-  the first dressing, each scene that their roles are in, and a change wherever their role changes,
-  in order and with no others. The cues' words, minutes and clock times are right, and each change
-  has enough time. The sheet tells of just the roles that they've gained or lost.
+  moves that it says. Those with fewer moves come first.
+- **Everyone who's there has one running sheet** (sheet.stet, reading.stet, track.stet). Its cues
+  are the first dressing, each scene that their roles are in, and a change wherever their costume
+  changes, in order and with no others. The cues' words, minutes and clock times are right, and each
+  change has enough time. The sheet tells of just the roles that they've gained or lost.
 - **An edit saves what it's given** (edits.stet): a scene, a role and the scenes that it's in, the
   parts that an actor knows, or a date's new place and time. The tidying that follows changes who
   knows what, who's in a scene, the absences and the saved moves only by dropping repeats and
-  mentions of something that's been removed, and keeps a usual actor who still knows the part. None
-  of these changes the minutes of a scene or a costume, except the one that's being saved.
+  mentions of something that's been removed, and keeps a usual actor who still knows the part. It
+  forgets a costume in just the scenes that its role isn't in. None of these changes the minutes of a
+  scene or a costume, except in the scene or the role that's being saved.
 
 The proofs stop at those functions' answers. They don't cover what a view passes in or draws, and
 they say nothing of a call that panics or never ends. They'd also allow a search that always stopped
@@ -99,11 +115,14 @@ early, or no lessons at all.
 
 ## What's only tested
 
-- That the search does reach an answer, that a lesson is offered for each empty role where one would
-  help, and that it names the best person and the fewest moves. These, the prospects and the wrong
-  turn are compared with trying every cast of small, generated plays (brute_force.tests).
-- The words for a prospect, a forecast, a lesson and the cost of an absence, including when the
-  search stops early (tangles.tests).
+- That the search does reach an answer, that a lesson is offered for each role where one would help,
+  that it names the best person and the fewest moves, and the order of ties. These, the prospects and
+  the wrong turn are compared with trying every cast of small, generated plays (brute_force.tests).
+  On variants of the sample, the lessons are compared with teaching each role to each actor in turn
+  (rescue.tests).
+- That the forecast is given the offers that are on the screen, and that its button saves its chain.
+- The words for a prospect, a forecast, a lesson, an unplayable role and the cost of an absence,
+  including when the search stops early (tangles.tests).
 - Which empty role is centered next.
 - On a sheet, the list of roles, the mark on a covered scene and the copied message, and the order
   of the sheets.
@@ -113,7 +132,10 @@ early, or no lessons at all.
 - Two tabs, including one that has a form open or has missed a save (two_tabs.tests).
 
 A test reads a sheet under the print styles, but the printed layout has only been looked at. A test
-checks where the play is saved, but killing the browser has only been tried by hand.
+checks where the play is saved, but killing the browser has only been tried by hand. The lessons'
+speed was measured by hand: under 0.4 s on variants of the sample, and at worst 1.8 s on some 500
+drawn dates of its size that couldn't be covered, all with complete lists. A play of that size in
+which nearly everyone knows everything can still stop the search.
 
 ## The code
 
