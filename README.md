@@ -73,10 +73,10 @@ The brief left these open, and this is what the page does:
 
 These hold for any play. The claims are in site/src/rules and site/src/sheets.
 
-- **No cast has an actor in two roles on stage together, late from a change, or in a part that they
-  don't know,** whether or not its chain is finished (cast.stet). That includes a change within a
-  role. The rules are stated from what was entered, and not through the code's own lookups
-  (play.stet).
+- **No cast has an actor in two roles on stage together, late from a change, off the bus, or in a
+  part that they don't know,** whether or not its chain is finished (cast.stet). That includes a
+  change within a role. The rules are stated from what was entered, and not through the code's own
+  lookups (play.stet).
 - **Two roles are said to clash just when they do, and a role to be unplayable just when it is,** and
   the scene or the minutes that are given as the reason are right (doubling.stet).
 - **A date's chain has today's play, that date's absences, and just those saved moves that still

@@ -6,7 +6,7 @@ import ../rules/production { TourDate }
 import ../rules/track { Appearance, Change, change_before, track_of }
 import ../wording { role_names }
 import ./reading {
-  follows_track, is_called, is_change, is_dressing, is_entrance, is_right, tells_news,
+  follows_track, is_called, is_change, is_dressing, is_entrance, is_news, is_right, tells_news,
 }
 
 pub type Kind = dress | scene | covered_scene | change | quick_change
@@ -124,6 +124,17 @@ fn news_for(chain: Chain, actor: ActorId) -> List<Text> {
   play = chain.cast.play.value
   var news = List<Text>()
   for id, role in play.roles {
+    invariant every line in news {
+      any told, _ in play.roles { is_news(line, chain.cast, actor, told) }
+    }
+
+    invariant every told, part in play.roles {
+      if not _rest.has(told)
+          and (chain.cast.players.get(told) == actor) != (part.usual_actor == actor) {
+        any line in news { is_news(line, chain.cast, actor, told) }
+      }
+    }
+
     player = chain.cast.players[id]
     if player == actor and role.usual_actor != actor {
       news.insert(0, "You cover {role.name}.")
