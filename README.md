@@ -24,11 +24,28 @@ to serve it at the top of a site, and answer /sheets and /play with index.html.
 ## The rules
 
 - Nobody plays two roles that are on stage together.
-- Every costume change gets its required time and its cue, within a role too.
+- Every costume change gets its required time and its cue, within a role too, counting that date's
+  holds. The sheets' times are true.
 - Only actors who know a part, and are on the bus, are offered for it.
 - A chain is finished only when every role has exactly one actor.
 - A lesson that's shown really saves the date, in the moves that it says.
+- Holds that are advised really cover the date, in the moves that the page says.
+- A hold never changes the play or any other date.
 - "Finish it for me" never makes more moves than the star on the same screen promises.
+
+Holds:
+
+- A date can hold the show for 1 to 15 whole minutes after any scene but the last. Nobody is on
+  stage, the minutes count toward every change that spans them, and later scenes start later.
+- A hold moves with its scene, and is forgotten if that's removed or becomes the last. "Start over"
+  keeps the holds. Every sheet that has cues gives each hold, before other cues of that minute.
+- A date that can't be covered is given the holds that save it with the fewest added minutes, then
+  the fewest moves, then the least added after the first scene, the second, and so on.
+- A date that can be covered, and has empty roles but no moves, is offered the one hold of up to 5
+  added minutes that leaves the fewest moves, if that beats the forecast. Ties go to fewer minutes,
+  then the later scene.
+- Advice adds to the date's holds, keeps each within 15 minutes, and counts moves from the usual
+  cast. If its search stops early, the page says so, and never that no holds would do.
 
 The brief left these open, and this is what the page does:
 
