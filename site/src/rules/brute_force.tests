@@ -46,6 +46,11 @@ fn small_play(seed: u32) -> Play {
     }
   }
 
+  // Some holds are at their limit, or near it.
+  for scene in play.scenes_before_last() {
+    if rng.below(8) == 0 { play.holds[scene] = [1, 2, 14, 15][rng.below(4)] }
+  }
+
   play
 }
 
@@ -89,6 +94,8 @@ fn gets_through(play: Play, lineup: Lineup, actor: ActorId) -> Bool {
       }
       else => return false
     }
+
+    minutes_off += play.holds.get(scene.id) else 0
   }
 
   true

@@ -47,8 +47,11 @@ pub proof fn nobody_is_let_down(cast: Cast, actor: ActorId, first: RoleId, secon
           and earlier < later
           and exit.roles.has(first)
           and entrance.roles.has(second) {
-        spec comes_off = play.scenes[..earlier].sum(scene => scene.minutes) + exit.minutes
+        spec comes_off = play.scenes[..earlier].sum(scene => scene.minutes)
+          + play.scenes[..earlier].sum(scene => play.holds.get(scene.id) else 0)
+          + exit.minutes
         spec goes_on = play.scenes[..later].sum(scene => scene.minutes)
+          + play.scenes[..later].sum(scene => play.holds.get(scene.id) else 0)
         spec undresses = before?.minutes_to_undress else play.roles[first].minutes_to_undress
         spec dresses = after?.minutes_to_dress else play.roles[second].minutes_to_dress
         comes_off + undresses + dresses <= goes_on

@@ -1,5 +1,5 @@
 // Whether one actor can play a role, or two on the same night, and if not, why.
-import ./play { Outfit, Play, RoleId, required_minutes }
+import ./play { Outfit, Play, RoleId, minutes_held, required_minutes }
 
 // The scenes here are positions in the running order.
 pub type Clash = together(scene: Size) | rushed(Rush)
@@ -11,15 +11,17 @@ pub spec fn never_meet(play: Play, a: RoleId, b: RoleId) -> Bool {
   every scene in play.scenes { not (scene.roles.has(a) and scene.roles.has(b)) }
 }
 
+// The scenes in between, and every hold from the exit to the entrance.
 pub spec fn minutes_between(play: Play, earlier: Int, later: Int) -> Int {
   play.scenes[earlier + 1..later].sum(scene => scene.minutes)
+    + minutes_held(play, play.scenes[earlier..later])
 }
 
 pub spec fn outfit_at(play: Play, role: RoleId, position: Int) -> Outfit {
   Outfit { role, scene: play.scenes[position].id }
 }
 
-// Whenever `to` comes on after `from`, the scenes in between last long enough for the change.
+// Whenever `to` comes on after `from`, the time in between is long enough for the change.
 pub spec fn has_time(play: Play, from: RoleId, to: RoleId) -> Bool {
   every earlier in 0..play.scenes.size {
     every later in earlier + 1..play.scenes.size {
@@ -117,7 +119,7 @@ fn find_rush(play: Play, from: RoleId, to: RoleId) -> Rush? {
 fn rush_after(play: Play, leaves: Size, from: RoleId, to: RoleId) -> Rush? {
   require leaves < play.scenes.size
 
-  var has = 0
+  var has = play.hold_after(play.scenes[leaves].id)
   for enters in leaves + 1..play.scenes.size {
     scene = play.scenes[enters]
     if scene.roles.has(to) {
@@ -125,7 +127,7 @@ fn rush_after(play: Play, leaves: Size, from: RoleId, to: RoleId) -> Rush? {
       if has < needs { return Rush { from, to, leaves, enters, has, needs } }
     }
 
-    has += scene.minutes
+    has += scene.minutes + play.hold_after(scene.id)
   }
 
   none

@@ -1,7 +1,7 @@
 // Edits to a production. Each `save` adds a new item if it's given no id.
 import unicode
 import ./play {
-  Actor, ActorId, Costume, Play, Role, RoleId, Scene, SceneId, SceneMinutes, has_learned,
+  Actor, ActorId, Costume, Holds, Play, Role, RoleId, Scene, SceneId, SceneMinutes, has_learned,
 }
 import ./production { DateId, Production, TourDate }
 
@@ -110,11 +110,11 @@ fn set_parts(edit roles: Map<RoleId, Role>, actor: ActorId, knows: [RoleId]) {
   for id, edit role in roles { include(edit role.known_by, actor, knows.has(id)) }
 }
 
-// A date that's already there keeps its absences and its chain.
+// A date that's already there keeps its absences, its chain and its holds.
 pub fn save_date(edit production: Production, id: DateId?, date: TourDate) {
   claim if id is some(saved) and (old production.dates).get(saved) is some(before) {
     production.dates.get(saved)
-      == TourDate { ..date, absent: before.absent, choices: before.choices }
+      == TourDate { ..date, absent: before.absent, choices: before.choices, holds: before.holds }
   }
 
   // A new date is added, and no other date loses its chain.
@@ -133,6 +133,20 @@ pub fn save_date(edit production: Production, id: DateId?, date: TourDate) {
   date_id = id else DateId(unused(production.dates.keys().map(key => Int(key))))
   edit saved = production.dates.get_or_insert(date_id, date)
   (saved.place, saved.day, saved.curtain) = (date.place, date.day, date.curtain)
+}
+
+pub fn save_holds(edit production: Production, id: DateId, holds: Holds) {
+  claim if (old production.dates).get(id) is some(before) {
+    production.dates.get(id) == TourDate { ..before, holds }
+  }
+
+  // A hold never changes the play or any other date.
+  claim identical(production.play, old production.play)
+  claim every other: DateId {
+    other == id or production.dates.get(other) == (old production.dates).get(other)
+  }
+
+  if edit production.dates.get(id) is some(date) { date.holds = holds }
 }
 
 // The last date stays, since there has to be a night to cast.
@@ -166,6 +180,12 @@ pub fn tidy(edit production: Production) {
       )
   }
 
+  // A hold is forgotten just when its scene is gone or is the last.
+  claim every id, date in before.dates {
+    production.dates.get(id) is some(after)
+      and keeps_holds(after.holds, date.holds, before.play.scenes)
+  }
+
   // No scene or costume gets longer or shorter, and a usual actor who knows the part keeps it.
   claim every position, scene in before.play.scenes {
     production.play.scenes[position]
@@ -190,6 +210,7 @@ pub fn tidy(edit production: Production) {
   }
 
   (actors, roles) = (production.play.actors.keys(), production.play.roles.keys())
+  followed = production.play.scenes_before_last()
   forget_costumes_off_stage(edit production.play.roles, production.play.scenes)
   for edit scene in production.play.scenes { scene.roles = only(scene.roles, roles) }
   for _, edit role in production.play.roles {
@@ -200,6 +221,14 @@ pub fn tidy(edit production: Production) {
   for _, edit date in production.dates {
     date.absent = only(date.absent, actors)
     date.choices.retain(choice => actors.has(choice.actor) and roles.has(choice.role))
+    date.holds.retain((scene, _) => followed.has(scene))
+  }
+}
+
+spec fn keeps_holds(kept: Holds, holds: Holds, scenes: [Scene]) -> Bool {
+  every id: SceneId {
+    spec is_followed = any at in 0..scenes.size - 1 { scenes[at].id == id }
+    kept.get(id) == if is_followed { holds.get(id) } else { none }
   }
 }
 

@@ -1,5 +1,5 @@
 import ./chain { Choice }
-import ./examples { play_with_costume }
+import ./examples { holds_after, play_with_costume }
 import ./sample { Member, Part, goat_play, goat_tour }
 
 test "a scene is changed in its place, and a new one goes last" {
@@ -66,6 +66,29 @@ test "a date keeps its absences when it's moved, and the last date stays" {
   expect tour.dates[DateId(1)].absent == [Member.tunde.id()]
   for id in 1..=4 { remove_date(edit tour, DateId(id)) }
   expect tour.dates.keys() == [DateId(4)]
+}
+
+test "a date keeps its holds when it's moved" {
+  var tour = goat_tour()
+  save_holds(edit tour, DateId(1), holds_after([("The Gong", 3)]))
+  save_date(edit tour, DateId(1), tour.dates[DateId(2)])
+  expect tour.dates[DateId(1)].holds == holds_after([("The Gong", 3)])
+}
+
+test "a hold is forgotten when its scene is removed or becomes the last" {
+  var tour = goat_tour()
+  save_holds(
+    edit tour,
+    DateId(2),
+    holds_after([("The Gong", 3), ("The Trial", 2), ("The Drums", 1)]),
+  )
+  tour.play.scenes.retain(scene => scene.title != "The Gong" and scene.title != "The Festival")
+  tidy(edit tour)
+
+  // The new scene gets The Gong's id, and comes after The Drums.
+  save_scene(edit tour.play, none, "Bows", 2, [])
+  tidy(edit tour)
+  expect tour.dates[DateId(2)].holds == holds_after([("The Trial", 2)])
 }
 
 test "a name can't be blank, or differ from another only in case" {

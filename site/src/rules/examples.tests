@@ -1,6 +1,8 @@
 import ./cast { Cast }
 import ./chain { Chain, Choice }
-import ./play { Actor, ActorId, ChangeMinutes, Costume, Play, Role, RoleId, Scene, SceneId }
+import ./play {
+  Actor, ActorId, ChangeMinutes, Costume, HoldMinutes, Holds, Play, Role, RoleId, Scene, SceneId,
+}
 import ./sample { Member, Part, goat_play }
 
 // A chain in the sample play.
@@ -9,6 +11,15 @@ pub fn chain_of(absent: [Member], choices: [(Member, Part)]) -> Chain {
     Cast.usual(Frozen.of(goat_play()), absent.map(member => member.id())),
     choices.map(((member, part)) => Choice { role: part.id(), actor: member.id() }),
   )
+}
+
+// Holds after the sample's scenes of these titles.
+pub fn holds_after(scenes: [(Text, HoldMinutes)]) -> Holds {
+  play = goat_play()
+  Map.of(scenes, ((title, minutes)) => {
+    scene = play.scenes.first_where(scene => scene.title == title) else panic("no such scene")
+    (scene.id, minutes)
+  })
 }
 
 // The sample play, with one further costume that's worn in the scenes of these titles.

@@ -3,6 +3,7 @@ import json { Json }
 
 pub const max_scene_minutes = 600
 pub const max_change_minutes = 120
+pub const max_hold_minutes = 15
 
 pub type ActorId = distinct Int
 pub type RoleId = distinct Int
@@ -10,6 +11,10 @@ pub type SceneId = distinct Int
 
 pub type SceneMinutes = Int where 1 <= it <= max_scene_minutes, "Enter from 1 to 600 minutes."
 pub type ChangeMinutes = Int where 0 <= it <= max_change_minutes, "Enter from 0 to 120 minutes."
+pub type HoldMinutes = Int where 1 <= it <= max_hold_minutes, "Enter from 1 to 15 minutes."
+
+// How long the show waits after each of these scenes, with nobody on stage.
+pub type Holds = Map<SceneId, HoldMinutes>
 
 pub data Actor { name: Text }
 
@@ -39,14 +44,16 @@ pub data Outfit { role: RoleId, scene: SceneId }
 // A role is on stage for the whole of a scene. An interval is a scene with no roles.
 pub data Scene { key id: SceneId, title: Text, minutes: SceneMinutes, roles: List<RoleId> }
 
+// Holds belong to a date. The saved play has none, and each date works on a copy that has its own.
 pub data Play {
   title: Text,
   actors: Map<ActorId, Actor> = Map(),
   roles: Map<RoleId, Role> = Map(),
   scenes: List<Scene> = [],
+  holds: Holds = Map(),
 }
 
-pub Play is Json
+pub Play is Json { skip holds }
 
 // The rules are stated through these, which read only what was entered. They're kept apart from
 // the code below, so that a slip there can't change a rule.
@@ -78,6 +85,15 @@ pub spec fn is_same_costume(play: Play, a: Outfit, b: Outfit) -> Bool {
 
 pub spec fn required_minutes(play: Play, from: Outfit, to: Outfit) -> Int {
   if is_same_costume(play, from, to) { 0 } else { undressing(play, from) + dressing(play, to) }
+}
+
+pub spec fn minutes_held(play: Play, scenes: [Scene]) -> Int {
+  scenes.sum(scene => if play.holds.get(scene.id) is some(minutes) { minutes } else { 0 })
+}
+
+// The minutes from the curtain to the scene at this position.
+pub spec fn minutes_before(play: Play, position: Int) -> Int {
+  play.scenes[..position].sum(scene => scene.minutes) + minutes_held(play, play.scenes[..position])
 }
 
 pub fn Play.knows(self, actor: ActorId, role: RoleId) -> Bool {
@@ -130,11 +146,30 @@ pub fn Play.outfit(self, role: RoleId, position: Size) -> Outfit {
   Outfit { role, scene: @scenes[position].id }
 }
 
+pub fn Play.with_holds(self, holds: Holds) -> Frozen<Play> { Frozen.of(Play { ..self, holds }) }
+
+// The scenes that can have a hold.
+pub fn Play.scenes_before_last(self) -> List<SceneId> {
+  @scenes[..max(@scenes.size - 1, 0)].map(scene => scene.id)
+}
+
+// This is 0 if there's no hold.
+pub fn Play.hold_after(self, scene: SceneId) -> Int { @holds.get(scene) else 0 }
+
 // How many minutes after the curtain the scene at this position starts.
 pub fn Play.start_of(self, position: Size) -> Int {
   require position <= @scenes.size
+  claim result == minutes_before(self, position)
 
-  @scenes[..position].sum(scene => scene.minutes)
+  earlier = @scenes[..position]
+  earlier.sum(scene => scene.minutes) + earlier.sum(scene => @hold_after(scene.id))
+}
+
+// A scene's hold, if it has one, starts then.
+pub fn Play.end_of(self, position: Size) -> Int {
+  require position < @scenes.size
+
+  @start_of(position) + @scenes[position].minutes
 }
 
 pub fn Play.running_minutes(self) -> Int { @start_of(@scenes.size) }

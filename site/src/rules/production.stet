@@ -4,7 +4,7 @@ import time
 import ./cast { Cast, is_usual }
 import ./chain { Chain, Choice }
 import ./endings { continues }
-import ./play { ActorId, Play, RoleId }
+import ./play { ActorId, Holds, Play, RoleId }
 import ./replays { choices_in, none_is_set_aside, those_that_fit }
 
 pub type DateId = distinct Int
@@ -17,6 +17,7 @@ pub data TourDate {
   curtain: time.TimeOfDay,
   absent: List<ActorId> = [],
   choices: List<Choice> = [],
+  holds: Holds = Map(),
 }
 
 pub data Production { play: Play, dates: Map<DateId, TourDate> } where dates.size >= 1
@@ -29,11 +30,12 @@ pub fn Production.dates_in_order(self) -> List<DateId> {
 }
 
 pub fn TourDate.chain(self, play: Frozen<Play>) -> Chain {
-  claim identical(result.cast.play, play) and result.cast.absent == @absent
+  claim identical(result.cast.play.value, Play { ..play.value, holds: @holds })
+  claim result.cast.absent == @absent
   claim is_usual(result.start.value)
   claim choices_in(result.moves) == those_that_fit(result.start.value, @choices)
 
-  Chain.replay(Cast.usual(play, @absent), @choices)
+  Chain.replay(Cast.usual(play.with_holds(@holds), @absent), @choices)
 }
 
 // A date saves only a chain's choices, and that loses nothing. So "Finish it for me" does finish
@@ -45,7 +47,8 @@ pub proof fn saved_chain_comes_back(
   chain: Chain,
 ) {
   require continues(chain, date.chain(play))
-  require saved.absent == date.absent and saved.choices == choices_in(chain.moves)
+  require saved.absent == date.absent and identical(saved.holds, date.holds)
+  require saved.choices == choices_in(chain.moves)
   claim choices_in(saved.chain(play).moves) == choices_in(chain.moves)
   claim every role: RoleId {
     saved.chain(play).cast.players.get(role) == chain.cast.players.get(role)

@@ -1,11 +1,26 @@
 import ./examples { play_with_costume, tortoise_file }
 import ./play { RoleId, SceneId }
+import ./production { DateId }
 import ./sample { goat_tour }
 
 test "a production reads back as it was written" { expect parse(write(goat_tour())) == goat_tour() }
 
-test "a file that was saved before is read in full" {
-  expect parse(tortoise_file).map(tour => write(tour)) == tortoise_file
+test "a file that was saved before is read in full, and has no holds" {
+  expect parse(tortoise_file).map(tour => write(tour))
+    == tortoise_file.replace(`"choices":[]`, `"choices":[],"holds":[]`)
+}
+
+test "a date's holds are saved, within their limits" {
+  var tour = goat_tour()
+  tour.dates[DateId(2)].holds[SceneId(3)] = 15
+  expect parse(write(tour)) == tour
+  expect parse(write(tour).replace("[[3,15]]", each("[[3,0]]", "[[3,16]]", "[[3,2.5]]"))) is none
+}
+
+test "a file can't put a hold in the play, after the last scene or after an unknown one" {
+  text = write(goat_tour())
+  expect parse(text.replace(`"holds":[]`, `"holds":[[12,3],[99,3]]`)) == goat_tour()
+  expect parse(text.replace(`"play":{`, `"play":{"holds":[[3,3]],`)) == goat_tour()
 }
 
 test "a further costume is saved, within the limits of the first" {

@@ -1,7 +1,7 @@
 // An actor's track: each time that they go on stage, in order. It's what a running sheet lists.
 import ./cast { Cast }
 import ./doubling { minutes_between, outfit_at }
-import ./play { ActorId, Outfit, Play, RoleId, is_same_costume, required_minutes }
+import ./play { ActorId, Outfit, Play, RoleId, is_same_costume, minutes_before, required_minutes }
 
 // `scene` is a position in the running order, and the times are minutes after the curtain.
 pub data Appearance { role: RoleId, scene: Size, starts: Int, ends: Int }
@@ -14,7 +14,7 @@ pub spec fn outfit_of(play: Play, it: Appearance) -> Outfit { outfit_at(play, it
 spec fn is_on_time(play: Play, it: Appearance) -> Bool {
   it.scene < play.scenes.size
     and play.scenes[it.scene].roles.has(it.role)
-    and it.starts == play.scenes[..it.scene].sum(scene => scene.minutes)
+    and it.starts == minutes_before(play, it.scene)
     and it.ends == it.starts + play.scenes[it.scene].minutes
 }
 

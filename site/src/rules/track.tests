@@ -1,3 +1,4 @@
+import ./examples { holds_after }
 import ./play { SceneId }
 import ./sample { Member, Part, goat_play }
 
@@ -23,6 +24,15 @@ test "there's a change only where the costume changes" {
     == [none, none, change, none]
   expect not change.is_quick()
   expect Change { ..change, has: 10 }.is_quick() and not Change { ..change, has: 11 }.is_quick()
+}
+
+test "a hold delays the scenes after it, and counts toward just the changes that span it" {
+  play = goat_play().with_holds(holds_after([
+    ("The Motor Park", 1), ("The Checkpoint", 2), ("Interval", 4), ("The Motorcade", 8),
+  ]))
+  track = track_of(Cast.usual(play, []), Member.tunde.id())
+  expect track.map(it => (it.starts, it.ends)) == [(37, 46), (47, 55), (76, 86), (126, 139)]
+  expect change_before(play.value, track, 2)?.has == 21
 }
 
 test "someone who's absent has no track" {

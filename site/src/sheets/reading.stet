@@ -2,7 +2,7 @@
 // none of it calls the code that writes the words.
 import ../rules/cast { Cast }
 import ../rules/play {
-  ActorId, Outfit, Play, Role, RoleId, dressing, is_same_costume, worn, required_minutes,
+  ActorId, Outfit, Play, Role, RoleId, dressing, is_same_costume, minutes_before, worn, required_minutes,
 }
 import ../rules/production { TourDate, time_at }
 import ../rules/track { Appearance, outfit_of, track_of }
@@ -117,7 +117,7 @@ pub spec fn is_called(
   position: Int,
   role: RoleId,
 ) -> Bool {
-  starts = cast.play.scenes[..position].sum(scene => scene.minutes)
+  starts = minutes_before(cast.play.value, position)
   any sheet in sheets {
     cast.players.get(role) == sheet.actor and any cue in sheet.cues {
       cue.title == cast.play.scenes[position].title and cue.time == time_at(date, starts)
