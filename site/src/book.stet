@@ -4,7 +4,7 @@ import extra/undo
 import widgets/toasts
 import ./rules/chain { Choice }
 import ./rules/edits
-import ./rules/play { ActorId, Play }
+import ./rules/play { ActorId, HoldMinutes, Play, SceneId }
 import ./rules/production { DateId, Production, TourDate }
 import ./rules/sample
 import ./rules/saving
@@ -36,6 +36,10 @@ pub live date_ids = @production.dates_in_order()
 pub live date_id = @date_ids.first_where(id => Int(id) == @opened.value) else @date_ids[0]
 pub live date = @production.dates[@date_id]
 pub live chain = @date.chain(@play)
+
+// The play with the open date's holds. That date's times and clashes come from this one.
+pub live night = @chain.cast.play
+
 pub live is_unreadable = @store.is_unreadable or (@store.found is none and @earlier.is_unreadable)
 pub live has_earlier_copy = @earlier.found is not none
 pub live can_undo = @history.can_undo()
@@ -78,6 +82,18 @@ pub fn set_absent(actor: ActorId, is_absent: Bool) {
 
 // These are checked whenever they're replayed, so they needn't be here.
 pub fn set_choices(choices: List<Choice>) { change_date(date => date.choices = copy choices) }
+
+// With no minutes, this removes the hold.
+pub fn set_hold(scene: SceneId, minutes: HoldMinutes?) {
+  var holds = copy @date.holds
+  match minutes {
+    some(length) => holds[scene] = length
+    none => _ = holds.swap_remove(scene)
+  }
+
+  id = @date_id
+  change(it => edits.save_holds(edit it, id, holds))
+}
 
 pub fn undo_change() {
   if not check_is_current() { return }

@@ -9,6 +9,21 @@ pub fn centered(tab: BrowserTab) -> Text { tab.texts(css(".spotlight h2")).join(
 
 pub fn find(tab: BrowserTab, name: Str) { pick(tab, "Find", name) }
 
+pub fn open_date(place: Str) -> BrowserTab {
+  tab = open_tab("/")
+  tab.click(css(".ticket b", text: place))
+  tab
+}
+
+pub fn hold(tab: BrowserTab, scene: Str, minutes: Int) {
+  find(tab, scene)
+  tab.type("Hold after this scene", "{minutes}")
+  tab.press_in("Hold after this scene", "enter")
+}
+
+// Each hold beside the chain, and then their total.
+pub fn holds_listed(tab: BrowserTab) -> List<Text> { tab.texts(css(".holds :is(li > div, p)")) }
+
 // One of the shortest chains for the sample's first date.
 pub fn cover_for_tunde(tab: BrowserTab) {
   for name in ["Ibrahim", "Ngozi", "Bisi", "Chidi"] { tab.click("Choose {name}") }

@@ -36,7 +36,7 @@ fn names_or_nothing(roles: [RoleId]) -> Text {
 }
 
 fn cost_of_absence(actor: ActorId) -> Text {
-  chain = Chain(Cast.usual(book.play, [actor]))
+  chain = Chain(Cast.usual(book.night, [actor]))
   match look_ahead(chain, effort: shared_effort(book.play.actors.size)) {
     :finishes(ending, true) => ending.moves.size.with_noun("move", "moves")
     :finishes(ending, false) => "At most {ending.moves.size.with_noun("move", "moves")}"
@@ -81,6 +81,11 @@ pub view Company() {
     }
   </data_table.Table>
   if @table.page_count > 1 { <data_table.Footer table={@table}/> }
+  if not book.date.holds.is_empty() {
+    <p>
+      <small class="muted">"The cost of an absence counts the holds at {book.date.place}."</small>
+    </p>
+  }
   if @is_adding {
     <ActorForm key="new" id={none} on.close={@is_adding = false}/>
   }

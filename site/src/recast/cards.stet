@@ -16,7 +16,13 @@ pub view SceneCard(position: Size) {
 }
 
 pub fn scene_times(position: Size) -> Text {
-  (starts, ends) = (book.play.start_of(position), book.play.start_of(position + 1))
+  (starts, ends) = (book.night.start_of(position), book.night.end_of(position))
+  "{book.date.clock(starts)}–{book.date.clock(ends)}"
+}
+
+// For the hold after the scene at this position.
+pub fn hold_times(position: Size) -> Text {
+  (starts, ends) = (book.night.end_of(position), book.night.start_of(position + 1))
   "{book.date.clock(starts)}–{book.date.clock(ends)}"
 }
 
@@ -41,7 +47,7 @@ pub view RoleCard(role: RoleId, children: view()) {
 // Whether an actor could take a role on top of those that they have.
 pub fn availability(actor: ActorId, role: RoleId) -> Text {
   if book.date.absent.has(actor) { return "Missed the bus" }
-  if own_rush(book.play.value, role) is not none { return "Its own change lacks time" }
+  if own_rush(book.night.value, role) is not none { return "Its own change lacks time" }
   clashing = book.chain.cast.must_give_up(actor, role)
   if clashing.is_empty() {
     "Free for it"

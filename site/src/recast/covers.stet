@@ -26,7 +26,7 @@ pub view Covers(role: RoleId) {
     title="Who can cover"
     threads={@offers.map(offer => thread_of(offer, @offers))}
     if_empty={
-      if own_rush(book.play.value, role) is none {
+      if own_rush(book.night.value, role) is none {
         "Nobody on the bus knows this part."
       } else {
         "Nobody can play this part until its change has time."
@@ -73,7 +73,7 @@ view Cover(role: RoleId, offer: Offer, thread: Thread) {
     for other in given_up key other {
       is_covering = book.chain.move_into(other) is not none
       if offer.prospect == :tied_up and not is_covering { continue }
-      clash = find_clash(book.play.value, role, other) else continue
+      clash = find_clash(book.night.value, role, other) else continue
       <p class="cost">
         if is_covering { "Already covers " } else { "Gives up " }
         <RoleLink id={other}/>

@@ -8,6 +8,7 @@ import ../rules/search { look_ahead }
 import ../wording { move_count, why_unplayable }
 import ./center
 import ./covers
+import ./holds { HoldList }
 import ./links { ActorLink, RoleLink }
 
 pub view Ledger() {
@@ -15,7 +16,7 @@ pub view Ledger() {
   empty = book.chain.cast.empty_roles()
   set_aside = book.date.choices.size - moves.size
 
-  <aside class="ledger" aria-label="The chain" tabindex="-1">
+  <aside id="ledger" class="ledger" aria-label="The chain" tabindex="-1">
     <header>
       <h2>"The chain"</h2>
       if not book.date.choices.is_empty() {
@@ -39,6 +40,7 @@ pub view Ledger() {
         "{set_aside.with_noun("earlier move doesn’t", "earlier moves don’t")} fit any more."
       </p>
     }
+    <HoldList/>
     if not empty.is_empty() {
       <div class="to-fill">
         <h3 class="eyebrow">"Still empty"</h3>
@@ -96,7 +98,7 @@ view WayOut() {
   } else {
     <p><b>"No chain can cover this date."</b></p>
     for role in book.chain.cast.empty_roles() key role {
-      if why_unplayable(book.play.value, role) is some(why) { <p>{why}</p> }
+      if why_unplayable(book.night.value, role) is some(why) { <p>{why}</p> }
     }
     lessons = rescue.lessons(book.chain)
     for lesson in lessons.found key lesson.role {

@@ -9,9 +9,10 @@ import ./stage { Stage }
 import ./timeline { Timeline }
 
 pub view Recast() {
-  // A new date, absence or move brings the next empty role to the center.
+  // A new date, absence or move brings the next empty role to the center. A scene stays there
+  // while its hold is being set.
   task recenter {
-    restart on book.date_id, book.date
+    restart on book.date_id, book.date.absent, book.date.choices
 
     center.follow_chain()
   }

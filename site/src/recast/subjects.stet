@@ -5,6 +5,7 @@ import ../rules/play { ActorId, Role, RoleId, SceneId }
 import ../wording { why_unplayable }
 import ./cards { RoleCard, SceneCard, availability, scene_times }
 import ./covers { Covers }
+import ./holds { HoldForm }
 import ./links { ActorLink, RoleLink }
 import ./orbit { Card, Orbit, Spotlight, Wing, plain_threads }
 
@@ -48,7 +49,7 @@ fn costume_lines(role: Role) -> List<Text> {
 }
 
 fn why_empty(role: RoleId) -> Text {
-  if why_unplayable(book.play.value, role) is some(why) { return why }
+  if why_unplayable(book.night.value, role) is some(why) { return why }
   if book.chain.moves.first_where(move => move.gave_up.has(role)) is some(move) {
     return "{book.play.actor_name(move.actor)} gave it up to play {book.play.role_name(move.role)}."
   }
@@ -95,7 +96,7 @@ pub view ActorOrbit(id: ActorId) {
         if is_absent {
           "Missed the bus."
         } else {
-          "On stage for {minutes_on_stage(playing)} of {book.play.running_minutes()} minutes."
+          "On stage for {minutes_on_stage(playing)} of {book.night.running_minutes()} minutes."
         }
       </p>
     </Spotlight>
@@ -159,4 +160,9 @@ pub view SceneOrbit(id: SceneId) {
       for other in neighbors { <SceneCard position={other}/> }
     </Wing>
   </Orbit>
+  if position + 1 < book.play.scenes.size {
+    <HoldForm scene={scene} key={id}/>
+  } else {
+    <small class="muted">"The show ends with this scene, so there’s no hold after it."</small>
+  }
 }
