@@ -31,7 +31,7 @@ pub view HoldForm(scene: Scene) {
       pattern=" *[0-9]+ *"
       value={edit @minutes}
     />
-    <button>
+    <button class="primary">
       if @saved is none { "Set the hold" } else { "Change the hold" }
     </button>
     if @saved is not none {

@@ -92,6 +92,16 @@ header,
   background: var(--paper);
 }
 
+.hold {
+  background: light-dark(#d3efe6, #17453c);
+  box-shadow: inset 1px 0 #2f9c80, inset -1px 0 #2f9c80;
+  font-size: 0.72rem;
+  font-style: normal;
+  font-weight: 600;
+  line-height: 3.1rem;
+  text-align: center;
+}
+
 .heading {
   display: grid;
   grid-template-columns: minmax(0, 1fr);

@@ -4,6 +4,7 @@ import widgets/tooltips
 import ../book
 import ../rules/play { ActorId, RoleId }
 import ../rules/track { Appearance, appearances_of, change_before, track_of }
+import ./cards { hold_times }
 import ./center
 import ./links { ActorLink }
 
@@ -18,13 +19,14 @@ pub view Timeline() {
         <li><i class="block new"></i>"Covering"</li>
         <li><i class="block vacant"></i>"Empty"</li>
         <li><i class="change"></i>"Costume change"</li>
+        if not book.night.holds.is_empty() { <li><i class="hold"></i>"Hold"</li> }
       </ul>
     </header>
     <div class="scroller">
       <div class="lanes" style.min-width="max(73rem, {chart_width()}rem)">
         <SceneHeadings/>
         for role in cast.empty_roles() key role { <EmptyLane role={role}/> }
-        for actor in book.play.actors.keys() if not cast.absent.has(actor) {
+        for actor in book.night.actors.keys() if not cast.absent.has(actor) {
           <ActorLane actor={actor}/>
         }
       </div>
@@ -36,8 +38,8 @@ view SceneHeadings() {
   <div class="lane headings">
     <span class="who"></span>
     <div class="track">
-      for position, scene in book.play.scenes {
-        starts = book.play.start_of(position)
+      for position, scene in book.night.scenes {
+        starts = book.night.start_of(position)
         // A tooltip would be hidden whenever Tab scrolls the chart.
         <tooltips.HoverCard
           class="slot"
@@ -56,20 +58,33 @@ view SceneHeadings() {
           }
           "{scene.title}, {scene.minutes} min"
         </tooltips.HoverCard>
+        if book.night.holds.get(scene.id) is some(minutes) {
+          <i
+            class="hold"
+            role="img"
+            aria-label="Hold after {scene.title}"
+            tabindex="0"
+            data-tip="Hold of {minutes} min after {scene.title}, {hold_times(position)}"
+            style.left="{percent(book.night.end_of(position))}%"
+            style.width="{percent(minutes)}%"
+          >
+            if minutes >= 5 { "Hold" }
+          </i>
+        }
       }
     </div>
   </div>
 }
 
 view EmptyLane(role: RoleId) {
-  <div class="lane" role="group" aria-label="Nobody for {book.play.role_name(role)}">
+  <div class="lane" role="group" aria-label="Nobody for {book.night.role_name(role)}">
     <span class="who danger">"Nobody"</span>
-    <Track appearances={appearances_of(book.play.value, role)}/>
+    <Track appearances={appearances_of(book.night.value, role)}/>
   </div>
 }
 
 view ActorLane(actor: ActorId) {
-  <div class="lane" role="group" aria-label="{book.play.actor_name(actor)}’s night">
+  <div class="lane" role="group" aria-label="{book.night.actor_name(actor)}’s night">
     <span class="who"><ActorLink id={actor}/></span>
     <Track appearances={track_of(book.chain.cast, actor)}/>
   </div>
@@ -81,11 +96,11 @@ view Track(appearances: [Appearance]) {
   <div class="track">
     <SceneLines/>
     for at, it in track key it.scene {
-      if change_before(book.play.value, track, at) is some(change) {
+      if change_before(book.night.value, track, at) is some(change) {
         <i
           class="change"
           role="img"
-          aria-label="Change to {book.play.outfit_name(change.to)}"
+          aria-label="Change to {book.night.outfit_name(change.to)}"
           tabindex="0"
           data-tip="The change needs {change.needs} min, and has {change.has}."
           style.left="{percent(it.starts - change.needs)}%"
@@ -98,18 +113,25 @@ view Track(appearances: [Appearance]) {
 }
 
 view SceneLines() {
-  for position, scene in book.play.scenes {
+  for position, scene in book.night.scenes {
     <i
       class="scene-line"
       class.interval={scene.roles.is_empty()}
-      style.left="{percent(book.play.start_of(position))}%"
+      style.left="{percent(book.night.start_of(position))}%"
       style.width="{percent(scene.minutes)}%"
     ></i>
+    if book.night.holds.get(scene.id) is some(minutes) {
+      <i
+        class="hold"
+        style.left="{percent(book.night.end_of(position))}%"
+        style.width="{percent(minutes)}%"
+      ></i>
+    }
   }
 }
 
 view Block(it: Appearance) {
-  outfit = book.play.outfit_name(it.outfit(book.play.value))
+  outfit = book.night.outfit_name(it.outfit(book.night.value))
 
   <button
     class="plain block"
@@ -121,14 +143,14 @@ view Block(it: Appearance) {
     style.width="{percent(it.ends - it.starts)}%"
     on.click={center.visit(:role(it.role))}
   >
-    <span>{book.play.role_name(it.role)}</span>
+    <span>{book.night.role_name(it.role)}</span>
   </button>
 }
 
 // A role that stays on from one scene to the next in one costume is drawn as one block, which has
 // more room for its name.
 fn joined(track: [Appearance]) -> List<Appearance> {
-  play = book.play.value
+  play = book.night.value
   var runs = List<Appearance>()
   for it in track {
     if edit runs.last() is some(run)
@@ -148,11 +170,11 @@ pub view Overlay(actor: ActorId, role: RoleId, given_up: [RoleId]) {
   <div
     class="overlay"
     role="img"
-    aria-label="{book.play.role_name(role)} against {book.play.actor_name(actor)}’s night"
+    aria-label="{book.night.role_name(role)} against {book.night.actor_name(actor)}’s night"
     tabindex="0"
-    data-tip="{book.play.role_name(role)} is above, and {book.play.actor_name(actor)}’s night is below. Red roles clash."
+    data-tip="{book.night.role_name(role)} is above, and {book.night.actor_name(actor)}’s night is below. Red roles clash."
   >
-    for it in appearances_of(book.play.value, role) key it.scene {
+    for it in appearances_of(book.night.value, role) key it.scene {
       <i
         class="wanted"
         style.left="{percent(it.starts)}%"
@@ -174,13 +196,14 @@ pub view Overlay(actor: ActorId, role: RoleId, given_up: [RoleId]) {
 const names_width = 6.5
 const heading_width = 2.65
 
-// The shortest scene gets room for its heading, and so do any five minutes.
+// The shortest scene gets room for its heading, and so do any five minutes. A hold has no start
+// time to fit, so a short one doesn't stretch the scale.
 fn chart_width() -> F64 {
-  shortest = book.play.scenes.map(scene => min(Int(scene.minutes), 5)).min() else 5
-  names_width + heading_width * F64(book.play.running_minutes()) / F64(shortest)
+  shortest = book.night.scenes.map(scene => min(Int(scene.minutes), 5)).min() else 5
+  names_width + heading_width * F64(book.night.running_minutes()) / F64(shortest)
 }
 
 // Only things that are in a scene are drawn, so the play's length is never zero here.
 fn percent(minutes: Int) -> F64 {
-  (F64(minutes) * 1_000_000.0 / F64(book.play.running_minutes())).round() / 10_000.0
+  (F64(minutes) * 1_000_000.0 / F64(book.night.running_minutes())).round() / 10_000.0
 }

@@ -1,6 +1,6 @@
 import random
 import test_tabs { BrowserTab, css, open_tab, role, wait }
-import ../helpers { centered, cover_for_tunde, open_play }
+import ../helpers { centered, cover_for_tunde, hold, open_date, open_play }
 import ../rules/examples { play_with_costume }
 import ../rules/play { Play, Scene, SceneId, SceneMinutes }
 import ../rules/sample { Part, goat_play }
@@ -85,6 +85,37 @@ test "scenes that follow each other aren't joined across a change, whether or no
   tab = open_play("/", shown, [])
   expect tab.count(css("[aria-label='{lane}'] [data-tip^=Risi]")) == 3
   expect tab.count(css("[aria-label='{lane}'] [aria-label='Change to Risi (white wrapper)']")) == 1
+}
+
+// The night lasts 125 minutes, and The Motor Park ends at minute 46.
+test "a hold is a marked gap in every lane, even in a role that stays on" {
+  tab = open_date("Benin City")
+  expect tab.count(css(".hold")) == 0
+  hold(tab, "The Motor Park", 1)
+  expect span_of(tab, "[data-tip='Hold of 1 min after The Motor Park, 19:46–19:47']")
+    == "left:36.8%;width:0.8%;"
+  lane = "[aria-label='Tunde’s night']"
+  expect span_of(tab, "{lane} .hold") == "left:36.8%;width:0.8%;"
+  expect span_of(tab, "{lane} [data-tip='Lorry Driver, 19:37–19:46']") == "left:29.6%;width:7.2%;"
+  expect span_of(tab, "{lane} [data-tip='Lorry Driver, 19:47–19:55']") == "left:37.6%;width:6.4%;"
+  expect tab.count(css(".track .hold")) == 10 and tab.texts(css(".key li")).last() == "Hold"
+  expect tab.texts(css(".heading"))[4..6] == ["19:37 The Motor Park", "19:47 The Checkpoint"]
+}
+
+test "a hold counts in an empty role's times, and in a change's minutes" {
+  tab = open_tab("/")
+  hold(tab, "Interval", 6)
+  expect tab.count(css(".vacant[data-tip='Governor, 20:15–20:25']")) == 1
+  expect tab.count(css("[aria-label='Halima’s night'] [data-tip$='6 min, and has 38.']")) == 1
+}
+
+test "a short hold doesn't stretch the time scale" {
+  tab = open_tab("/")
+  tab.resize(800, 900)
+  before = tab.bounding_boxes(css(".heading"))[1].width
+  hold(tab, "The Gong", 1)
+  expect (tab.bounding_boxes(css(".heading"))[1].width - before).abs() < 1.0
+  expect (tab.bounding_box(css(".headings .hold")).width - before / 12.0).abs() < 1.0
 }
 
 // The sample's scenes over and over, with these lengths.
