@@ -1,5 +1,5 @@
 import test_tabs { BrowserTab, becomes_true, css, open_tab }
-import ../helpers { centered, pick }
+import ../helpers { centered, hold, holds_listed, pick }
 
 with test_tabs
 
@@ -42,8 +42,9 @@ test "nothing is replaced without a yes" {
   expect tab.texts(css("h1")) == ["A Goat for the Governor"]
 }
 
-test "a download can be opened again, with its chains" {
+test "a download can be opened again, with its chains and holds" {
   tab = open_tab("/")
+  hold(tab, "The Trial", 2)
   tab.click("Finish it for me")
   tab.click("The play")
   tab.click("More")
@@ -61,6 +62,7 @@ test "a download can be opened again, with its chains" {
   other.click("Replace")
   other.click("Recast")
   expect other.is_visible("Ewúrẹ́") and other.is_visible("The show goes on.")
+  expect holds_listed(other)[0] == "2 min after The Trial 20:42–20:44"
 }
 
 test "a file that isn't a play changes nothing" {

@@ -2,7 +2,8 @@
 // none of it calls the code that writes the words.
 import ../rules/cast { Cast }
 import ../rules/play {
-  ActorId, Outfit, Play, Role, RoleId, dressing, is_same_costume, minutes_before, worn, required_minutes,
+  ActorId, Outfit, Play, Role, RoleId, dressing, is_same_costume, minutes_before, worn,
+  required_minutes,
 }
 import ../rules/production { TourDate, time_at }
 import ../rules/track { Appearance, outfit_of, track_of }
@@ -19,6 +20,10 @@ spec fn stays_dressed(play: Play, before: Appearance, after: Appearance) -> Bool
     and is_same_costume(play, outfit_of(play, before), outfit_of(play, after))
 }
 
+spec fn is_at(cue: Cue, date: TourDate, minute: Int) -> Bool {
+  cue.minute == minute and cue.time == time_at(date, minute)
+}
+
 // Dressing for the first entrance starts just early enough.
 pub spec fn is_dressing(cue: Cue, play: Play, date: TourDate, first: Appearance) -> Bool {
   opaque
@@ -26,7 +31,7 @@ pub spec fn is_dressing(cue: Cue, play: Play, date: TourDate, first: Appearance)
   if first.scene >= play.scenes.size { return false }
   outfit = outfit_of(play, first)
   cue.kind == :dress
-    and cue.time == time_at(date, first.starts - dressing(play, outfit))
+    and is_at(cue, date, first.starts - dressing(play, outfit))
     and cue.title == "Dress as {called(play, role, outfit)}"
     and cue.detail == "It takes {dressing(play, outfit)} min."
 }
@@ -36,7 +41,7 @@ pub spec fn is_entrance(cue: Cue, play: Play, date: TourDate, it: Appearance) ->
   role = play.roles.get(it.role) else return false
   scene = play.scenes.get(it.scene) else return false
   cue.kind is :scene | :covered_scene
-    and cue.time == time_at(date, it.starts)
+    and is_at(cue, date, it.starts)
     and cue.title == scene.title
     and cue.detail == "On as {role.name} until {time_at(date, it.ends)}."
 }
@@ -55,7 +60,7 @@ pub spec fn is_change(
   name = called(play, role, outfit_of(play, after))
   needs = required_minutes(play, outfit_of(play, before), outfit_of(play, after))
   has = after.starts - before.ends
-  cue.time == time_at(date, before.ends)
+  is_at(cue, date, before.ends)
     and cue.detail == "It takes {needs} min, and you have {has}."
     and if has <= needs + 2 {
       cue.kind == :quick_change and cue.title == "Quick change to {name}"
@@ -78,6 +83,40 @@ pub spec fn follows_track(cues: [Cue], play: Play, date: TourDate, track: [Appea
   is_change(cue_before, play, date, before, last)
     and follows_track(cues[..cues.size - 2], play, date, earlier)
 }
+
+// A hold starts when its scene ends.
+pub spec fn is_hold(cue: Cue, play: Play, date: TourDate, position: Int) -> Bool {
+  opaque
+  scene = play.scenes.get(position) else return false
+  minutes = play.holds.get(scene.id) else return false
+  cue.kind == :hold
+    and is_at(cue, date, minutes_before(play, position) + scene.minutes)
+    and cue.title == "Hold"
+    and cue.detail == "The show waits {minutes} min after {scene.title}."
+}
+
+// There's a cue for each hold in the first `count` scenes, and for no other hold.
+pub spec fn gives_holds(cues: [Cue], play: Play, date: TourDate, count: Int) -> Bool {
+  (every position in 0..count {
+    if play.holds.has(play.scenes[position].id) {
+      any cue in cues { is_hold(cue, play, date, position) }
+    }
+  })
+    and cues.count(cue => cue.kind == :hold)
+      == play.scenes[..count].count(scene => play.holds.has(scene.id))
+}
+
+// The cues are in time order, and a hold comes before any other of its minute.
+pub spec fn is_in_order(cues: [Cue]) -> Bool {
+  every later in 0..cues.size {
+    every earlier in 0..later {
+      cues[earlier].minute < cues[later].minute
+        or (cues[earlier].minute == cues[later].minute and cues[later].kind != :hold)
+    }
+  }
+}
+
+pub spec fn without_holds(cues: [Cue]) -> [Cue] { cues.filter(cue => cue.kind != :hold) }
 
 // The line of news, if any, that an actor needs about one role.
 pub spec fn is_news(line: Str, cast: Cast, actor: ActorId, id: RoleId) -> Bool {
@@ -105,7 +144,11 @@ pub spec fn tells_news(news: [Text], cast: Cast, actor: ActorId) -> Bool {
 pub spec fn is_right(sheet: Sheet, cast: Cast, date: TourDate) -> Bool {
   opaque
   cast.play.actors.get(sheet.actor)?.name == sheet.name
-    and follows_track(sheet.cues, cast.play.value, date, track_of(cast, sheet.actor))
+    and follows_track(without_holds(sheet.cues), cast.play.value, date, track_of(cast, sheet.actor))
+    and sheet.cues.is_empty() == track_of(cast, sheet.actor).is_empty()
+    and (sheet.cues.is_empty()
+      or gives_holds(sheet.cues, cast.play.value, date, cast.play.scenes.size))
+    and is_in_order(sheet.cues)
     and tells_news(sheet.news, cast, sheet.actor)
 }
 
@@ -134,7 +177,12 @@ pub proof fn every_entrance_is_called(sheets: [Sheet], cast: Cast, date: TourDat
     }
   } by {
     if sheets.first_where(sheet => cast.players.get(role) == sheet.actor) is some(sheet) {
-      no_entrance_is_left_out(sheet.cues, cast.play.value, date, track_of(cast, sheet.actor))
+      no_entrance_is_left_out(
+        without_holds(sheet.cues),
+        cast.play.value,
+        date,
+        track_of(cast, sheet.actor),
+      )
     }
   }
 }

@@ -93,6 +93,14 @@ li[data-kind="quick_change"] :is(b, time) {
   font-weight: 700;
 }
 
+li[data-kind="hold"] {
+  border-left-color: #2f9c80;
+}
+
+li[data-kind="hold"] :is(b, time) {
+  font-weight: 700;
+}
+
 /* On paper the sheets are two to a row, with lines to cut along. */
 @media print {
   .screen-head,

@@ -1,6 +1,8 @@
 import test_tabs { BrowserTab, css, open_tab }
-import ../helpers { cover_for_tunde, open_play }
+import ../helpers { cover_for_tunde, hold, open_date, open_play }
 import ../rules/examples { play_with_costume }
+import ../rules/play { Actor, ActorId }
+import ../rules/sample { goat_play }
 
 with test_tabs
 
@@ -121,4 +123,58 @@ test "the night can start in a further costume, and go on to the first" {
     "19:37 The Motor Park On as Risi until 19:46.",
     "19:46 Change to Risi It takes 7 min, and you have 33.",
   ]
+}
+
+const adaeze = "[aria-label='Adaeze’s sheet'] li"
+
+test "a hold is on the sheet, on paper and in the message, and gives a change its minutes" {
+  tab = open_date("Benin City")
+  hold(tab, "The Trial", 2)
+  tab.click("Running sheets")
+  tab.reload()
+  tab.click("Copy Adaeze’s sheet")
+  expect (tab.copied() else "").lines().reversed()[..4].reversed() == [
+    "20:26 The Trial. On as Constable until 20:42.",
+    "20:42 Hold. The show waits 2 min after The Trial.",
+    "20:42 Change to Olori. It takes 8 min, and you have 11.",
+    "20:53 The Festival. On as Olori until 21:06.",
+  ]
+
+  tab.set_printing(true)
+  expect tab.texts(css(adaeze))[5..7] == [
+    "20:42 Hold The show waits 2 min after The Trial.",
+    "20:42 Change to Olori It takes 8 min, and you have 11.",
+  ]
+  expect tab.count(css("[data-kind=hold]")) == 9
+}
+
+// Tunde dresses for 2 minutes, so he starts just when the hold after Market Day does.
+test "a sheet has the holds before its first cue and after its last, and an empty sheet has none" {
+  var play = goat_play()
+  play.actors[ActorId(99)] = Actor { name: "Ime" }
+  tab = open_play("/", play, [])
+  for scene in ["The Drums", "Market Day", "Prologue"] { hold(tab, scene, 2) }
+  tab.click("Running sheets")
+  expect tab.texts(css("[aria-label='Tunde’s sheet'] li"))[..4] == [
+    "19:06 Hold The show waits 2 min after Prologue.",
+    "19:39 Hold The show waits 2 min after Market Day.",
+    "19:39 Dress as Lorry Driver It takes 2 min.",
+    "19:41 The Motor Park On as Lorry Driver until 19:50.",
+  ]
+  expect tab.texts(css("[aria-label='Ngozi’s sheet'] li")).last()
+    == "20:55 Hold The show waits 2 min after The Drums."
+  expect tab.count(css("[aria-label='Ime’s sheet'] li")) == 0
+  expect tab.is_visible("You aren’t on stage tonight.")
+}
+
+test "another date's sheets are as they were" {
+  tab = open_date("Benin City")
+  tab.click("Running sheets")
+  before = tab.texts(css(".paper"))
+  tab.click(css(".ticket b", text: "Zaria"))
+  tab.click("Recast")
+  hold(tab, "The Gong", 1)
+  tab.click("Running sheets")
+  tab.click(css(".ticket b", text: "Benin City"))
+  expect tab.texts(css(".paper")) == before and before.size == 9
 }

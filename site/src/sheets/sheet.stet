@@ -9,8 +9,10 @@ import ./reading {
   follows_track, is_called, is_change, is_dressing, is_entrance, is_news, is_right, tells_news,
 }
 
-pub type Kind = dress | scene | covered_scene | change | quick_change
-pub data Cue { kind: Kind, time: Text, title: Text, detail: Text }
+pub type Kind = dress | scene | covered_scene | change | quick_change | hold
+
+// `minute` counts from the curtain, and `time` is what the clock says then.
+pub data Cue { kind: Kind, minute: Int, time: Text, title: Text, detail: Text }
 
 // `news` says how tonight differs from the actor's usual night.
 pub data Sheet { key actor: ActorId, name: Text, roles: Text, news: List<Text>, cues: List<Cue> }
@@ -78,8 +80,26 @@ fn sheet_for(chain: Chain, date: TourDate, actor: ActorId) -> Sheet {
     name: play.actor_name(actor),
     roles: role_names(play, chain.cast.roles_of(actor)),
     news: news_for(chain, actor),
-    cues,
+    cues: if cues.is_empty() { cues } else { with_holds(cues, play, date) },
   }
+}
+
+// Each hold goes before any other cue of its minute.
+fn with_holds(own: [Cue], play: Play, date: TourDate) -> List<Cue> {
+  var cues: List<Cue> = own
+  for position, scene in play.scenes {
+    minutes = play.holds.get(scene.id) else continue
+    starts = play.end_of(position)
+    cues.insert(cues.find_where(cue => cue.minute >= starts) else cues.size, Cue {
+      kind: :hold,
+      minute: starts,
+      time: date.clock(starts),
+      title: "Hold",
+      detail: "The show waits {minutes} min after {scene.title}.",
+    })
+  }
+
+  cues
 }
 
 fn dress_cue(play: Play, date: TourDate, first: Appearance) -> Cue {
@@ -90,6 +110,7 @@ fn dress_cue(play: Play, date: TourDate, first: Appearance) -> Cue {
   minutes = play.minutes_to_dress(outfit)
   Cue {
     kind: :dress,
+    minute: first.starts - minutes,
     time: date.clock(first.starts - minutes),
     title: "Dress as {play.outfit_name(outfit)}",
     detail: "It takes {minutes} min.",
@@ -99,6 +120,7 @@ fn dress_cue(play: Play, date: TourDate, first: Appearance) -> Cue {
 fn change_cue(play: Play, date: TourDate, change: Change) -> Cue {
   Cue {
     kind: if change.is_quick() { :quick_change } else { :change },
+    minute: change.starts,
     time: date.clock(change.starts),
     title: "{if change.is_quick() { "Quick change" } else { "Change" }} to {play.outfit_name(change.to)}",
     detail: "It takes {change.needs} min, and you have {change.has}.",
@@ -112,6 +134,7 @@ fn scene_cue(chain: Chain, date: TourDate, appearance: Appearance) -> Cue {
   play = chain.cast.play.value
   Cue {
     kind: if chain.move_into(appearance.role) is none { :scene } else { :covered_scene },
+    minute: appearance.starts,
     time: date.clock(appearance.starts),
     title: play.scenes[appearance.scene].title,
     detail: "On as {play.role_name(appearance.role)} until {date.clock(appearance.ends)}.",
