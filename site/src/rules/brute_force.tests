@@ -4,7 +4,8 @@ import random
 import ./advice { Prospect, offers_for }
 import ./cast { Cast }
 import ./chain { Chain, Choice }
-import ./play { Actor, ActorId, Costume, Play, Role, RoleId, Scene, SceneId }
+import ./hold_advice { HoldAdvice, Plan, holds_to_save }
+import ./play { Actor, ActorId, Costume, HoldMinutes, Play, Role, RoleId, Scene, SceneId }
 import ./rescue { Lesson, Lessons }
 
 const actor_count = 4
@@ -244,4 +245,85 @@ test "it agrees on 400 plays, which lead to every kind of advice" {
   var seen = List<Seen>()
   for seed in 0..400 { check_advice(u32(seed), edit seen) }
   expect Seen.all.filter(kind => seen.count(it => it == kind) < 5) == []
+}
+
+// Few enough scenes to try every set of holds, and busy enough to need them. No change takes more
+// than 5 minutes, so no more need be added after any scene.
+fn rushed_play(seed: u32) -> Play {
+  var rng = random.new(seed), play = small_play(seed)
+  play.scenes.truncate(5)
+  for edit scene in play.scenes {
+    scene.minutes = 1 + rng.below(2)
+    if scene.roles.is_empty() { scene.roles.push(RoleId(rng.below(role_count))) }
+  }
+
+  play
+}
+
+// The minutes that could be added after each scene but the last.
+fn ways_to_hold(play: Play) -> List<List<Int>> {
+  var ways: List<List<Int>> = [[]]
+  for at in 0..play.scenes.size - 1 {
+    most = min(5, 15 - (play.holds.get(play.scenes[at].id) else 0))
+    ways = ways.flat_map(way => List.filled_by(most + 1, minutes => way + [minutes]))
+  }
+
+  ways
+}
+
+fn plan_adding(way: [Int], play: Play, absent: ActorId) -> Plan? {
+  var held = copy play
+  for at, minutes in way {
+    scene = play.scenes[at].id
+    if minutes > 0 {
+      held.holds[scene] = HoldMinutes((play.holds.get(scene) else 0) + minutes)
+    }
+  }
+
+  usual = Cast.usual(Frozen.of(held), [absent])
+  Plan {
+    holds: held.holds,
+    moves: try fewest_changes(working_lineups(held, absent), usual.players, []),
+  }
+}
+
+type SeenHolds = no_holds | one_hold | several_holds | longer_hold | usual_cast_changes
+
+fn check_holds(seed: u32, edit seen: List<SeenHolds>) {
+  (play, absent) = (rushed_play(seed), ActorId(seed % actor_count))
+  if not working_lineups(play, absent).is_empty() { return }
+  usual = Cast.usual(Frozen.of(play), [absent])
+  ways = ways_to_hold(play)
+  var best: Plan? = none
+  if plan_adding(ways[ways.size - 1], play, absent) is not none {
+    for total in 1..=20 {
+      // The ways are in order, with the least after the first scene first.
+      plans =
+        ways.filter(way => way.sum() == total).filter_map(way => plan_adding(way, play, absent))
+      best = plans.min_by(plan => plan.moves)
+      if best is not none { break }
+    }
+  }
+
+  expect holds_to_save(Chain(usual)) == HoldAdvice { plan: best, stopped_early: false }
+  plan = best else return seen.push(:no_holds)
+  changed = plan.holds.keys().filter(scene => plan.holds.get(scene) != play.holds.get(scene))
+  seen.push(if changed.size == 1 { :one_hold } else { :several_holds })
+  if changed.any(scene => play.holds.has(scene)) { seen.push(:longer_hold) }
+  if Cast.usual(play.with_holds(plan.holds), [absent]).players != usual.players {
+    seen.push(:usual_cast_changes)
+  }
+}
+
+test "the advised holds agree with trying every set of holds and every cast" (seed: u32) {
+  set_time_limit(2m)
+  var seen = List<SeenHolds>()
+  check_holds(seed, edit seen)
+}
+
+test "they agree on 1,500 plays, which lead to every kind of advice about holds" {
+  set_time_limit(2m)
+  var seen = List<SeenHolds>()
+  for seed in 0..1500 { check_holds(u32(seed), edit seen) }
+  expect SeenHolds.all.filter(kind => seen.count(it => it == kind) < 5) == []
 }

@@ -141,7 +141,7 @@ fn after_teaching(cast: Cast, role: RoleId, actors: [ActorId]) -> Cast {
 
 // The chain that gives each role that comes up empty to its actor in `players`, if that can be
 // done.
-fn chain_to(players: Map<RoleId, ActorId>, take start: Cast) -> Chain? {
+pub fn chain_to(players: Map<RoleId, ActorId>, take start: Cast) -> Chain? {
   claim if result is some(ending) {
     ending.is_finished() and identical(ending.start.value, old start)
   }
