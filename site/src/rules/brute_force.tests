@@ -4,7 +4,7 @@ import random
 import ./advice { Prospect, offers_for }
 import ./cast { Cast }
 import ./chain { Chain, Choice }
-import ./hold_advice { HoldAdvice, Plan, holds_to_save }
+import ./hold_advice { HoldAdvice, Plan, hold_to_shorten, holds_to_save }
 import ./play { Actor, ActorId, Costume, HoldMinutes, Play, Role, RoleId, Scene, SceneId }
 import ./rescue { Lesson, Lessons }
 
@@ -287,12 +287,34 @@ fn plan_adding(way: [Int], play: Play, absent: ActorId) -> Plan? {
   }
 }
 
-type SeenHolds = no_holds | one_hold | several_holds | longer_hold | usual_cast_changes
+type SeenHolds =
+  | no_holds
+  | one_hold
+  | several_holds
+  | longer_hold
+  | usual_cast_changes
+  | shorter_chain
+  | no_shorter_chain
+
+fn check_shortening(usual: Cast, moves: Int, edit seen: List<SeenHolds>) {
+  play = usual.play.value
+  best = ways_to_hold(play)
+    .filter(way => way.count(minutes => minutes > 0) == 1)
+    .sorted_by(way => (way.sum(), -(way.find(way.sum()) else 0)))
+    .filter_map(way => plan_adding(way, play, usual.absent[0]))
+    .filter(plan => plan.moves < moves)
+    .min_by(plan => plan.moves)
+  expect hold_to_shorten(Chain(usual), moves) == HoldAdvice { plan: best, stopped_early: false }
+  seen.push(if best is none { :no_shorter_chain } else { :shorter_chain })
+}
 
 fn check_holds(seed: u32, edit seen: List<SeenHolds>) {
   (play, absent) = (rushed_play(seed), ActorId(seed % actor_count))
-  if not working_lineups(play, absent).is_empty() { return }
   usual = Cast.usual(Frozen.of(play), [absent])
+  if fewest_changes(working_lineups(play, absent), usual.players, []) is some(moves) {
+    return check_shortening(usual, moves, edit seen)
+  }
+
   ways = ways_to_hold(play)
   var best: Plan? = none
   if plan_adding(ways[ways.size - 1], play, absent) is not none {

@@ -20,9 +20,21 @@ pub fn holds_to_save(chain: Chain) -> HoldAdvice {
     return HoldAdvice { plan: none, stopped_early: false }
   }
 
-  search = HoldSearch.run(Cast.usual(chain.cast.play, chain.cast.absent), roomiest)
+  search = HoldSearch.run(:save_date, Cast.usual(chain.cast.play, chain.cast.absent), roomiest)
   plan = plan_from(search, chain.cast)
   HoldAdvice { plan, stopped_early: search.stopped_early or plan is none }
+}
+
+// The one short hold that leaves the fewest moves from the usual cast, if that's fewer than these.
+// Ties go to fewer minutes, and then to the later scene.
+pub fn hold_to_shorten(chain: Chain, moves: Int) -> HoldAdvice {
+  usual = Cast.usual(chain.cast.play, chain.cast.absent)
+  search = HoldSearch.run(:shorten_chain(moves), usual, with_longest_holds(usual))
+
+  // A forecast that stopped early may be beaten with no hold at all, and then none is needed.
+  var plan = plan_from(search, usual)
+  if plan?.holds == usual.play.holds { plan = none }
+  HoldAdvice { plan, stopped_early: search.stopped_early }
 }
 
 // The usual cast, if the show waited as long as it may after every scene.

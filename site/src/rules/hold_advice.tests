@@ -1,4 +1,5 @@
 import ./examples { chain_of, holds_after }
+import ./play { HoldMinutes }
 import ./sample { Member }
 
 fn moves_with(holds: Holds, cast: Cast) -> Int? {
@@ -34,4 +35,42 @@ test "for any absences in the sample, no search stops early, and the forecast be
   }
 
   expect pairs_saved == 26
+}
+
+// Tries each hold in turn, from the shortest and the latest.
+fn shortening_one_by_one(cast: Cast, moves: Int) -> Plan? {
+  var best: Plan? = none
+  for added in 1..=5 {
+    for scene in reverse cast.play.scenes[..cast.play.scenes.size - 1] {
+      var holds = copy cast.play.holds
+      holds[scene.id] = HoldMinutes.of((holds.get(scene.id) else 0) + added) else continue
+      left = moves_with(holds, cast) else panic("the search reaches an answer")
+      if left < (best?.moves else moves) { best = Plan { holds, moves: left } }
+    }
+  }
+
+  best
+}
+
+test "for any absences in the sample, the hold that shortens the chain is the best of them all" {
+  set_time_limit(2m)
+  var offered = 0
+  for set in 1..512 {
+    chain = chain_of(Member.all.filter(it => (set >> Int(it)) & 1 == 1), [])
+
+    // A lost date is tried with the holds that save it.
+    holds = holds_to_save(chain).plan?.holds else continue
+    held = Cast.usual(chain.cast.play.with_holds(holds), chain.cast.absent)
+    moves = moves_with(holds, held) else panic("they save it")
+    plan = shortening_one_by_one(held, moves)
+    expect hold_to_shorten(Chain(held), moves) == HoldAdvice { plan, stopped_early: false }
+    if plan is not none { offered += 1 }
+  }
+
+  expect offered > 10
+}
+
+test "no hold is offered where a long forecast can be beaten without one" {
+  expect hold_to_shorten(chain_of([:tunde], []), 7)
+    == HoldAdvice { plan: none, stopped_early: false }
 }

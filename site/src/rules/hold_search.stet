@@ -4,14 +4,35 @@
 import ./cast { Cast }
 import ./play { ActorId, HoldMinutes, Play, RoleId }
 import ./rescue { chain_to }
-import ./shortfalls { Shortfall, least_holds, room_for_holds, shortfalls_between }
+import ./shortfalls {
+  Shortfall, least_holds, least_single_hold, room_for_holds, shortfalls_between,
+}
 import ./track { Appearance, appearances_of }
+
+const max_minutes_to_shorten = 5
+
+// A date is saved by any holds at all. A chain is shortened by one short hold.
+pub type Goal = save_date | shorten_chain(from_moves: Int)
 
 // `added` has the minutes for each scene but the last.
 pub data Proposal { added: List<Size>, players: Map<RoleId, ActorId> }
 
 // The lowest is the best. Deciding one more role never lowers it, so it's also a bound.
 type Rank = (Int, Int, List<Size>)
+
+fn Goal.rank(self, added: [Size], moves: Int) -> Rank {
+  match self {
+    :save_date => (added.sum(), moves, added)
+    :shorten_chain(_) => (moves, added.sum(), added)
+  }
+}
+
+fn Goal.least(self, shortfalls: [Shortfall], room: [Size]) -> List<Size>? {
+  match self {
+    :save_date => least_holds(shortfalls, room)
+    :shorten_chain(_) => least_single_hold(shortfalls, room)
+  }
+}
 
 // A cast that's partly decided. A role that's neither decided nor open stays with its usual actor.
 // `added` is the least that makes up the shortfalls.
@@ -29,6 +50,7 @@ data Option { actor: ActorId, shortfalls: List<Shortfall>, added: List<Size>, is
 pub type HoldSearch {
   pub readonly best: Proposal? = none,
   pub readonly stopped_early: Bool = false,
+  goal: Goal,
   to_beat: Rank? = none,
   effort_left: Int,
   usual: Cast,
@@ -41,10 +63,11 @@ pub type HoldSearch {
 }
 
 // `usual` is the usual cast with the date's holds, and `roomiest` is that with the longest ones.
-pub fn HoldSearch.run(usual: Cast, roomiest: Cast) -> HoldSearch {
+pub fn HoldSearch.run(goal: Goal, usual: Cast, roomiest: Cast) -> HoldSearch {
   play = usual.play.value
   ids = play.roles.keys()
   var search = HoldSearch {
+    goal,
     effort_left: effort_for_holds(play),
     usual,
     room: room_for_holds(play),
@@ -53,9 +76,14 @@ pub fn HoldSearch.run(usual: Cast, roomiest: Cast) -> HoldSearch {
     keepers: keepers_of(usual, roomiest),
   }
 
+  if goal is :shorten_chain(moves) {
+    search.to_beat = goal.rank([], moves)
+    for edit minutes in search.room { minutes = min(minutes, max_minutes_to_shorten) }
+  }
+
   // A role's own changes need their time whoever plays it.
   own = ids.flat_map(role => search.shortfalls_of(role, role) else panic("it's one role"))
-  if least_holds(own, search.room) is some(added) {
+  if goal.least(own, search.room) is some(added) {
     search.explore(Draft {
       decided: Map(),
       open: usual.empty_roles(),
@@ -93,11 +121,9 @@ fn HoldSearch.spend(edit self, effort: Int) -> Bool {
   not @stopped_early
 }
 
-fn HoldSearch.rank(self, added: [Size], moves: Int) -> Rank { (added.sum(), moves, added) }
-
 fn HoldSearch.could_win(self, added: [Size], moves: Int) -> Bool {
   best = @to_beat else return true
-  @rank(added, moves) < best
+  @goal.rank(added, moves) < best
 }
 
 fn HoldSearch.shortfalls_of(edit self, a: RoleId, b: RoleId) -> List<Shortfall>? {
@@ -121,7 +147,7 @@ fn HoldSearch.explore(edit self, draft: Draft) {
   }
 
   (role, options) = tightest else return @settle(draft, @room)
-  for it in options.sorted_by(it => @rank(it.added, if it.is_move { 1 } else { 0 })) {
+  for it in options.sorted_by(it => @goal.rank(it.added, if it.is_move { 1 } else { 0 })) {
     if @stopped_early { return }
     if @could_win(it.added, least_moves) { @explore(@decide(draft, role, it)) }
   }
@@ -137,7 +163,7 @@ fn HoldSearch.option(edit self, draft: Draft, role: RoleId, actor: ActorId) -> O
   added = if shortfalls.all(it => draft.added[it.leaves..it.enters].sum() >= it.minutes) {
     draft.added
   } else {
-    try least_holds(draft.shortfalls + shortfalls, @room)
+    try @goal.least(draft.shortfalls + shortfalls, @room)
   }
 
   is_move = @keepers.get(role) != actor
@@ -170,7 +196,7 @@ fn HoldSearch.settle(edit self, draft: Draft, room: [Size]) {
   ending = chain_to(players, usual_after(@usual, draft.added)) else panic("nothing lacks time")
   if @could_win(draft.added, ending.moves.size) {
     @best = Proposal { added: draft.added, players }
-    @to_beat = @rank(draft.added, ending.moves.size)
+    @to_beat = @goal.rank(draft.added, ending.moves.size)
   }
 
   var left: List<Size> = room, other = copy draft
@@ -182,7 +208,7 @@ fn HoldSearch.settle(edit self, draft: Draft, room: [Size]) {
       minutes: minutes + 1,
     })
 
-    if least_holds(other.shortfalls, left) is some(added) {
+    if @goal.least(other.shortfalls, left) is some(added) {
       other.added = added
       @settle(other, left)
     }

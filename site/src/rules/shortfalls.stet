@@ -53,3 +53,17 @@ pub fn least_holds(shortfalls: [Shortfall], room: [Size]) -> List<Size>? {
 
   added
 }
+
+// The same, if all the minutes have to go after one scene.
+pub fn least_single_hold(shortfalls: [Shortfall], room: [Size]) -> List<Size>? {
+  var added = List<Size>.filled(room.size, 0)
+  minutes = shortfalls.map(it => it.minutes).max() else return added
+  for position in reverse 0..room.size {
+    if room[position] >= minutes and shortfalls.all(it => it.leaves <= position < it.enters) {
+      added[position] = minutes
+      return added
+    }
+  }
+
+  none
+}

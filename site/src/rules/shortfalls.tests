@@ -33,4 +33,6 @@ test "the least holds are those that trying every way finds" (seed: u32) {
   enough = every_way_to_fill(room)
     .filter(way => shortfalls.all(it => way[it.leaves..it.enters].sum() >= it.minutes))
   expect least_holds(shortfalls, room) == enough.min_by(way => (way.sum(), way))
+  expect least_single_hold(shortfalls, room)
+    == enough.filter(way => way.count(it => it > 0) <= 1).min_by(way => (way.sum(), way))
 }
