@@ -1,5 +1,5 @@
 import ./examples { chain_of, holds_after }
-import ./play { HoldMinutes }
+import ./play { Actor, ActorId, ChangeMinutes, HoldMinutes, Play, Role, RoleId, Scene, SceneId }
 import ./sample { Member }
 
 fn moves_with(holds: Holds, cast: Cast) -> Int? {
@@ -12,6 +12,42 @@ test "holds can save a date after as many scenes as it takes" {
   holds = holds_after([("The Gong", 9), ("Market Day", 4), ("The Shrine", 1)])
   expect holds_to_save(chain_of([:funke, :tunde], []))
     == HoldAdvice { plan: Plan { holds, moves: 12 }, stopped_early: false }
+}
+
+fn role_for(known_by: [Int], usual: Int?, dress: ChangeMinutes, undress: ChangeMinutes) -> Role {
+  Role {
+    name: "",
+    minutes_to_dress: dress,
+    minutes_to_undress: undress,
+    known_by: known_by.map(it => ActorId(it)),
+    usual_actor: usual.map(it => ActorId(it)),
+  }
+}
+
+// Actor 0 has to take role 3, and so leave role 0 to actor 1, who then lacks a minute before role
+// 2. It can follow either scene, but after the first it also lets actor 0 start out in role 1.
+test "an earlier hold wins if it gives a role back to its usual actor, and so saves a move" {
+  roles = [
+    role_for([0, 1], 0, 0, 1),
+    role_for([0], 0, 0, 0),
+    role_for([1], 1, 1, 0),
+    role_for([0], none, 0, 0),
+  ]
+  on_stage: List<List<RoleId>> = [[RoleId(0), RoleId(3)], [RoleId(1)], [RoleId(2)]]
+  play = Play {
+    title: "",
+    actors: Map.of([0, 1], id => (ActorId(id), Actor { name: "" })),
+    roles: Map.of([0, 1, 2, 3], id => (RoleId(id), roles[id])),
+    scenes: List.filled_by(3, at => Scene {
+      id: SceneId(at),
+      title: "",
+      minutes: 1,
+      roles: on_stage[at],
+    }),
+  }
+
+  plan = holds_to_save(Chain(Cast.usual(Frozen.of(play), []))).plan else panic("there's one")
+  expect plan.holds.keys() == [SceneId(0)] and plan.holds[SceneId(0)] == 1 and plan.moves == 2
 }
 
 test "the moves that have been made don't change the advice" {
