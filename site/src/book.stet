@@ -4,7 +4,7 @@ import extra/undo
 import widgets/toasts
 import ./rules/chain { Choice }
 import ./rules/edits
-import ./rules/play { ActorId, HoldMinutes, Play, SceneId }
+import ./rules/play { ActorId, HoldMinutes, Holds, Play, SceneId }
 import ./rules/production { DateId, Production, TourDate }
 import ./rules/sample
 import ./rules/saving
@@ -93,6 +93,15 @@ pub fn set_hold(scene: SceneId, minutes: HoldMinutes?) {
 
   id = @date_id
   change(it => edits.save_holds(edit it, id, holds))
+}
+
+// This also starts the chain over, in the same step of Undo.
+pub fn hold_the_show(holds: Holds) {
+  id = @date_id
+  change(it => {
+    edits.save_holds(edit it, id, holds)
+    if edit it.dates.get(id) is some(date) { date.choices.clear() }
+  })
 }
 
 pub fn undo_change() {

@@ -1,6 +1,6 @@
 // The sample's names are short, but a real company's may be long, and start alike.
 import test_tabs { BrowserTab, css }
-import ./helpers { find, open_play }
+import ./helpers { find, hold, open_play }
 import ./rules/play { Costume, Play, SceneId }
 import ./rules/sample { Member, Part, goat_play }
 
@@ -57,6 +57,8 @@ test "no name spills out of its box or is cut off" {
     expect overflowing(tab) == []
   }
 
+  hold(tab, "{start}The Motorcade", 1)
+  expect overflowing(tab) == []
   for button in ["Finish it for me", "Running sheets", "The play"] {
     tab.click(button)
     expect overflowing(tab) == []

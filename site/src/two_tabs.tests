@@ -147,24 +147,26 @@ test "a move in a tab that was frozen doesn't erase one that was made meanwhile"
 }
 
 // Every way to change what's saved.
-table Press    | address: Str         | before: List<Text>             | button: Str {
-  choose       | "/"                  | []                             | "Choose Ngozi"
-  take_back    | "/"                  | []                             | "Take back move 1"
-  start_over   | "/"                  | []                             | "Start over"
-  finish       | "/"                  | []                             | "Finish it for me"
-  miss_bus     | "/"                  | []                             | "Bisi is on the bus"
-  undo         | "/"                  | ["Bisi is on the bus"]         | "Undo"
-  redo         | "/"                  | ["Bisi is on the bus", "Undo"] | "Redo"
-  remove_scene | "/play"              | []                             | "Remove The Gong"
-  remove_role  | "/play?part=roles"   | []                             | "Remove Town Crier"
-  remove_actor | "/play?part=company" | []                             | "Remove Chidi"
-  remove_date  | "/play?part=tour"    | []                             | "Remove Zaria"
-  save_scene   | "/play"              | ["Edit The Gong"]              | "Save"
-  save_role    | "/play?part=roles"   | ["Edit Town Crier"]            | "Save"
-  save_actor   | "/play?part=company" | ["Edit Chidi"]                 | "Save"
-  save_date    | "/play?part=tour"    | ["Edit Zaria"]                 | "Save"
-  save_title   | "/play"              | ["More", "Rename the play"]    | "Save"
-  replace_play | "/play"              | ["More", "Load the sample"]    | "Replace"
+table Press    | address: Str         | before: List<Text>                      | button: Str {
+  choose       | "/"                  | []                                      | "Choose Ngozi"
+  take_back    | "/"                  | []                                      | "Take back move 1"
+  start_over   | "/"                  | []                                      | "Start over"
+  finish       | "/"                  | []                                      | "Finish it for me"
+  miss_bus     | "/"                  | []                                      | "Bisi is on the bus"
+  hold         | "/"                  | ["Bisi is on the bus"]                  | "Hold the show"
+  remove_hold  | "/"                  | ["Bisi is on the bus", "Hold the show"] | "Remove the hold after The Gong"
+  undo         | "/"                  | ["Bisi is on the bus"]                  | "Undo"
+  redo         | "/"                  | ["Bisi is on the bus", "Undo"]          | "Redo"
+  remove_scene | "/play"              | []                                      | "Remove The Gong"
+  remove_role  | "/play?part=roles"   | []                                      | "Remove Town Crier"
+  remove_actor | "/play?part=company" | []                                      | "Remove Chidi"
+  remove_date  | "/play?part=tour"    | []                                      | "Remove Zaria"
+  save_scene   | "/play"              | ["Edit The Gong"]                       | "Save"
+  save_role    | "/play?part=roles"   | ["Edit Town Crier"]                     | "Save"
+  save_actor   | "/play?part=company" | ["Edit Chidi"]                          | "Save"
+  save_date    | "/play?part=tour"    | ["Edit Zaria"]                          | "Save"
+  save_title   | "/play"              | ["More", "Rename the play"]             | "Save"
+  replace_play | "/play"              | ["More", "Load the sample"]             | "Replace"
 }
 
 // It has the sample's ids, but each names something else, so any change to it would be a blind one.

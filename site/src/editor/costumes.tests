@@ -56,12 +56,18 @@ test "a change that lacks time is saved, empties the role on every date, and can
   add_costume(tab, "Costume 2", "white wrapper", ["motor park", "shrine"])
   tab.click("Save")
   tab.click("Recast")
-  for place in ["Ile-Ife", "Nsukka", "Zaria", "Benin City"] {
+  for (place, advice) in [
+    ("Ile-Ife", "Hold 8 min after Market Day, and 4 moves would do it."),
+    ("Nsukka", "Hold 8 min after Market Day, and 5 moves would do it."),
+    ("Zaria", "Hold 1 min after The Gong and 8 min after Market Day, and 7 moves would do it."),
+    ("Benin City", "Hold 8 min after Market Day, and the usual cast can go on."),
+  ] {
     tab.click(css(".ticket b", text: place))
     expect tab.texts(css(".to-fill .role")).has("Risi")
     expect tab.texts(css(".forecast p")) == [
       "No chain can cover this date.",
       "Risi’s change before The Motor Park needs 8 min, and would get 0.",
+      advice,
     ]
   }
 

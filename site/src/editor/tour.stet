@@ -47,7 +47,12 @@ fn remove(id: DateId) { book.change(it => edits.remove_date(edit it, id)) }
 fn date_or_next(id: DateId?) -> TourDate {
   if id is some(saved) and book.production.dates.get(saved) is some(date) { return date }
   last = book.production.dates[book.date_ids[book.date_ids.size - 1]]
-  TourDate { place: "", day: last.day.plus_days(1) else last.day, curtain: last.curtain, holds: Map() }
+  TourDate {
+    place: "",
+    day: last.day.plus_days(1) else last.day,
+    curtain: last.curtain,
+    holds: Map(),
+  }
 }
 
 view DateForm(id: DateId?, on.close) {

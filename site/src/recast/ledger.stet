@@ -8,6 +8,7 @@ import ../rules/search { look_ahead }
 import ../wording { move_count, why_unplayable }
 import ./center
 import ./covers
+import ./hold_offers { SavingHolds, ShorteningHold }
 import ./holds { HoldList }
 import ./links { ActorLink, RoleLink }
 
@@ -82,6 +83,7 @@ view Forecast() {
         <button on.click={show_chain(ending.choices())}>
           <Icon name={icons.wand_sparkles}/>"Finish it for me"
         </button>
+        if book.chain.moves.is_empty() { <ShorteningHold moves={more}/> }
       }
       :dead_end => <WayOut/>
       :unknown => <p>
@@ -100,6 +102,7 @@ view WayOut() {
     for role in book.chain.cast.empty_roles() key role {
       if why_unplayable(book.night.value, role) is some(why) { <p>{why}</p> }
     }
+    <SavingHolds/>
     lessons = rescue.lessons(book.chain)
     for lesson in lessons.found key lesson.role {
       <p>

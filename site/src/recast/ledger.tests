@@ -55,6 +55,7 @@ test "a date that can't be covered says who could learn what" {
   tab.click(css(".ticket b", text: "Zaria"))
   expect tab.texts(css(".forecast p")) == [
     "No chain can cover this date.",
+    "Hold 1 min after The Gong, and 7 moves would do it.",
     "If Chidi learned Palm-wine Tapper, 8 moves would do it.",
     "If Adaeze learned Teacher, 10 moves would do it.",
     "If Chidi learned Pepper Seller, 10 moves would do it.",
@@ -72,14 +73,18 @@ fn play_without(forgotten: [(Member, Part)]) -> Play {
 
 test "the one lesson may be for a role that starts out with an actor" {
   play = play_without([(:tunde, :reporter), (:efosa, :magistrate)])
-  expect open_play("/", play, [Member.halima.id()]).texts(css(".forecast p"))
-    == ["No chain can cover this date.", "If Efosa learned Magistrate, 5 moves would do it."]
+  expect open_play("/", play, [Member.halima.id()]).texts(css(".forecast p")) == [
+    "No chain can cover this date.",
+    "Hold 1 min after The Gong, and 7 moves would do it.",
+    "If Efosa learned Magistrate, 5 moves would do it.",
+  ]
 }
 
 test "the lesson that takes the fewest moves comes first" {
   play = play_without([(:ibrahim, :governor), (:halima, :herbalist)])
   expect open_play("/", play, [Member.chidi.id()]).texts(css(".forecast p")) == [
     "No chain can cover this date.",
+    "Hold 1 min after The Gong, and 8 moves would do it.",
     "If Bisi learned Herbalist, 3 moves would do it.",
     "If Ngozi learned Governor, 5 moves would do it.",
     "If Halima learned Chief, 6 moves would do it.",

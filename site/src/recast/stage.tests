@@ -107,7 +107,11 @@ test "nobody can play a role whose own change lacks time, and each screen says w
   expect centered(tab) == "Risi" and tab.texts(css(".spotlight > p")) == ["Empty role", why]
   expect tab.count(css(".choose")) == 0
   expect tab.is_visible("Nobody can play this part until its change has time.")
-  expect tab.texts(css(".forecast p")) == ["No chain can cover this date.", why]
+  expect tab.texts(css(".forecast p")) == [
+    "No chain can cover this date.",
+    why,
+    "Hold 8 min after Market Day, and the usual cast can go on.",
+  ]
 
   find(tab, "funke")
   expect tab.texts(css(".role-card:has(.vacant) small")) == ["Its own change lacks time"]

@@ -163,6 +163,8 @@ fn HoldSearch.option(edit self, draft: Draft, role: RoleId, actor: ActorId) -> O
   added = if shortfalls.all(it => draft.added[it.leaves..it.enters].sum() >= it.minutes) {
     draft.added
   } else {
+    // In a very rushed play, this is most of a try's work.
+    if not @spend((draft.shortfalls.size + shortfalls.size) / 10) { return none }
     try @goal.least(draft.shortfalls + shortfalls, @room)
   }
 
