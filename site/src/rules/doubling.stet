@@ -109,18 +109,60 @@ fn find_rush(play: Play, from: RoleId, to: RoleId) -> Rush? {
   }
 
   for leaves in reverse 0..play.scenes.size {
+    invariant every exit in leaves + 1..play.scenes.size {
+      if play.scenes[exit].roles.has(from) {
+        has_time_until(play, from, exit, to, play.scenes.size)
+      }
+    }
+
     if not play.scenes[leaves].roles.has(from) { continue }
-    if rush_after(play, leaves, from, to) is some(rush) { return rush }
+    if rush_after(play, leaves, from, to) is some(rush) {
+      prove every between in leaves + 1..rush.enters {
+        if from == to or (is_playable(play, from) and is_playable(play, to)) {
+          not play.scenes[between].roles.has(from) and not play.scenes[between].roles.has(to)
+        }
+      } by {
+        one_of_two_changes_is_rushed(play, rush, between, from)
+        one_of_two_changes_is_rushed(play, rush, between, to)
+      }
+
+      return rush
+    }
   }
 
   none
 }
 
+spec fn gets_time(play: Play, from: RoleId, earlier: Int, to: RoleId, later: Int) -> Bool {
+  minutes_between(play, earlier, later)
+    >= required_minutes(play, outfit_at(play, from, earlier), outfit_at(play, to, later))
+}
+
+// The change from this exit has its time for each entrance before the position `end`.
+spec fn has_time_until(play: Play, from: RoleId, exit: Int, to: RoleId, end: Int) -> Bool {
+  every later in exit + 1..end {
+    if play.scenes[later].roles.has(to) { gets_time(play, from, exit, to, later) }
+  }
+}
+
+// Going on in between doesn't make a rush any easier.
+proof fn one_of_two_changes_is_rushed(play: Play, rush: Rush, between: Int, role: RoleId) {
+  require is_true_rush(play, rush) and rush.leaves < between < rush.enters
+  claim not gets_time(play, rush.from, rush.leaves, role, between)
+    or not gets_time(play, role, between, rush.to, rush.enters)
+}
+
 fn rush_after(play: Play, leaves: Size, from: RoleId, to: RoleId) -> Rush? {
-  require leaves < play.scenes.size
+  require leaves < play.scenes.size and play.scenes[leaves].roles.has(from)
+  claim has_time_until(play, from, leaves, to, result?.enters else play.scenes.size)
+  claim if result is some(rush) {
+    is_true_rush(play, rush) and (rush.from, rush.leaves, rush.to) == (from, leaves, to)
+  }
 
   var has = play.hold_after(play.scenes[leaves].id)
   for enters in leaves + 1..play.scenes.size {
+    invariant has == minutes_between(play, leaves, enters)
+
     scene = play.scenes[enters]
     if scene.roles.has(to) {
       needs = play.change_minutes(play.outfit(from, leaves), play.outfit(to, enters))

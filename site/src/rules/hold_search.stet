@@ -2,7 +2,7 @@
 // which only lacks minutes can be paid for with holds. No claim rests on it, since its answer is
 // checked by making the moves.
 import ./cast { Cast }
-import ./play { ActorId, HoldMinutes, Play, RoleId }
+import ./play { ActorId, HoldMinutes, Holds, Play, RoleId }
 import ./rescue { chain_to }
 import ./shortfalls {
   Shortfall, least_holds, least_single_hold, room_for_holds, shortfalls_between,
@@ -218,6 +218,10 @@ fn HoldSearch.settle(edit self, draft: Draft, room: [Size]) {
     _ = other.shortfalls.pop()
     left[position] = minutes
   }
+}
+
+pub spec fn keeps_all(longer: Holds, holds: Holds) -> Bool {
+  every scene, minutes in holds { longer.get(scene) is some(it) and it >= minutes }
 }
 
 // The usual cast, once these minutes have been added to the date's holds.

@@ -1,12 +1,13 @@
 // The words on each actor's running sheet. The page and the copied text both come from here.
 import locale
 import ../rules/chain { Chain }
-import ../rules/play { ActorId, Play }
+import ../rules/play { ActorId, Play, minutes_before }
 import ../rules/production { TourDate }
 import ../rules/track { Appearance, Change, change_before, track_of }
 import ../wording { role_names }
 import ./reading {
-  follows_track, is_called, is_change, is_dressing, is_entrance, is_news, is_right, tells_news,
+  follows_track, gives_holds, is_hold, is_in_order, without_holds, is_called, is_change,
+  is_dressing, is_entrance, is_news, is_right, tells_news,
 }
 
 pub type Kind = dress | scene | covered_scene | change | quick_change | hold
@@ -59,6 +60,8 @@ fn sheet_for(chain: Chain, date: TourDate, actor: ActorId) -> Sheet {
   var cues = List<Cue>()
   for at, appearance in track {
     invariant follows_track(cues, play, date, track[..at])
+    invariant is_in_order(cues) and cues.is_empty() == (at == 0)
+    invariant every cue in cues { cue.kind != :hold and cue.minute <= track[at - 1].starts }
 
     spec before = cues
     if at == 0 { cues.push(dress_cue(play, date, appearance)) }
@@ -84,27 +87,55 @@ fn sheet_for(chain: Chain, date: TourDate, actor: ActorId) -> Sheet {
   }
 }
 
-// Each hold goes before any other cue of its minute.
 fn with_holds(own: [Cue], play: Play, date: TourDate) -> List<Cue> {
+  proved require is_in_order(own) and every cue in own { cue.kind != :hold }
+  claim without_holds(result) == own and is_in_order(result)
+  claim gives_holds(result, play, date, play.scenes.size)
+
   var cues: List<Cue> = own
   for position, scene in play.scenes {
-    minutes = play.holds.get(scene.id) else continue
-    starts = play.end_of(position)
-    cues.insert(cues.find_where(cue => cue.minute >= starts) else cues.size, Cue {
-      kind: :hold,
-      minute: starts,
-      time: date.clock(starts),
-      title: "Hold",
-      detail: "The show waits {minutes} min after {scene.title}.",
-    })
+    invariant without_holds(cues) == own and is_in_order(cues)
+    invariant gives_holds(cues, play, date, position)
+    invariant every cue in cues {
+      cue.kind != :hold or cue.minute <= minutes_before(play, position)
+    }
+
+    if play.holds.has(scene.id) { add_hold(edit cues, hold_cue(play, date, position)) }
   }
 
   cues
 }
 
+// A hold goes before any other cue of its minute.
+fn add_hold(edit cues: List<Cue>, hold: Cue) {
+  proved require hold.kind == :hold and is_in_order(cues)
+  proved require every cue in cues { cue.kind != :hold or cue.minute < hold.minute }
+  claim is_in_order(cues) and without_holds(cues) == without_holds(old cues)
+  claim is_permutation(cues, old cues + [hold])
+
+  cues.insert(cues.find_where(cue => cue.minute >= hold.minute) else cues.size, hold)
+}
+
+fn hold_cue(play: Play, date: TourDate, position: Size) -> Cue {
+  require position < play.scenes.size and play.holds.has(play.scenes[position].id)
+  claim is_hold(result, play, date, position)
+  claim result.kind == :hold
+    and result.minute == minutes_before(play, position) + play.scenes[position].minutes
+
+  (scene, starts) = (play.scenes[position], play.end_of(position))
+  Cue {
+    kind: :hold,
+    minute: starts,
+    time: date.clock(starts),
+    title: "Hold",
+    detail: "The show waits {play.holds[scene.id]} min after {scene.title}.",
+  }
+}
+
 fn dress_cue(play: Play, date: TourDate, first: Appearance) -> Cue {
   require play.roles.has(first.role)
   claim is_dressing(result, play, date, first)
+  claim result.kind != :hold and result.minute <= first.starts
 
   outfit = first.outfit(play)
   minutes = play.minutes_to_dress(outfit)
@@ -130,6 +161,7 @@ fn change_cue(play: Play, date: TourDate, change: Change) -> Cue {
 fn scene_cue(chain: Chain, date: TourDate, appearance: Appearance) -> Cue {
   require chain.cast.play.roles.has(appearance.role)
   claim is_entrance(result, chain.cast.play.value, date, appearance)
+  claim result.kind != :hold and result.minute == appearance.starts
 
   play = chain.cast.play.value
   Cue {
