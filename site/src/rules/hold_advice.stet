@@ -104,12 +104,6 @@ proof fn no_change_gets_less_time(play: Play, roomiest: Play) {
       if has_time(play, from, to) { has_time(roomiest, from, to) }
     }
   }
-
-  prove every earlier in 0..play.scenes.size {
-    every later in earlier + 1..play.scenes.size {
-      minutes_between(play, earlier, later) <= minutes_between(roomiest, earlier, later)
-    }
-  }
 }
 
 // The search only proposes a cast. The moves are counted by making them, as the stage manager

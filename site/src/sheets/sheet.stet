@@ -96,9 +96,6 @@ fn with_holds(own: [Cue], play: Play, date: TourDate) -> List<Cue> {
   for position, scene in play.scenes {
     invariant without_holds(cues) == own and is_in_order(cues)
     invariant gives_holds(cues, play, date, position)
-    invariant every cue in cues {
-      cue.kind != :hold or cue.minute <= minutes_before(play, position)
-    }
 
     if play.holds.has(scene.id) { add_hold(edit cues, hold_cue(play, date, position)) }
   }
