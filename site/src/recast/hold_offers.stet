@@ -24,7 +24,8 @@ pub view ShorteningHold(moves: Int) {
   live advice = hold_to_shorten(book.chain, moves)
 
   if @advice.plan is some(plan) {
-    <Offer plan={plan} is_shortest={not @advice.stopped_early}/>
+    // Another offer may follow this one. With a button of its own, a double click can't take both.
+    <Offer key={plan.moves} plan={plan} is_shortest={not @advice.stopped_early}/>
     if @advice.stopped_early { <MayHaveMissed what="a better hold"/> }
   } else if @advice.stopped_early {
     <MayHaveMissed what="a hold that would shorten the chain"/>

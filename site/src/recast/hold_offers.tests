@@ -73,6 +73,13 @@ test "a hold is offered where it would shorten a chain that hasn't begun" {
     == ["It can be finished in 13 moves.", "Hold 5 min after Market Day, and 6 moves would do it."]
 }
 
+test "a double click takes one piece of advice, though another follows in its place" {
+  tab = benin_without(["Chidi"])
+  tab.double_click("Hold the show")
+  expect holds_listed(tab).last() == "2 min in all. The show ends at 21:06."
+  expect tab.is_visible("Hold the show")
+}
+
 fn benin_with_wrapper(dress: ChangeMinutes) -> BrowserTab {
   play = play_with_costume(:risi, "white wrapper", dress, 4, ["The Motor Park", "The Shrine"])
   tab = open_date("Benin City")

@@ -50,6 +50,13 @@ test "a hold can be changed and removed, on its scene or in the list, and each i
   expect tab.is_disabled("Undo")
 }
 
+test "a double click removes one hold" {
+  tab = open_date("Benin City")
+  for scene in ["The Gong", "The Trial"] { hold(tab, scene, 2) }
+  tab.double_click("Remove the hold after The Gong")
+  expect holds_listed(tab)[0] == "2 min after The Trial 20:42–20:44"
+}
+
 test "anything but 1 to 15 whole minutes is refused, with the reason" {
   set_time_limit(2m)
   tab = open_date("Benin City")
