@@ -10,6 +10,9 @@ a Governor who isn't coming to Ile-Ife.
 3. When no role is empty, **Running sheets** has each actor's entrances and costume changes, to
    print or to copy into a message.
 
+If a change lacks a few minutes, the show can wait. Center a scene to set a hold after it for that
+date, or press **Hold the show** where the chain's forecast advises one.
+
 Press any role, actor or scene to center it. Enter your own scenes, roles, costumes, company and
 dates under **The play**. It's all kept in the browser, and can be downloaded as a file.
 
@@ -55,8 +58,8 @@ The brief left these open, and this is what the page does:
   further costume has a name that's unique in the role. Taking the role out of a scene, or removing
   the scene, forgets what it wore there. Choosing a scene for one costume takes it from any other.
 - A change, within a role or between two, needs the minutes to get out of the costume last worn plus
-  those to get into the next. Staying in a costume needs none. A change has the scenes in between,
-  and exactly enough is enough. With two minutes or less to spare, the sheet calls it quick.
+  those to get into the next. Staying in a costume needs none. A change has the scenes and holds in
+  between, and exactly enough is enough. With two minutes or less to spare, the sheet calls it quick.
 - If a role's own change lacks time, the edit is saved, but nobody can play the role, and nobody is
   offered for it. The page says why.
 - A cover gives up every role of theirs that clashes, so a chain can branch. They can't give up a
@@ -73,10 +76,16 @@ The brief left these open, and this is what the page does:
   counted from the usual cast. The fewest moves come first, and ties follow the order of the roles
   and of the company. The lessons share about 100,000 tries, or fewer in a play that's larger than
   the sample. If any of their searches stops early, the page says that a lesson may have been missed.
+- A search for holds gets 200,000 tries, or fewer in a play that's larger than the sample. If it
+  stops early, its moves are "at most", and the page says that holds may have been missed. No hold
+  is offered if as few moves are found without one, which can happen when the forecast is "at most".
+- A scene stays centered while its hold is set. Under **The play**, the cost of an absence counts the
+  open date's holds, and says so. The play's length and the warnings about its usual cast count none.
 - Minutes are whole: 1 to 600 for a scene, and 0 to 120 to dress or undress.
 - The night's chart has one time scale, which is wide enough for the shortest scene's start time, and
   scrolls sideways under the actors' names. A scene's whole title shows on hover or focus. The
-  tooltip of a role or a change is hidden by a scroll, even Tab's, until the focus comes to it again.
+  tooltip of a role, a change or a hold is hidden by a scroll, even Tab's, until the focus comes to
+  it again.
 - Enter takes a name that's typed in full before any that contains it. A form isn't saved while a
   name has been typed in one of its lists but not chosen.
 - A form can't be saved once another tab has changed what it shows. A tab that finds it has missed
@@ -84,11 +93,11 @@ The brief left these open, and this is what the page does:
   about 40 ms, one change is lost, since a browser has no lock on this storage.
 - What's saved outlasts a killed browser. Earlier builds saved in another place, which is read until
   the first change, and is all that they'd see after a rollback. A build from before further
-  costumes ignores them, and drops them when it saves.
+  costumes or holds ignores them, and drops them when it saves.
 
 ## What's proved
 
-These hold for any play. The claims are in site/src/rules and site/src/sheets.
+These are true of any play, with any holds. The claims are in site/src/rules and site/src/sheets.
 
 - **No cast has an actor in two roles on stage together, late from a change, off the bus, or in a
   part that they don't know,** whether or not its chain is finished (cast.stet). That includes a
@@ -96,9 +105,9 @@ These hold for any play. The claims are in site/src/rules and site/src/sheets.
   lookups (play.stet).
 - **Two roles are said to clash just when they do, and a role to be unplayable just when it is,** and
   the scene or the minutes that are given as the reason are right (doubling.stet).
-- **A date's chain has today's play, that date's absences, and just those saved moves that still
-  fit,** made from the usual cast. Saving a chain that goes on from it, as "Finish it for me" does,
-  gives the same moves and cast back (production.stet, replays.stet).
+- **A date's chain has today's play, that date's own absences and holds, and just those saved moves
+  that still fit,** made from the usual cast. Saving a chain that goes on from it, as "Finish it for
+  me" does, gives the same moves and cast back (production.stet, replays.stet).
 - **A move empties only the cover's own roles that clash,** and never undoes an earlier move
   (cast.stet, chain.stet).
 - **A chain is finished exactly when every role has an actor,** and a cast has room for only one in
@@ -115,20 +124,27 @@ These hold for any play. The claims are in site/src/rules and site/src/sheets.
   it names, and the search finds no dead end just before that one. If it names none, no full cast
   keeps the rules at all. A lesson goes to someone who's there, and saves the date in the number of
   moves that it says. Those with fewer moves come first.
+- **Advised holds cover the date in the number of moves that's given,** from the usual cast, and
+  shorten none that it has (hold_advice.stet). **Where no holds are said to save a date, none would:**
+  no full cast keeps the rules, whatever the holds.
 - **Everyone who's there has one running sheet** (sheet.stet, reading.stet, track.stet). Its cues
   are the first dressing, each scene that their roles are in, and a change wherever their costume
-  changes, in order and with no others. The cues' words, minutes and clock times are right, and each
-  change has enough time. The sheet tells of just the roles that they've gained or lost.
+  changes. A sheet that has any of those also has each hold once, and there are no other cues.
+  They're in time order, with a hold first in its minute. The cues' words, minutes and clock times
+  are right, and each change has enough time. The sheet tells of just the roles that they've gained
+  or lost.
 - **An edit saves what it's given** (edits.stet): a scene, a role and the scenes that it's in, the
   parts that an actor knows, or a date's new place and time. The tidying that follows changes who
   knows what, who's in a scene, the absences and the saved moves only by dropping repeats and
   mentions of something that's been removed, and keeps a usual actor who still knows the part. It
   forgets a costume in just the scenes that its role isn't in. None of these changes the minutes of a
   scene or a costume, except in the scene or the role that's being saved.
+- **Saving a date's holds changes neither the play nor any other date** (edits.stet). Tidying forgets
+  a hold just when its scene is gone or is the last.
 
 The proofs stop at those functions' answers. They don't cover what a view passes in or draws, and
 they say nothing of a call that panics or never ends. They'd also allow a search that always stopped
-early, or no lessons at all.
+early, or no lessons or advised holds at all.
 
 ## What's only tested
 
@@ -137,13 +153,19 @@ early, or no lessons at all.
   the wrong turn are compared with trying every cast of small, generated plays (brute_force.tests).
   On variants of the sample, the lessons are compared with teaching each role to each actor in turn
   (rescue.tests).
-- That the forecast is given the offers that are on the screen, and that its button saves its chain.
-- The words for a prospect, a forecast, a lesson, an unplayable role and the cost of an absence,
-  including when the search stops early (tangles.tests).
+- That advised holds are found, are the least, and break ties as the rules say, and that a chain is
+  offered only one hold, of up to 5 minutes, which beats the forecast. These are compared with trying
+  every set of holds and every cast of small plays (brute_force.tests). For all 512 sets of absences
+  in the sample, no search for holds stops early and the forecast bears the advice out. The single
+  hold is compared there with trying each in turn (hold_advice.tests).
+- That the forecast is given the offers that are on the screen, and that its buttons save its chain
+  or its holds.
+- The words for a prospect, a forecast, a lesson, advised holds, an unplayable role and the cost of
+  an absence, including when the search stops early (tangles.tests).
 - Which empty role is centered next.
 - On a sheet, the list of roles, the mark on a covered scene and the copied message, and the order
   of the sheets.
-- Everything that's drawn, and that each screen uses the open date and the current cast.
+- Everything that's drawn, and that each screen uses the open date, its holds and the current cast.
 - The forms, typed names, removing and reordering, what else an edit leaves alone, storage, files
   and Undo.
 - Two tabs, including one that has a form open or has missed a save (two_tabs.tests).
@@ -153,6 +175,11 @@ checks where the play is saved, but killing the browser has only been tried by h
 speed was measured by hand: under 0.4 s on variants of the sample, and at worst 1.8 s on some 500
 drawn dates of its size that couldn't be covered, all with complete lists. A play of that size in
 which nearly everyone knows everything can still stop the search.
+
+The advice about holds was timed by hand too, from a press on a date until it was drawn. Any absences
+in the sample took under 0.1 s. Drawn plays of up to 40 actors, 100 roles and 60 scenes took at worst
+0.7 s, and very rushed ones of 200 to 300 scenes 1.3 s. Where most of the company knows each part, or
+the play is that large, the search for holds often stops early.
 
 ## The code
 
