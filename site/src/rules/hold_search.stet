@@ -108,8 +108,8 @@ fn keepers_of(usual: Cast, roomiest: Cast) -> Map<RoleId, ActorId> {
   keepers
 }
 
-// A try is one actor for one role, and no absences in the sample need 10,000. A larger play's tries
-// are slower, so it gets fewer.
+// A try is one actor for one role. These take about 0.1 s, and are enough for any absences in the
+// sample. A larger play's tries are slower, so it gets fewer.
 fn effort_for_holds(play: Play) -> Int {
   sample_size = 20 + 12
   200_000 * sample_size / max(play.roles.size + play.scenes.size, sample_size)
