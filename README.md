@@ -11,7 +11,8 @@ a Governor who isn't coming to Ile-Ife.
    print or to copy into a message.
 
 If a change lacks a few minutes, the show can wait. Center a scene to set a hold after it for that
-date, or press **Hold the show** where the chain's forecast advises one.
+date, or press **Hold the show** where the chain's forecast advises one. If the show has to end
+sooner, center a scene and run it shorter on that date.
 
 Press any role, actor or scene to center it. Enter your own scenes, roles, costumes, company and
 dates under **The play**. It's all kept in the browser, and can be downloaded as a file.
@@ -28,12 +29,13 @@ to serve it at the top of a site, and answer /sheets and /play with index.html.
 
 - Nobody plays two roles that are on stage together.
 - Every costume change gets its required time and its cue, within a role too, counting that date's
-  holds. The sheets' times are true.
+  holds and running times. The sheets' times are true.
 - Only actors who know a part, and are on the bus, are offered for it.
 - A chain is finished only when every role has exactly one actor.
 - A lesson that's shown really saves the date, in the moves that it says.
 - Holds that are advised really cover the date, in the moves that the page says.
-- A hold never changes the play or any other date.
+- Neither a hold nor a shorter time ever changes the play or any other date.
+- Every clock time on a date follows that date's running times.
 - "Finish it for me" never makes more moves than the star on the same screen promises.
 
 Holds:
@@ -49,6 +51,18 @@ Holds:
   then the later scene.
 - Advice adds to the date's holds, keeps each within 15 minutes, and counts moves from the usual
   cast. If its search stops early, the page says so, and never that no holds would do.
+
+Shorter times:
+
+- A date can run any scene in whole minutes, from 1 up to its time in the play. The play's own time
+  removes the shorter one. The curtain stays, later scenes start earlier, everyone keeps their roles,
+  and the moves and holds stay.
+- **A time is refused if it would leave anyone in that date's cast too little for a costume change.**
+  They couldn't both keep their roles and have their time. The page names the change that would lack
+  the most. Covers who are chosen later have to fit the shorter times.
+- A shorter time moves with its scene, and is forgotten if that's removed, or is edited in the play
+  to that time or less. "Start over" and "Hold the show" keep it.
+- Shortened scenes are listed beside the chain, which gives the end of the show once.
 
 The brief left these open, and this is what the page does:
 
@@ -79,6 +93,7 @@ The brief left these open, and this is what the page does:
 - A search for holds gets 200,000 tries, or fewer in a play that's larger than the sample. If it
   stops early, its moves are "at most", and the page says that holds may have been missed. No hold
   is offered if as few moves are found without one, which can happen when the forecast is "at most".
+  After "at most" advice is taken, the forecast may find only a longer chain.
 - A scene stays centered while its hold is set. Under **The play**, the cost of an absence counts the
   open date's holds, and says so. The play's length and the warnings about its usual cast count none.
 - Minutes are whole: 1 to 600 for a scene, and 0 to 120 to dress or undress.
