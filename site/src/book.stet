@@ -37,7 +37,8 @@ pub live date_id = @date_ids.first_where(id => Int(id) == @opened.value) else @d
 pub live date = @production.dates[@date_id]
 pub live chain = @date.chain(@play)
 
-// The play with the open date's holds. That date's times and clashes come from this one.
+// The play with the open date's holds and running times. That date's times and clashes come from
+// this one.
 pub live night = @chain.cast.play
 
 pub live is_unreadable = @store.is_unreadable or (@store.found is none and @earlier.is_unreadable)

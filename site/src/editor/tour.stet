@@ -43,7 +43,8 @@ pub view Tour() {
 
 fn remove(id: DateId) { book.change(it => edits.remove_date(edit it, id)) }
 
-// A new date starts out as the day after the last one, at the same time, with no holds.
+// A new date starts out as the day after the last one, at the same time, with no holds or shorter
+// times.
 fn date_or_next(id: DateId?) -> TourDate {
   if id is some(saved) and book.production.dates.get(saved) is some(date) { return date }
   last = book.production.dates[book.date_ids[book.date_ids.size - 1]]
@@ -52,6 +53,7 @@ fn date_or_next(id: DateId?) -> TourDate {
     day: last.day.plus_days(1) else last.day,
     curtain: last.curtain,
     holds: Map(),
+    shorter_times: Map(),
   }
 }
 

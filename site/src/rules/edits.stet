@@ -1,7 +1,8 @@
 // Edits to a production. Each `save` adds a new item if it's given no id.
 import unicode
 import ./play {
-  Actor, ActorId, Costume, Holds, Play, Role, RoleId, Scene, SceneId, SceneMinutes, has_learned,
+  Actor, ActorId, Costume, Holds, Play, Role, RoleId, Scene, SceneId, SceneMinutes, ShorterTimes,
+  has_learned,
 }
 import ./production { DateId, Production, TourDate }
 
@@ -110,11 +111,11 @@ fn set_parts(edit roles: Map<RoleId, Role>, actor: ActorId, knows: [RoleId]) {
   for id, edit role in roles { include(edit role.known_by, actor, knows.has(id)) }
 }
 
-// A date that's already there keeps its absences, its chain and its holds.
+// A date that's already there keeps its absences, its chain, its holds and its shorter times.
 pub fn save_date(edit production: Production, id: DateId?, date: TourDate) {
   claim if id is some(saved) and (old production.dates).get(saved) is some(before) {
     production.dates.get(saved)
-      == TourDate { ..date, absent: before.absent, choices: before.choices, holds: before.holds }
+      == TourDate { ..before, place: date.place, day: date.day, curtain: date.curtain }
   }
 
   // A new date is added, and no other date loses its chain.
@@ -186,6 +187,12 @@ pub fn tidy(edit production: Production) {
       and keeps_holds(after.holds, date.holds, before.play.scenes)
   }
 
+  // A shorter time is forgotten just when its scene is gone, or is no longer than that in the play.
+  claim every id, date in before.dates {
+    production.dates.get(id) is some(after)
+      and keeps_times(after.shorter_times, date.shorter_times, before.play.scenes)
+  }
+
   // No scene or costume gets longer or shorter, and a usual actor who knows the part keeps it.
   claim every position, scene in before.play.scenes {
     production.play.scenes[position]
@@ -211,6 +218,7 @@ pub fn tidy(edit production: Production) {
 
   (actors, roles) = (production.play.actors.keys(), production.play.roles.keys())
   followed = production.play.scenes_before_last()
+  scenes = copy production.play.scenes
   forget_costumes_off_stage(edit production.play.roles, production.play.scenes)
   for edit scene in production.play.scenes { scene.roles = only(scene.roles, roles) }
   for _, edit role in production.play.roles {
@@ -222,6 +230,9 @@ pub fn tidy(edit production: Production) {
     date.absent = only(date.absent, actors)
     date.choices.retain(choice => actors.has(choice.actor) and roles.has(choice.role))
     date.holds.retain((scene, _) => followed.has(scene))
+    date.shorter_times.retain(
+      (id, minutes) => scenes.any(it => it.id == id and minutes < it.minutes)
+    )
   }
 }
 
@@ -229,6 +240,14 @@ spec fn keeps_holds(kept: Holds, holds: Holds, scenes: [Scene]) -> Bool {
   every id: SceneId {
     spec is_followed = any at in 0..scenes.size - 1 { scenes[at].id == id }
     kept.get(id) == if is_followed { holds.get(id) } else { none }
+  }
+}
+
+spec fn keeps_times(kept: ShorterTimes, times: ShorterTimes, scenes: [Scene]) -> Bool {
+  every id: SceneId {
+    spec is_shorter = times.get(id) is some(minutes)
+      and any scene in scenes { scene.id == id and scene.minutes > minutes }
+    kept.get(id) == if is_shorter { times.get(id) } else { none }
   }
 }
 

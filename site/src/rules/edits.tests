@@ -91,6 +91,32 @@ test "a hold is forgotten when its scene is removed or becomes the last" {
   expect tour.dates[DateId(2)].holds == holds_after([("The Trial", 2)])
 }
 
+test "a date keeps its shorter times when it's moved" {
+  var tour = goat_tour()
+  tour.dates[DateId(1)].shorter_times[SceneId(7)] = 11
+  save_date(edit tour, DateId(1), tour.dates[DateId(2)])
+  expect tour.dates[DateId(1)].shorter_times.get(SceneId(7)) == 11
+}
+
+test "a shorter time is forgotten when its scene is edited to that time or less" {
+  minutes: SceneMinutes = each(10, 11, 12)
+  var tour = goat_tour()
+  tour.dates[DateId(2)].shorter_times[SceneId(7)] = 11
+  save_scene(edit tour.play, SceneId(7), "Interval", minutes, [])
+  tidy(edit tour)
+  expect tour.dates[DateId(2)].shorter_times.has(SceneId(7)) == (minutes == 12)
+}
+
+test "a new scene doesn't inherit the shorter time of one that was removed" {
+  var tour = goat_tour()
+  tour.dates[DateId(2)].shorter_times[SceneId(7)] = 11
+  tour.play.scenes.retain(scene => scene.title != "Interval")
+  tidy(edit tour)
+  save_scene(edit tour.play, none, "Bows", 20, [])
+  tidy(edit tour)
+  expect tour.play.scenes[11].id == SceneId(7) and tour.dates[DateId(2)].shorter_times.is_empty()
+}
+
 test "a name can't be blank, or differ from another only in case" {
   expect name_problem("  ", []) == "Enter a name."
   expect name_problem(" ọlá ", ["Ọlá"]) == "There’s already one called Ọlá."

@@ -16,6 +16,9 @@ pub type HoldMinutes = Int where 1 <= it <= max_hold_minutes, "Enter from 1 to 1
 // How long the show waits after each of these scenes, with nobody on stage.
 pub type Holds = Map<SceneId, HoldMinutes>
 
+// How long each of these scenes runs on one date, in place of its time in the play.
+pub type ShorterTimes = Map<SceneId, SceneMinutes>
+
 pub data Actor { name: Text }
 
 pub data Costume {
@@ -44,7 +47,8 @@ pub data Outfit { role: RoleId, scene: SceneId }
 // A role is on stage for the whole of a scene. An interval is a scene with no roles.
 pub data Scene { key id: SceneId, title: Text, minutes: SceneMinutes, roles: List<RoleId> }
 
-// Holds belong to a date. The saved play has none, and each date works on a copy that has its own.
+// Holds belong to a date. The saved play has none, and each date works on a copy that has its own
+// holds and running times.
 pub data Play {
   title: Text,
   actors: Map<ActorId, Actor> = Map(),

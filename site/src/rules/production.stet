@@ -4,7 +4,7 @@ import time
 import ./cast { Cast, is_usual }
 import ./chain { Chain, Choice }
 import ./endings { continues }
-import ./play { ActorId, Holds, Play, RoleId }
+import ./play { ActorId, Holds, Play, RoleId, Scene, SceneMinutes, ShorterTimes }
 import ./replays { choices_in, none_is_set_aside, those_that_fit }
 
 pub type DateId = distinct Int
@@ -18,6 +18,7 @@ pub data TourDate {
   absent: List<ActorId> = [],
   choices: List<Choice> = [],
   holds: Holds = Map(),
+  shorter_times: ShorterTimes = Map(),
 }
 
 pub data Production { play: Play, dates: Map<DateId, TourDate> } where dates.size >= 1
@@ -29,13 +30,30 @@ pub fn Production.dates_in_order(self) -> List<DateId> {
     .sorted_by(id => (@dates[id].day.day_number(), @dates[id].curtain.ms_since_midnight()))
 }
 
+// `night` is the play with the date's holds and running times, and with no other change.
+pub spec fn is_night_of(night: Play, play: Play, date: TourDate) -> Bool {
+  identical(night, Play { ..play, scenes: night.scenes, holds: date.holds })
+    and night.scenes.size == play.scenes.size
+    and every position, scene in play.scenes {
+      night.scenes[position]
+        == Scene { ..scene, minutes: date.shorter_times.get(scene.id) else scene.minutes }
+    }
+}
+
+// How long one of the play's scenes runs on this date.
+pub fn TourDate.minutes_for(self, scene: Scene) -> SceneMinutes {
+  @shorter_times.get(scene.id) else scene.minutes
+}
+
 pub fn TourDate.chain(self, play: Frozen<Play>) -> Chain {
-  claim identical(result.cast.play.value, Play { ..play.value, holds: @holds })
+  claim is_night_of(result.cast.play.value, play.value, self)
   claim result.cast.absent == @absent
   claim is_usual(result.start.value)
   claim choices_in(result.moves) == those_that_fit(result.start.value, @choices)
 
-  Chain.replay(Cast.usual(play.with_holds(@holds), @absent), @choices)
+  scenes = play.scenes.map(scene => Scene { ..scene, minutes: @minutes_for(scene) })
+  night = Frozen.of(Play { ..play.value, scenes, holds: @holds })
+  Chain.replay(Cast.usual(night, @absent), @choices)
 }
 
 // A date saves only a chain's choices, and that loses nothing. So "Finish it for me" does finish
@@ -48,6 +66,7 @@ pub proof fn saved_chain_comes_back(
 ) {
   require continues(chain, date.chain(play))
   require saved.absent == date.absent and identical(saved.holds, date.holds)
+  require saved.shorter_times == date.shorter_times
   require saved.choices == choices_in(chain.moves)
   claim choices_in(saved.chain(play).moves) == choices_in(chain.moves)
   claim every role: RoleId {

@@ -5,9 +5,9 @@ import ./sample { goat_tour }
 
 test "a production reads back as it was written" { expect parse(write(goat_tour())) == goat_tour() }
 
-test "a file that was saved before is read in full, and has no holds" {
+test "a file that was saved before is read in full, and has no holds or shorter times" {
   expect parse(tortoise_file).map(tour => write(tour))
-    == tortoise_file.replace(`"choices":[]`, `"choices":[],"holds":[]`)
+    == tortoise_file.replace(`"choices":[]`, `"choices":[],"holds":[],"shorter_times":[]`)
 }
 
 test "a date's holds are saved, within their limits" {
@@ -21,6 +21,18 @@ test "a file can't put a hold in the play, after the last scene or after an unkn
   text = write(goat_tour())
   expect parse(text.replace(`"holds":[]`, `"holds":[[12,3],[99,3]]`)) == goat_tour()
   expect parse(text.replace(`"play":{`, `"play":{"holds":[[3,3]],`)) == goat_tour()
+}
+
+test "a date's shorter times are saved, in whole minutes from 1" {
+  var tour = goat_tour()
+  tour.dates[DateId(2)].shorter_times[SceneId(12)] = 1
+  expect parse(write(tour)) == tour
+  expect parse(write(tour).replace("[[12,1]]", each("[[12,0]]", "[[12,2.5]]"))) is none
+}
+
+test "a file can't give a date a time that isn't shorter, or one for an unknown scene" {
+  times = `"shorter_times":[[7,15],[12,14],[99,3]]`
+  expect parse(write(goat_tour()).replace(`"shorter_times":[]`, times)) == goat_tour()
 }
 
 test "a further costume is saved, within the limits of the first" {
