@@ -4,8 +4,9 @@ import extra/undo
 import widgets/toasts
 import ./rules/chain { Choice }
 import ./rules/edits
-import ./rules/play { ActorId, HoldMinutes, Holds, Play, SceneId }
+import ./rules/play { ActorId, HoldMinutes, Holds, Play, Scene, SceneId, SceneMinutes }
 import ./rules/production { DateId, Production, TourDate }
+import ./rules/running_times { Refusal, save_running_time }
 import ./rules/sample
 import ./rules/saving
 
@@ -104,6 +105,19 @@ pub fn hold_the_show(holds: Holds) {
     if edit it.dates.get(id) is some(date) { date.choices.clear() }
   })
 }
+
+// Returns the reason if the time can't be used.
+pub fn set_running_time(scene: SceneId, minutes: SceneMinutes) -> Refusal? {
+  if not check_is_current() { return none }
+  position = @play.scenes.find_where(it => it.id == scene) else panic("the scene is on the screen")
+  var next = copy @production
+  refusal = save_running_time(edit next, @date_id, position, minutes)
+  if refusal is none { change(it => it = copy next) }
+  refusal
+}
+
+// The scene is the play's, and its own time is never refused.
+pub fn run_in_full(scene: Scene) { _ = set_running_time(scene.id, scene.minutes) }
 
 pub fn undo_change() {
   if not check_is_current() { return }

@@ -24,6 +24,15 @@ pub fn hold(tab: BrowserTab, scene: Str, minutes: Int) {
 // Each hold beside the chain, and then their total.
 pub fn holds_listed(tab: BrowserTab) -> List<Text> { tab.texts(css(".holds :is(li > div, p)")) }
 
+pub fn run_in(tab: BrowserTab, scene: Str, minutes: Int) {
+  find(tab, scene)
+  tab.type("Run this scene in", "{minutes}")
+  tab.press_in("Run this scene in", "enter")
+}
+
+// Each shortened scene beside the chain, and then the end of the show.
+pub fn shortened(tab: BrowserTab) -> List<Text> { tab.texts(css(".shortened :is(li > div, p)")) }
+
 // One of the shortest chains for the sample's first date.
 pub fn cover_for_tunde(tab: BrowserTab) {
   for name in ["Ibrahim", "Ngozi", "Bisi", "Chidi"] { tab.click("Choose {name}") }

@@ -45,6 +45,15 @@ fn cost_of_absence(actor: ActorId) -> Text {
   }
 }
 
+fn counted_in_costs() -> Text? {
+  match (book.date.holds.is_empty(), book.date.shorter_times.is_empty()) {
+    (true, true) => none
+    (false, true) => "holds"
+    (true, false) => "shorter times"
+    (false, false) => "holds and shorter times"
+  }
+}
+
 pub view Company() {
   var is_adding = false
   var editing: ActorId? = none
@@ -81,9 +90,9 @@ pub view Company() {
     }
   </data_table.Table>
   if @table.page_count > 1 { <data_table.Footer table={@table}/> }
-  if not book.date.holds.is_empty() {
+  if counted_in_costs() is some(what) {
     <p>
-      <small class="muted">"The cost of an absence counts the holds at {book.date.place}."</small>
+      <small class="muted">"The cost of an absence counts the {what} at {book.date.place}."</small>
     </p>
   }
   if @is_adding {

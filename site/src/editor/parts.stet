@@ -71,8 +71,8 @@ pub view FormDialog<T: Copy + Equal + Owned>(
 }
 
 // `low` and `high` are the limits of the value's type. The browser's own message would say only
-// "This isn't valid."
-pub view MinutesField(label: Str, low: Int, high: Int, ...input) {
+// "This isn't valid." `problem` is why the form has refused a value that the type allows.
+pub view MinutesField(label: Str, low: Int, high: Int, problem: Str? = none, ...input) {
   var id = page.uuid()
   var is_refused = false
 
@@ -94,6 +94,8 @@ pub view MinutesField(label: Str, low: Int, high: Int, ...input) {
     <small id="hint-{@id}" class="muted">
       if @is_refused {
         <b class="danger" role="alert">"Enter whole minutes, from {low} to {high}."</b>
+      } else if problem is some(why) {
+        <b class="danger" role="alert">{why}</b>
       } else {
         "Whole minutes, from {low} to {high}."
       }

@@ -26,6 +26,8 @@ pub fn hold_times(position: Size) -> Text {
   "{book.date.clock(starts)}–{book.date.clock(ends)}"
 }
 
+pub fn show_ends() -> Text { "The show ends at {book.date.clock(book.night.running_minutes())}." }
+
 pub view RoleCard(role: RoleId, children: view()) {
   <Card>
     <div class="role-card">

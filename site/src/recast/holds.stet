@@ -3,7 +3,7 @@ import icons { Icon }
 import ../book
 import ../editor/parts { MinutesField }
 import ../rules/play { HoldMinutes, Scene, max_hold_minutes }
-import ./cards { hold_times }
+import ./cards { hold_times, show_ends }
 import ./links { SceneLink }
 
 pub view HoldForm(scene: Scene) {
@@ -22,7 +22,7 @@ pub view HoldForm(scene: Scene) {
     Window.focus("stage")
   }
 
-  <form class="hold-form" on.submit={if @minutes is some(it) { book.set_hold(scene.id, it) }}>
+  <form class="date-form" on.submit={if @minutes is some(it) { book.set_hold(scene.id, it) }}>
     <MinutesField
       label="Hold after this scene"
       low={1}
@@ -46,7 +46,7 @@ pub view HoldList() {
 
   total = book.night.scenes.sum(scene => book.night.hold_after(scene.id))
 
-  <section class="holds" aria-label="Holds">
+  <section class="date-list holds" aria-label="Holds">
     <h3 class="eyebrow">"Holds"</h3>
     <ul>
       for position, scene in book.night.scenes {
@@ -71,6 +71,10 @@ pub view HoldList() {
         </li>
       }
     </ul>
-    <p>"{total} min in all. The show ends at {book.date.clock(book.night.running_minutes())}."</p>
+    <p>
+      "{total} min in all."
+      // Otherwise the list of shortened scenes, which comes next, gives it.
+      if book.date.shorter_times.is_empty() { " {show_ends()}" }
+    </p>
   </section>
 }

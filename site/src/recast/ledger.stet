@@ -11,6 +11,7 @@ import ./covers
 import ./hold_offers { SavingHolds, ShorteningHold }
 import ./holds { HoldList }
 import ./links { ActorLink, RoleLink }
+import ./running_times { ShortenedList }
 
 pub view Ledger() {
   moves = book.chain.moves
@@ -42,6 +43,7 @@ pub view Ledger() {
       </p>
     }
     <HoldList/>
+    <ShortenedList/>
     if not empty.is_empty() {
       <div class="to-fill">
         <h3 class="eyebrow">"Still empty"</h3>

@@ -10,7 +10,7 @@ import ./timeline { Timeline }
 
 pub view Recast() {
   // A new date, absence or move brings the next empty role to the center. A scene stays there
-  // while its hold is being set.
+  // while its time or its hold is being set.
   task recenter {
     restart on book.date_id, book.date.absent, book.date.choices
 

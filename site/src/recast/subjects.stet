@@ -8,6 +8,7 @@ import ./covers { Covers }
 import ./holds { HoldForm }
 import ./links { ActorLink, RoleLink }
 import ./orbit { Card, Orbit, Spotlight, Wing, plain_threads }
+import ./running_times { RunningTimeForm }
 
 pub view RoleOrbit(id: RoleId) {
   role = book.play.roles.get(id) else return
@@ -129,7 +130,7 @@ pub view ActorOrbit(id: ActorId) {
 }
 
 fn minutes_on_stage(roles: [RoleId]) -> Int {
-  book.play.scenes
+  book.night.scenes
     .filter(scene => scene.roles.any(role => roles.has(role)))
     .sum(scene => scene.minutes)
 }
@@ -141,7 +142,7 @@ pub view SceneOrbit(id: SceneId) {
 
   <Orbit>
     <Spotlight kind="Scene" name={scene.title}>
-      <p>"{scene_times(position)}, {scene.minutes} min"</p>
+      <p>"{scene_times(position)}, {book.night.scenes[position].minutes} min"</p>
     </Spotlight>
     <Wing
       side={:right}
@@ -160,6 +161,7 @@ pub view SceneOrbit(id: SceneId) {
       for other in neighbors { <SceneCard position={other}/> }
     </Wing>
   </Orbit>
+  <RunningTimeForm scene={scene} key={id}/>
   if position + 1 < book.play.scenes.size {
     <HoldForm scene={scene} key={id}/>
   } else {
