@@ -33,6 +33,15 @@ pub fn run_in(tab: BrowserTab, scene: Str, minutes: Int) {
 // Each shortened scene beside the chain, and then the end of the show.
 pub fn shortened(tab: BrowserTab) -> List<Text> { tab.texts(css(".shortened :is(li > div, p)")) }
 
+pub fn move_scene(tab: BrowserTab, number: Int, key: Str, steps: Int) {
+  tab.click("The play")
+  tab.focus(css("li:nth-child({number}) > button"))
+  tab.press("space")
+  for _ in 0..steps { tab.press(key) }
+  tab.press("space")
+  tab.click("Recast")
+}
+
 // One of the shortest chains for the sample's first date.
 pub fn cover_for_tunde(tab: BrowserTab) {
   for name in ["Ibrahim", "Ngozi", "Bisi", "Chidi"] { tab.click("Choose {name}") }

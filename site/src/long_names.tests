@@ -1,6 +1,6 @@
 // The sample's names are short, but a real company's may be long, and start alike.
 import test_tabs { BrowserTab, css }
-import ./helpers { find, hold, open_play }
+import ./helpers { find, hold, open_play, run_in }
 import ./rules/play { Costume, Play, SceneId }
 import ./rules/sample { Member, Part, goat_play }
 
@@ -39,7 +39,7 @@ test "the bus doesn't call everyone Oluwa…" {
 // scale.
 const boxes: List<Text> = [
   "html", ".bus", ".seat .name", ".spotlight", ".orbit-card", ".finale li", ".ledger", ".paper",
-  ".scene-row",
+  ".scene-row", ".date-form",
 ]
 
 fn overflowing(tab: BrowserTab) -> List<Text> {
@@ -58,6 +58,8 @@ test "no name spills out of its box or is cut off" {
   }
 
   hold(tab, "{start}The Motorcade", 1)
+  run_in(tab, "{start}Interval", 11)
+  run_in(tab, "{start}The Drums", 1)
   expect overflowing(tab) == []
   for button in ["Finish it for me", "Running sheets", "The play"] {
     tab.click(button)

@@ -1,5 +1,5 @@
 import test_tabs { BrowserTab, css, open_tab, role }
-import ../helpers { centered, find, hold, holds_listed, open_date, row_of, saved_tour }
+import ../helpers { centered, find, hold, holds_listed, move_scene, open_date, row_of, saved_tour }
 import ../rules/production { DateId }
 import ../rules/sample { goat_tour }
 
@@ -119,15 +119,6 @@ test "the saved moves are made again when a hold is shortened, and starting over
   tab.click("Recast")
   tab.click("Start over")
   expect holds_listed(tab)[0] == "1 min after The Drums 19:51–19:52"
-}
-
-fn move_scene(tab: BrowserTab, number: Int, key: Str, steps: Int) {
-  tab.click("The play")
-  tab.focus(css("li:nth-child({number}) > button"))
-  tab.press("space")
-  for _ in 0..steps { tab.press(key) }
-  tab.press("space")
-  tab.click("Recast")
 }
 
 test "a hold moves with its scene, and is forgotten at the end until that's undone" {

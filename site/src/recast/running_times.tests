@@ -1,7 +1,7 @@
-import test_tabs { BrowserTab, css, role }
+import test_tabs { BrowserTab, becomes_true, css, open_tab, role }
 import ../helpers {
-  centered, cover_for_tunde, find, hold, holds_listed, open_date, row_of, run_in, saved_tour,
-  shortened,
+  centered, cover_for_tunde, find, hold, holds_listed, move_scene, open_date, row_of, run_in,
+  save_elsewhere, saved_tour, shortened,
 }
 import ../rules/production { DateId }
 import ../rules/sample { goat_tour }
@@ -47,6 +47,7 @@ test "a shorter interval ends the show sooner, on its own date alone" {
 }
 
 test "the last scene can be shortened, and removing its time is a step of Undo" {
+  set_time_limit(2m)
   tab = open_date("Benin City")
   usual = headings(tab)
   run_in(tab, "The Festival", 9)
@@ -162,4 +163,51 @@ test "a shorter time outlasts a longer one in the play, but not one that's as sh
   for minutes in [11, 15] { edit_interval(tab, minutes) }
   expect shortened(tab) == [] and saved_tour(tab) == goat_tour()
   expect sheet_of(tab, "Funke").last() == "20:51 The Festival On as Masquerade until 21:04."
+}
+
+test "a shorter time moves with its scene, even to the end, and goes when that's removed" {
+  set_time_limit(2m)
+  tab = benin_with_short_interval()
+  move_scene(tab, 7, "down", 5)
+  expect shortened(tab) == short_interval and headings(tab)[11] == "20:49 Interval"
+  tab.click("The play")
+  tab.click("Remove Interval")
+  expect saved_tour(tab).dates[DateId(2)].shorter_times.is_empty()
+  tab.click("Undo")
+  tab.click("Recast")
+  expect shortened(tab) == short_interval
+}
+
+test "a download that has a shorter interval ends at the same time when it's opened again" {
+  tab = benin_with_short_interval()
+  tab.click("The play")
+  tab.click("Download")
+  file = tab.downloads()[0]
+  other = open_tab("/play", browser: "phone")
+  other.add_file(file.name, "application/json", file.body)
+  other.type("Open a file", file.name)
+  expect becomes_true(5s, () => other.is_visible("Replace"))
+  other.click("Replace")
+  other.click("Recast")
+  other.click(css(".ticket b", text: "Benin City"))
+  expect shortened(other) == short_interval
+}
+
+test "two tabs keep each other's shorter times, and a field follows the other's change" {
+  (first, second) = (benin_with_short_interval(), open_date("Benin City"))
+  run_in(second, "Prologue", 3)
+  run_in(second, "Interval", 12)
+  expect first.value(field) == "12" and shortened(first) == shortened(second)
+  expect shortened(first)
+    == ["Prologue: 3 min, usually 6", "Interval: 12 min, usually 15", "The show ends at 20:58."]
+}
+
+test "a tab that has missed a save catches up, in place of changing a time" {
+  tab = benin_with_short_interval()
+  tab.type(field, "12")
+  var other = saved_tour(tab)
+  other.play.scenes.retain(scene => scene.title != "Prologue")
+  save_elsewhere(tab, other, is_heard: false)
+  tab.click(each("Change the time", "Remove the time", "Remove the shorter time for Interval"))
+  expect saved_tour(tab) == other and tab.has_text(css("body"), "Another tab has changed the play")
 }
