@@ -26,7 +26,9 @@ pub fn hold_times(position: Size) -> Text {
   "{book.date.clock(starts)}–{book.date.clock(ends)}"
 }
 
-pub fn show_ends() -> Text { "The show ends at {book.date.clock(book.night.running_minutes())}." }
+pub fn show_ends() -> Text {
+  "The show ends at {book.date.clock(book.night.running_minutes())}."
+}
 
 pub view RoleCard(role: RoleId, children: view()) {
   <Card>

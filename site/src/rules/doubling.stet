@@ -41,7 +41,7 @@ pub spec fn can_double(play: Play, a: RoleId, b: RoleId) -> Bool {
 }
 
 // The change runs from an exit to a later entrance, and its minutes are right and too few.
-spec fn is_true_rush(play: Play, rush: Rush) -> Bool {
+pub spec fn is_true_rush(play: Play, rush: Rush) -> Bool {
   rush.leaves < rush.enters < play.scenes.size
     and play.scenes[rush.leaves].roles.has(rush.from)
     and play.scenes[rush.enters].roles.has(rush.to)

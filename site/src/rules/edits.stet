@@ -218,7 +218,7 @@ pub fn tidy(edit production: Production) {
 
   (actors, roles) = (production.play.actors.keys(), production.play.roles.keys())
   followed = production.play.scenes_before_last()
-  scenes = copy production.play.scenes
+  forget_times_not_shorter(edit production.dates, production.play.scenes)
   forget_costumes_off_stage(edit production.play.roles, production.play.scenes)
   for edit scene in production.play.scenes { scene.roles = only(scene.roles, roles) }
   for _, edit role in production.play.roles {
@@ -230,9 +230,6 @@ pub fn tidy(edit production: Production) {
     date.absent = only(date.absent, actors)
     date.choices.retain(choice => actors.has(choice.actor) and roles.has(choice.role))
     date.holds.retain((scene, _) => followed.has(scene))
-    date.shorter_times.retain(
-      (id, minutes) => scenes.any(it => it.id == id and minutes < it.minutes)
-    )
   }
 }
 
@@ -240,6 +237,20 @@ spec fn keeps_holds(kept: Holds, holds: Holds, scenes: [Scene]) -> Bool {
   every id: SceneId {
     spec is_followed = any at in 0..scenes.size - 1 { scenes[at].id == id }
     kept.get(id) == if is_followed { holds.get(id) } else { none }
+  }
+}
+
+fn forget_times_not_shorter(edit dates: Map<DateId, TourDate>, scenes: [Scene]) {
+  claim dates.keys() == (old dates).keys()
+  claim every id, before in old dates {
+    identical(dates[id], TourDate { ..before, shorter_times: dates[id].shorter_times })
+      and keeps_times(dates[id].shorter_times, before.shorter_times, scenes)
+  }
+
+  for _, edit date in dates {
+    date.shorter_times.retain(
+      (id, minutes) => scenes.any(it => it.id == id and minutes < it.minutes)
+    )
   }
 }
 

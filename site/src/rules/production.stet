@@ -4,7 +4,7 @@ import time
 import ./cast { Cast, is_usual }
 import ./chain { Chain, Choice }
 import ./endings { continues }
-import ./play { ActorId, Holds, Play, RoleId, Scene, SceneMinutes, ShorterTimes }
+import ./play { ActorId, Holds, Play, RoleId, Scene, SceneMinutes, ShorterTimes, minutes_before }
 import ./replays { choices_in, none_is_set_aside, those_that_fit }
 
 pub type DateId = distinct Int
@@ -54,6 +54,19 @@ pub fn TourDate.chain(self, play: Frozen<Play>) -> Chain {
   scenes = play.scenes.map(scene => Scene { ..scene, minutes: @minutes_for(scene) })
   night = Frozen.of(Play { ..play.value, scenes, holds: @holds })
   Chain.replay(Cast.usual(night, @absent), @choices)
+}
+
+// Nobody is given a time from the play where the date has its own. The chart and the sheets take
+// theirs from these.
+pub proof fn clock_follows_running_times(date: TourDate, play: Frozen<Play>, position: Size) {
+  require position < play.scenes.size
+
+  spec night = date.chain(play).cast.play.value
+  spec scene = play.scenes[position]
+  spec starts = play.scenes[..position].sum(it => date.shorter_times.get(it.id) else it.minutes)
+    + play.scenes[..position].sum(it => date.holds.get(it.id) else 0)
+  claim minutes_before(night, position) == starts
+  claim night.scenes[position].minutes == (date.shorter_times.get(scene.id) else scene.minutes)
 }
 
 // A date saves only a chain's choices, and that loses nothing. So "Finish it for me" does finish
