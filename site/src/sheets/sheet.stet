@@ -94,6 +94,7 @@ fn with_holds(own: [Cue], play: Play, date: TourDate) -> List<Cue> {
 
   var cues: List<Cue> = own
   for position, scene in play.scenes {
+    // Adding a hold leaves the actor's own cues as they were.
     invariant without_holds(cues) == own and is_in_order(cues)
     invariant gives_holds(cues, play, date, position)
 
