@@ -21,6 +21,14 @@ test "a time is saved on its own date, and the play's own time removes it" {
   expect run(edit tour, benin, "Interval", 15) is none and tour == goat_tour()
 }
 
+test "a refusal names the change that would lack the most" {
+  var tour = goat_tour()
+
+  // Ibrahim needs 5 minutes of The Shrine, and Ngozi, who is listed after him, needs 7.
+  expect run(edit tour, benin, "The Shrine", 1) is some(:rushed(actor, Rush { needs: 7, .. }))
+    and actor == Member.ngozi.id()
+}
+
 test "exactly enough time for a change is enough, and a hold counts" {
   var tour = goat_tour()
   expect run(edit tour, benin, "The Drums", 8) is none
