@@ -59,7 +59,15 @@ Shorter times:
   and the moves and holds stay.
 - **A time is refused if it would leave anyone in that date's cast too little for a costume change.**
   They couldn't both keep their roles and have their time. The page names the change that would lack
-  the most. Covers who are chosen later have to fit the shorter times.
+  the most. Covers who are chosen later have to fit the shorter times, so shortening a date that has
+  empty roles can lengthen its chain, or leave it with none.
+- Moves start from the usual cast. If a shorter scene makes an actor's usual role clash only with one
+  that they've since given up, a move is added that gives it back, and the stage returns to the
+  chain. If that can't keep the cast, which takes usual roles that clashed already, the time is
+  refused. Moves that were set aside are forgotten only if a move is added, or if they'd return and
+  upset the chain.
+- Lengthening or removing a shorter time is never refused, and nor is removing a hold that made room
+  for one. The saved moves are then made again, as after any edit.
 - A shorter time moves with its scene, and is forgotten if that's removed, or is edited in the play
   to that time or less. "Start over" and "Hold the show" keep it.
 - Shortened scenes are listed beside the chain, which gives the end of the show once.
@@ -94,8 +102,9 @@ The brief left these open, and this is what the page does:
   stops early, its moves are "at most", and the page says that holds may have been missed. No hold
   is offered if as few moves are found without one, which can happen when the forecast is "at most".
   After "at most" advice is taken, the forecast may find only a longer chain.
-- A scene stays centered while its hold is set. Under **The play**, the cost of an absence counts the
-  open date's holds, and says so. The play's length and the warnings about its usual cast count none.
+- A scene stays centered while its hold or its time is set. Under **The play**, the cost of an absence
+  counts the open date's holds and shorter times, and says so. The scenes, the play's length and the
+  warnings about its usual cast count none.
 - Minutes are whole: 1 to 600 for a scene, and 0 to 120 to dress or undress.
 - The night's chart has one time scale, which is wide enough for the shortest scene's start time, and
   scrolls sideways under the actors' names. A scene's whole title shows on hover or focus. The
@@ -108,11 +117,12 @@ The brief left these open, and this is what the page does:
   about 40 ms, one change is lost, since a browser has no lock on this storage.
 - What's saved outlasts a killed browser. Earlier builds saved in another place, which is read until
   the first change, and is all that they'd see after a rollback. A build from before further
-  costumes or holds ignores them, and drops them when it saves.
+  costumes, holds or shorter times ignores them, and drops them when it saves.
 
 ## What's proved
 
-These are true of any play, with any holds. The claims are in site/src/rules and site/src/sheets.
+These are true of any play, with any holds and shorter times. The claims are in site/src/rules and
+site/src/sheets.
 
 - **No cast has an actor in two roles on stage together, late from a change, off the bus, or in a
   part that they don't know,** whether or not its chain is finished (cast.stet). That includes a
@@ -120,9 +130,10 @@ These are true of any play, with any holds. The claims are in site/src/rules and
   lookups (play.stet).
 - **Two roles are said to clash just when they do, and a role to be unplayable just when it is,** and
   the scene or the minutes that are given as the reason are right (doubling.stet).
-- **A date's chain has today's play, that date's own absences and holds, and just those saved moves
-  that still fit,** made from the usual cast. Saving a chain that goes on from it, as "Finish it for
-  me" does, gives the same moves and cast back (production.stet, replays.stet).
+- **A date's chain has today's play, that date's own absences, holds and running times, and just
+  those saved moves that still fit,** made from the usual cast. Its scenes start and end by those
+  times. Saving a chain that goes on from it, as "Finish it for me" does, gives the same moves and
+  cast back (production.stet, replays.stet).
 - **A move empties only the cover's own roles that clash,** and never undoes an earlier move
   (cast.stet, chain.stet).
 - **A chain is finished exactly when every role has an actor,** and a cast has room for only one in
@@ -156,10 +167,16 @@ These are true of any play, with any holds. The claims are in site/src/rules and
   scene or a costume, except in the scene or the role that's being saved.
 - **Saving a date's holds changes neither the play nor any other date** (edits.stet). Tidying forgets
   a hold just when its scene is gone or is the last.
+- **Saving a running time changes neither the play nor any other date,** nor that date's curtain,
+  absences, holds or other times (running_times.stet). A refusal changes nothing. Any time over the
+  play's is refused, and any other can be refused only if it's shorter than the scene runs now. A
+  change that's given as the reason is between that actor's own roles, and its minutes are right and
+  too few. That a shorter time keeps everyone's roles and the moves is checked on every call.
+  Tidying forgets a shorter time just when its scene is gone or is no longer than that (edits.stet).
 
 The proofs stop at those functions' answers. They don't cover what a view passes in or draws, and
 they say nothing of a call that panics or never ends. They'd also allow a search that always stopped
-early, or no lessons or advised holds at all.
+early, no lessons or advised holds at all, or a refusal of every shorter time.
 
 ## What's only tested
 
@@ -173,6 +190,8 @@ early, or no lessons or advised holds at all.
   every set of holds and every cast of small plays (brute_force.tests). For all 512 sets of absences
   in the sample, no search for holds stops early and the forecast bears the advice out. The single
   hold is compared there with trying each in turn (hold_advice.tests).
+- That a shorter time is accepted whenever the rules say so, which is compared with following each
+  actor through small plays (brute_force.tests), and which change a refusal names.
 - That the forecast is given the offers that are on the screen, and that its buttons save its chain
   or its holds.
 - The words for a prospect, a forecast, a lesson, advised holds, an unplayable role and the cost of
@@ -180,7 +199,8 @@ early, or no lessons or advised holds at all.
 - Which empty role is centered next.
 - On a sheet, the list of roles, the mark on a covered scene and the copied message, and the order
   of the sheets.
-- Everything that's drawn, and that each screen uses the open date, its holds and the current cast.
+- Everything that's drawn, and that each screen uses the open date, its holds, its running times and
+  the current cast.
 - The forms, typed names, removing and reordering, what else an edit leaves alone, storage, files
   and Undo.
 - Two tabs, including one that has a form open or has missed a save (two_tabs.tests).
@@ -195,6 +215,10 @@ The advice about holds was timed by hand too, from a press on a date until it wa
 in the sample took under 0.1 s. Drawn plays of up to 40 actors, 100 roles and 60 scenes took at worst
 0.7 s, and very rushed ones of 200 to 300 scenes 1.3 s. Where most of the company knows each part, or
 the play is that large, the search for holds often stops early.
+
+Setting a running time was timed through a test in Chromium, with every scene shortened on four
+dates. It took about 0.2 s with 60 roles and 60 scenes, and 3.5 s with 300 of each, where setting a
+hold took 2.8 s.
 
 ## The code
 
