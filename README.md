@@ -121,62 +121,67 @@ The brief left these open, and this is what the page does:
 
 ## What's proved
 
-These are true of any play, with any holds and shorter times. The claims are in site/src/rules and
-site/src/sheets.
+These are true of any play, with any holds and shorter times. A full cast is one with an actor in
+every role. The claims are in site/src/rules and site/src/sheets.
 
 - **No cast has an actor in two roles on stage together, late from a change, off the bus, or in a
-  part that they don't know,** whether or not its chain is finished (cast.stet). That includes a
-  change within a role. The rules are stated from what was entered, and not through the code's own
-  lookups (play.stet).
-- **Two roles are said to clash just when they do, and a role to be unplayable just when it is,** and
-  the scene or the minutes that are given as the reason are right (doubling.stet).
-- **A date's chain has today's play, that date's own absences, holds and running times, and just
-  those saved moves that still fit,** made from the usual cast. Its scenes start and end by those
-  times. Saving a chain that goes on from it, as "Finish it for me" does, gives the same moves and
-  cast back (production.stet, replays.stet).
+  part that they don't know,** whether or not its chain is finished (cast.stet, play.stet). That
+  includes a change within a role.
+- **Two roles are said to clash exactly when they do, and a role to be unplayable exactly when it
+  is.** The scene or the minutes that are given as the reason are right (doubling.stet).
+- **A date is worked out from the play as it now stands, with that date's own absences, holds and
+  running times** (production.stet, replays.stet). Its scenes start and end by those times. Its
+  chain starts from the usual cast, and has just the saved moves that still fit. Saving further
+  moves, as "Finish it for me" does, gives the same moves and cast back.
 - **A move empties only the cover's own roles that clash,** and never undoes an earlier move
   (cast.stet, chain.stet).
-- **A chain is finished exactly when every role has an actor,** and a cast has room for only one in
-  each. Until then there's an empty role to center, and there are no running sheets.
-- **The offers for a role that can be played are exactly those who know it and are there,** with the
+- **A chain is finished exactly when every role has an actor,** and no role can have two. Until then
+  there's an empty role to center, and there are no running sheets.
+- **A role that can be played is offered to exactly those who know it and are on the bus,** with the
   best prospect first. The stars go to those with the shortest chain found (advice.stet).
+- **What an offer says is true** (advice.stet, search.stet, endings.stet). If it's a dead end or
+  tied up, the chain can't be finished with that actor in the role. If it finishes in some number of
+  moves, a chain of that length does, and unless the search stopped early, no shorter one does.
 - **The forecast's chain is finished, keeps the moves so far, and is no longer than any offer
   promises,** whichever role the offers are for (advice.stet).
-- **Each offer for an empty role has a true prospect** (advice.stet, search.stet, endings.stet). If
-  it's a dead end or tied up, no full cast keeps the rules, the moves so far and that cover. If it
-  finishes in some number of moves, a chain of just that length does, and unless the search stopped
-  early, no shorter one does.
-- **The advice at a dead end is true** (rescue.stet). No full cast keeps the moves up to the one that
-  it names, and the search finds no dead end just before that one. If it names none, no full cast
-  keeps the rules at all. A lesson goes to someone who's there, and saves the date in the number of
-  moves that it says. Those with fewer moves come first.
-- **Advised holds cover the date in the number of moves that's given,** from the usual cast, and
-  shorten none that it has (hold_advice.stet). **Where no holds are said to save a date, none would:**
-  no full cast keeps the rules, whatever the holds.
-- **Everyone who's there has one running sheet** (sheet.stet, reading.stet, track.stet). Its cues
-  are the first dressing, each scene that their roles are in, and a change wherever their costume
-  changes. A sheet that has any of those also has each hold once, and there are no other cues.
-  They're in time order, with a hold first in its minute. The cues' words, minutes and clock times
-  are right, and each change has enough time. The sheet tells of just the roles that they've gained
-  or lost.
+- **The advice at a dead end is true** (rescue.stet). The chain can't be finished after the move
+  that it names, and the search finds no dead end just before that move. If it names none, no full
+  cast keeps the rules, with that date's holds and running times.
+- **A lesson goes to someone who's on the bus, and saves the date in the number of moves that it
+  says,** counted from the usual cast (rescue.stet). Those with fewer moves come first.
+- **Advised holds cover the date in the number of moves that's given,** counted from the usual cast,
+  and shorten no hold that it has (hold_advice.stet). If the advice is "No holds would save it",
+  none of up to 15 minutes each would, with that date's running times.
+- **Everyone on the bus has one running sheet, and its cues' words, minutes and clock times are
+  right** (sheet.stet, reading.stet, track.stet). It has the first dressing, each of their scenes,
+  each costume change and each hold, and no other cues. An actor who is in no scene has no cues.
+  They're in time order, with a hold first in its minute, and each change has enough time. The sheet
+  tells of just the roles that they've gained or lost.
 - **An edit saves what it's given** (edits.stet): a scene, a role and the scenes that it's in, the
-  parts that an actor knows, or a date's new place and time. The tidying that follows changes who
-  knows what, who's in a scene, the absences and the saved moves only by dropping repeats and
-  mentions of something that's been removed, and keeps a usual actor who still knows the part. It
-  forgets a costume in just the scenes that its role isn't in. None of these changes the minutes of a
-  scene or a costume, except in the scene or the role that's being saved.
-- **Saving a date's holds changes neither the play nor any other date** (edits.stet). Tidying forgets
-  a hold just when its scene is gone or is the last.
-- **Saving a running time changes neither the play nor any other date,** nor that date's curtain,
-  absences, holds or other times (running_times.stet). A refusal changes nothing. Any time over the
-  play's is refused, and any other can be refused only if it's shorter than the scene runs now. A
-  change that's given as the reason is between that actor's own roles, and its minutes are right and
-  too few. That a shorter time keeps everyone's roles and the moves is checked on every call.
-  Tidying forgets a shorter time just when its scene is gone or is no longer than that (edits.stet).
+  parts that an actor knows, or a date's new place and time. It changes the minutes of no other
+  scene, and of no other role's costumes.
+- **Saving a hold or a running time changes neither the play nor any other date** (edits.stet,
+  running_times.stet). A running time also leaves that date's curtain, absences, holds and other
+  times alone.
+- **A running time over the play's is refused, and a refusal changes nothing** (running_times.stet).
+  Any other time can be refused only if it's shorter than the scene runs now. If a change is given
+  as the reason, it's between that actor's own roles, and its minutes are right and too few. That a
+  shorter time keeps everyone's roles and the moves is checked on every call. The check allows a
+  move to be added, and moves that were set aside to be forgotten.
+- **The tidying after each save forgets only what no longer applies** (edits.stet), among the parts
+  that people know, the roles in a scene, the absences and the saved moves: repeats, and mentions of
+  something that's been removed. A usual actor who still knows the part keeps it. It forgets a
+  costume in just the scenes that its role isn't in, a hold just when its scene is gone or is the
+  last, and a shorter time just when its scene is gone or takes that time or less in the play. That
+  it leaves names, places, days and curtains alone is only tested.
 
-The proofs stop at those functions' answers. They don't cover what a view passes in or draws, and
-they say nothing of a call that panics or never ends. They'd also allow a search that always stopped
-early, no lessons or advised holds at all, or a refusal of every shorter time.
+The proofs stop at those functions' answers. They don't cover what a form or a screen passes in, or
+what's drawn. So "knows a part" means that it was saved that way, and the time given for the end of
+the show is only tested. They say nothing of a call that panics or never ends.
+
+They'd also allow a search that always stopped early, no lessons or advised holds at all, or a
+refusal of every shorter time. And they don't say that a finished cast outlasts a change of holds or
+a longer running time. The saved moves are then made again, which can recast a role or empty it.
 
 ## What's only tested
 
@@ -191,7 +196,8 @@ early, no lessons or advised holds at all, or a refusal of every shorter time.
   in the sample, no search for holds stops early and the forecast bears the advice out. The single
   hold is compared there with trying each in turn (hold_advice.tests).
 - That a shorter time is accepted whenever the rules say so, which is compared with following each
-  actor through small plays (brute_force.tests), and which change a refusal names.
+  actor through small plays (brute_force.tests). Also which change a refusal names, and that its
+  minutes are for the time that was typed.
 - That the forecast is given the offers that are on the screen, and that its buttons save its chain
   or its holds.
 - The words for a prospect, a forecast, a lesson, advised holds, an unplayable role and the cost of
