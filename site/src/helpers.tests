@@ -33,6 +33,24 @@ pub fn run_in(tab: BrowserTab, scene: Str, minutes: Int) {
 // Each shortened scene beside the chain, and then the end of the show.
 pub fn shortened(tab: BrowserTab) -> List<Text> { tab.texts(css(".shortened :is(li > div, p)")) }
 
+pub fn sheet_of(tab: BrowserTab, name: Str) -> List<Text> {
+  tab.click("Running sheets")
+  cues = tab.texts(css("[aria-label='{name}’s sheet'] li"))
+  tab.click("Recast")
+  cues
+}
+
+// Each move is an actor, and the empty role that they take.
+pub fn make_moves(tab: BrowserTab, moves: [(Text, Text)]) {
+  for (actor, part) in moves {
+    tab.click(css(".to-fill .role", text: part))
+    tab.click("Choose {actor}")
+  }
+}
+
+// What the open date's tab says of it.
+pub fn status(tab: BrowserTab) -> Text { tab.texts(css("[aria-selected=true] .status")).join("") }
+
 pub fn move_scene(tab: BrowserTab, number: Int, key: Str, steps: Int) {
   tab.click("The play")
   tab.focus(css("li:nth-child({number}) > button"))

@@ -1,7 +1,7 @@
 import test_tabs { BrowserTab, becomes_true, css, open_tab, role }
 import ../helpers {
   centered, cover_for_tunde, find, hold, holds_listed, move_scene, open_date, row_of, run_in,
-  save_elsewhere, saved_tour, shortened,
+  save_elsewhere, saved_tour, sheet_of, shortened,
 }
 import ../rules/production { DateId }
 import ../rules/sample { goat_tour }
@@ -15,13 +15,6 @@ fn benin_with_short_interval() -> BrowserTab {
   tab = open_date("Benin City")
   run_in(tab, "Interval", 11)
   tab
-}
-
-fn sheet_of(tab: BrowserTab, name: Str) -> List<Text> {
-  tab.click("Running sheets")
-  cues = tab.texts(css("[aria-label='{name}’s sheet'] li"))
-  tab.click("Recast")
-  cues
 }
 
 fn headings(tab: BrowserTab) -> List<Text> { tab.texts(css(".heading")) }

@@ -1,0 +1,104 @@
+// A covered date that's given more time keeps its cast.
+import test_tabs { BrowserTab, becomes_true, css, open_tab }
+import ../helpers { centered, find, hold, make_moves, open_date, run_in, sheet_of, status }
+
+with test_tabs
+
+// Each actor, and then their roles, as the sheets give them.
+fn cast_of(tab: BrowserTab) -> List<Text> {
+  tab.click("Running sheets")
+  cast = tab.texts(css(".paper :is(h2, .roles)"))
+  tab.click("Recast")
+  cast
+}
+
+fn covered_nsukka() -> BrowserTab {
+  tab = open_date("Nsukka")
+  make_moves(tab, [
+    ("Chidi", "Goat"), ("Tunde", "Town Crier"), ("Efosa", "Magistrate"), ("Chidi", "Herbalist"),
+    ("Bisi", "Reporter"),
+  ])
+  tab
+}
+
+test "a hold leaves a covered date's cast, though fewer moves would now do" {
+  set_time_limit(2m)
+  tab = covered_nsukka()
+  cast = cast_of(tab)
+  hold(tab, "The Drums", 2)
+  expect centered(tab) == "The Drums" and status(tab) == "Covered" and cast_of(tab) == cast
+  tab.reload()
+  expect sheet_of(tab, "Efosa").has("19:26 The Trial On as Magistrate until 19:42.")
+  chidi = sheet_of(tab, "Chidi")
+  expect chidi.has("19:19 The Shrine On as Herbalist until 19:26.")
+  expect chidi.has("19:53 The Festival On as Goat until 20:06.")
+
+  tab.click("Remove the hold after The Drums")
+  expect cast_of(tab) == cast
+  tab.click("Undo")
+  tab.click("Halima is on the bus")
+  expect status(tab) == "Usual cast"
+  tab.click("Undo")
+  tab.click("Start over")
+  expect tab.is_visible("It can be finished in 3 moves.")
+}
+
+test "a cast that was kept through a hold is in the download" {
+  set_time_limit(2m)
+  tab = covered_nsukka()
+  cast = cast_of(tab)
+  hold(tab, "The Drums", 2)
+  tab.click("The play")
+  tab.click("Download")
+  file = tab.downloads()[0]
+  other = open_tab("/play", browser: "phone")
+  other.add_file(file.name, "application/json", file.body)
+  other.type("Open a file", file.name)
+  expect becomes_true(5s, () => other.is_visible("Replace"))
+  other.click("Replace")
+  other.click("Recast")
+  other.click(css(".ticket b", text: "Nsukka"))
+  expect cast_of(other) == cast
+}
+
+test "a hold empties no role" {
+  set_time_limit(2m)
+  tab = open_date("Benin City")
+  tab.click("Funke is on the bus")
+  tab.click("Finish it for me")
+  cast = cast_of(tab)
+  hold(tab, "The Palace", 1)
+  expect status(tab) == "Covered" and cast_of(tab) == cast
+  halima = sheet_of(tab, "Halima")
+  expect halima.has("19:06 The Palace On as Olori until 19:18.")
+  expect halima.has("20:52 The Festival On as Olori until 21:05.")
+}
+
+test "removing a shorter time empties no role" {
+  set_time_limit(2m)
+  tab = open_date("Ile-Ife")
+  make_moves(tab, [("Ibrahim", "Governor"), ("Ngozi", "Aide")])
+  run_in(tab, "The Shrine", 6)
+  tab.click("Start over")
+  make_moves(tab, [
+    ("Bisi", "Sergeant"), ("Ibrahim", "Governor"), ("Ngozi", "Aide"), ("Chidi", "Lorry Driver"),
+  ])
+  cast = cast_of(tab)
+  find(tab, "The Shrine")
+  tab.click("Remove the time")
+  expect centered(tab) == "The Shrine" and status(tab) == "Covered" and cast_of(tab) == cast
+  expect sheet_of(tab, "Bisi").has("20:09 The Motorcade On as Sergeant until 20:19.")
+  tab.click("Tunde is on the bus")
+  expect status(tab) == "Usual cast"
+}
+
+test "a scene that's made longer in the play leaves a covered date's cast" {
+  set_time_limit(2m)
+  tab = covered_nsukka()
+  cast = cast_of(tab)
+  tab.click("The play")
+  tab.click("Edit The Drums")
+  tab.type("Running time in minutes", "11")
+  tab.click("Save")
+  expect cast_of(tab) == cast
+}
