@@ -4,6 +4,7 @@ import random
 import ./advice { Prospect, offers_for }
 import ./cast { Cast }
 import ./chain { Chain, Choice }
+import ./edits
 import ./hold_advice { HoldAdvice, Plan, hold_to_shorten, holds_to_save }
 import ./play {
   Actor, ActorId, Costume, HoldMinutes, Play, Role, RoleId, Scene, SceneId, SceneMinutes,
@@ -423,4 +424,75 @@ test "that holds on 5,000 plays, which lead to every answer to a running time" {
   var seen = List<SeenTimes>()
   for seed in 0..5000 { check_running_times(u32(seed), edit seen) }
   expect SeenTimes.all.filter(kind => not seen.has(kind)) == []
+}
+
+// A date of a rushed play that has shorter times, and a cast that's drawn from all that work. It's
+// none if there's no such cast.
+fn covered_tour(seed: u32) -> Production? {
+  var rng = random.new(seed), play = rushed_play(seed), date = copy goat_tour().dates[DateId(1)]
+  date.absent = [ActorId(seed % actor_count)]
+  lineups = working_lineups(play, date.absent[0])
+  if lineups.is_empty() or play.scenes.size < 2 { return none }
+  date.holds = replace(edit play.holds, Map())
+  for edit scene in play.scenes {
+    date.shorter_times[scene.id] = scene.minutes
+    scene.minutes += 3
+  }
+
+  lineup = lineups[rng.below(lineups.size)]
+  loop {
+    empty = date.chain(Frozen.of(play)).cast.empty_roles()
+    if empty.is_empty() {
+      return Production { play, dates: Map.of([DateId(1)], id => (id, date)) }
+    }
+
+    role = empty[rng.below(empty.size)]
+    date.choices.push(Choice { role, actor: lineup[Int(role)] })
+  }
+}
+
+// Gives a covered date more time in each way, and then takes the new holds off again in any order.
+fn check_more_time(seed: u32) {
+  var rng = random.new(seed), tour = covered_tour(seed) else return
+  (id, play) = (DateId(1), Frozen.of(tour.play))
+  (cast, held) = (tour.dates[id].chain(play).cast, copy tour.dates[id].holds)
+  var scenes = play.scenes_before_last()
+  for _ in 0..4 {
+    position = rng.below(play.scenes.size)
+    scene = play.scenes[position]
+    if scenes.has(scene.id) and rng.below(3) > 0 {
+      var holds = copy tour.dates[id].holds
+      holds[scene.id] = HoldMinutes(min((holds.get(scene.id) else 0) + 1 + rng.below(3), 15))
+      edits.save_holds(edit tour, id, holds)
+    } else {
+      minutes = min(tour.dates[id].minutes_for(scene) + 1 + rng.below(3), scene.minutes)
+      expect save_running_time(edit tour, id, position, minutes) is none
+    }
+
+    check_kept(tour, cast)
+  }
+
+  rng.shuffle(edit scenes)
+  for scene in scenes {
+    var holds = copy tour.dates[id].holds
+    _ = holds.swap_remove(scene)
+    if held.get(scene) is some(minutes) { holds[scene] = minutes }
+    edits.save_holds(edit tour, id, holds)
+    check_kept(tour, cast)
+  }
+}
+
+fn check_kept(tour: Production, cast: Cast) {
+  date = tour.dates[DateId(1)]
+  chain = date.chain(Frozen.of(tour.play))
+  expect chain.cast.players == cast.players and chain.choices() == date.choices
+}
+
+test "a covered date keeps its cast, however it's given more time" (seed: u32) {
+  check_more_time(seed)
+}
+
+test "it keeps it in 5,000 plays" {
+  set_time_limit(2m)
+  for seed in 0..5000 { check_more_time(u32(seed)) }
 }

@@ -1,5 +1,8 @@
 // Edits to a production. Each `save` adds a new item if it's given no id.
 import unicode
+import ./cast { keeps_rules }
+import ./hold_search { keeps_all }
+import ./more_time { keeps_full_cast }
 import ./play {
   Actor, ActorId, Costume, Holds, Play, Role, RoleId, Scene, SceneId, SceneMinutes, ShorterTimes,
   has_learned,
@@ -139,6 +142,17 @@ pub fn save_date(edit production: Production, id: DateId?, date: TourDate) {
 pub fn save_holds(edit production: Production, id: DateId, holds: Holds) {
   claim if (old production.dates).get(id) is some(before) {
     production.dates.get(id) == TourDate { ..before, holds }
+  }
+
+  // More time never changes who plays what on a covered date. Nor does less, if the cast still has
+  // enough, as it does when a hold is taken off again.
+  claim if (old production.dates).get(id) is some(before) {
+    spec play = Frozen.of(production.play)
+    spec (was, now) = (before.chain(play), production.dates[id].chain(play))
+    if keeps_all(holds, before.holds)
+        or keeps_rules(now.cast.play.value, before.absent, was.cast.players) {
+      keeps_full_cast(was, now)
+    }
   }
 
   // A hold never changes the play or any other date.

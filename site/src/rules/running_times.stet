@@ -2,6 +2,7 @@
 import ./cast { Cast }
 import ./chain { Chain, Choice }
 import ./doubling { Rush, is_true_rush }
+import ./more_time { keeps_full_cast }
 import ./play { ActorId, Play, SceneId, SceneMinutes }
 import ./production { DateId, Production, TourDate }
 import ./replays { choices_in }
@@ -68,6 +69,14 @@ pub fn save_running_time(
   claim if result is none and is_shorter {
     spec play = Frozen.of(production.play)
     is_kept(before.chain(play), production.dates[id].chain(play))
+  }
+
+  // More time never changes who plays what on a covered date.
+  claim if every scene in production.play.scenes {
+    production.dates[id].minutes_for(scene) >= before.minutes_for(scene)
+  } {
+    spec play = Frozen.of(production.play)
+    keeps_full_cast(before.chain(play), production.dates[id].chain(play))
   }
 
   scene = production.play.scenes[position]
