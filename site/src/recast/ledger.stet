@@ -58,6 +58,9 @@ view Link(position: Size, move: Move) {
   <li>
     <div>
       <p class="takes"><ActorLink id={move.actor}/> " takes " <RoleLink id={move.role}/></p>
+      if move.taken_from is some(actor) {
+        <p class="gives muted">"from " <ActorLink id={actor}/></p>
+      }
       for role in move.gave_up key role {
         <p class="gives muted">"and gives up " <RoleLink id={role}/></p>
       }

@@ -1,11 +1,27 @@
-// A chain of recasting. Each move fills an empty role, and may empty others.
+// A chain of recasting. Each move gives a role to an actor, and may empty others.
+import json { Json }
 import ./cast { Cast, may_play }
 import ./doubling { can_double, find_clash }
 import ./play { ActorId, RoleId }
-import ./replays { all_fit, choices_in, gave_up_just_clashes, player_after, those_that_fit }
+import ./replays { all_fit, choices_in, fits, gave_up_just_clashes, player_after, those_that_fit }
 
-pub data Choice { role: RoleId, actor: ActorId }
-pub data Move { role: RoleId, actor: ActorId, gave_up: List<RoleId> }
+// A cover is chosen for an empty role. If more time then ends the clash that emptied it, the move
+// has to take the role over from its usual actor. Where an earlier move made that clash, it does so
+// only while that move stands.
+pub type Takeover = after_move_into(RoleId) | always
+
+pub data Choice { role: RoleId, actor: ActorId, takeover: Takeover? = none }
+
+Choice is Json { omits_defaults = true }
+
+// `taken_from` is none if the role was empty.
+pub data Move {
+  role: RoleId,
+  actor: ActorId,
+  takeover: Takeover?,
+  taken_from: ActorId?,
+  gave_up: List<RoleId>,
+}
 
 // `start` is the cast before any move, and `cast` is the one after them all.
 pub type Chain {
@@ -22,6 +38,10 @@ pub type Chain {
   // What a move says was given up is what its cover held then that clashes with the new role.
   claim every at, move in @moves {
     gave_up_just_clashes(@start.value, choices_in(@moves)[..at], move)
+  }
+  // It names whoever had the role until then.
+  claim every at, move in @moves {
+    move.taken_from == player_after(@start.value, choices_in(@moves)[..at], move.role)
   }
   claim every move in @moves {
     every role in move.gave_up { @cast.play.roles.has(role) }
@@ -41,7 +61,7 @@ pub fn Chain.replay(take cast: Cast, choices: [Choice]) -> Chain {
   for at, choice in choices {
     invariant choices_in(chain.moves) == those_that_fit(old cast, choices[..at])
 
-    if chain.can_cover(choice.actor, choice.role) { chain.cover(choice.actor, choice.role) }
+    if chain.can_make(choice) { chain.make(choice) }
   }
 
   chain
@@ -61,7 +81,7 @@ pub fn Chain.first_moves(self, count: Size) -> Chain {
 pub fn Chain.choices(self) -> List<Choice> {
   claim result == choices_in(@moves)
 
-  @moves.map(move => Choice { role: move.role, actor: move.actor })
+  @moves.map(move => Choice { role: move.role, actor: move.actor, takeover: move.takeover })
 }
 
 // The position of the move that filled this role.
@@ -75,12 +95,37 @@ pub fn Chain.can_cover(self, actor: ActorId, role: RoleId) -> Bool {
         move.actor != actor or can_double(@cast.play.value, role, move.role)
       })
 
-  if @cast.players.has(role) or not @cast.can_offer(actor, role) { return false }
-  @moves.all(move => move.actor != actor or find_clash(@cast.play.value, role, move.role) is none)
+  @can_make(Choice { role, actor })
+}
+
+pub fn Chain.can_make(self, choice: Choice) -> Bool {
+  claim result == fits(@start.value, choices_in(@moves), choice)
+
+  (role, actor) = (choice.role, choice.actor)
+  if @cast.players.has(role) and not @takes_over(choice) { return false }
+  @cast.can_offer(actor, role)
+    and @moves.all(
+      move => move.actor != actor or find_clash(@cast.play.value, role, move.role) is none
+    )
+}
+
+fn Chain.takes_over(self, choice: Choice) -> Bool {
+  takeover = choice.takeover else return false
+  if takeover is :after_move_into(cause) and @move_into(cause) is none { return false }
+  @move_into(choice.role) is none and @cast.players.get(choice.role) != choice.actor
 }
 
 pub fn Chain.cover(edit self, actor: ActorId, role: RoleId) {
   proved require @can_cover(actor, role)
+
+  @make(Choice { role, actor })
+}
+
+pub fn Chain.make(edit self, choice: Choice) {
+  proved require @can_make(choice)
+
+  spec role = choice.role
+  spec actor = choice.actor
   claim identical(@start, old @start)
   claim identical(@cast.play, old @cast.play) and @cast.absent == old @cast.absent
   claim @moves.size == old @moves.size + 1 and @moves[..old @moves.size] == old @moves
@@ -101,10 +146,16 @@ pub fn Chain.cover(edit self, actor: ActorId, role: RoleId) {
   }
 
   spec made = choices_in(@moves)
-  gave_up = @cast.must_give_up(actor, role)
-  @cast.assign(actor, role)
-  @moves.push(Move { role, actor, gave_up })
-  prove choices_in(@moves) == made + [Choice { role, actor }]
+  @moves.push(Move {
+    role: choice.role,
+    actor: choice.actor,
+    takeover: choice.takeover,
+    taken_from: @cast.players.get(choice.role),
+    gave_up: @cast.must_give_up(choice.actor, choice.role),
+  })
+
+  @cast.assign(choice.actor, choice.role)
+  prove choices_in(@moves) == made + [choice]
 }
 
 pub fn Chain.is_finished(self) -> Bool {

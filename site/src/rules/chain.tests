@@ -44,3 +44,22 @@ test "the latest move's clash comes before an earlier move's" {
   expect chain.moves.map(move => move.gave_up) == [[Part.aide.id()], [Part.goat.id()]]
   expect chain.next_role() == Part.goat.id()
 }
+
+fn choice(member: Member, part: Part, takeover: Takeover) -> Choice {
+  Choice { role: part.id(), actor: member.id(), takeover }
+}
+
+test "a takeover takes a role from its usual actor, and never undoes a move" {
+  var chain = chain_of([:tunde], [(:chidi, :driver)])
+  expect not chain.can_make(choice(:halima, :driver, :always))
+  expect not chain.can_make(choice(:chidi, :magistrate, :always))
+  chain.make(choice(:efosa, :magistrate, :always))
+  expect chain.moves.map(move => move.taken_from) == [none, some(Member.chidi.id())]
+  expect chain.cast.players.get(Part.magistrate.id()) == Member.efosa.id()
+}
+
+test "a takeover that follows from a move needs that move" {
+  next = choice(:efosa, :magistrate, :after_move_into(Part.driver.id()))
+  expect chain_of([:tunde], [(:chidi, :driver)]).can_make(next)
+  expect not chain_of([:tunde], []).can_make(next)
+}

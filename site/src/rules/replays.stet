@@ -6,7 +6,7 @@ import ./doubling { can_double }
 import ./play { ActorId, RoleId }
 
 pub spec fn choices_in(moves: [Move]) -> [Choice] {
-  moves.map(move => Choice { role: move.role, actor: move.actor })
+  moves.map(move => Choice { role: move.role, actor: move.actor, takeover: move.takeover })
 }
 
 // Who plays a role once these choices have been made.
@@ -17,9 +17,21 @@ pub spec fn player_after(start: Cast, made: [Choice], role: RoleId) -> ActorId? 
   if held == last.actor and not can_double(start.play.value, last.role, role) { none } else { held }
 }
 
-// The role is empty, and its cover may play it, and has taken nothing that clashes with it.
+// The choice may take its role from another actor, who has had it from the start.
+spec fn takes_over(start: Cast, made: [Choice], next: Choice) -> Bool {
+  player_after(start, made, next.role) != next.actor
+    and (every earlier in made { earlier.role != next.role })
+    and match next.takeover {
+      some(:after_move_into(cause)) => any earlier in made { earlier.role == cause }
+      some(:always) => true
+      none => false
+    }
+}
+
+// The role is empty or is taken over, and its cover may play it, and has taken nothing that clashes
+// with it.
 pub spec fn fits(start: Cast, made: [Choice], next: Choice) -> Bool {
-  player_after(start, made, next.role) is none
+  (player_after(start, made, next.role) is none or takes_over(start, made, next))
     and may_play(start.play.value, start.absent, next.actor, next.role)
     and every earlier in made {
       earlier.actor != next.actor or can_double(start.play.value, next.role, earlier.role)
