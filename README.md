@@ -36,6 +36,7 @@ to serve it at the top of a site, and answer /sheets and /play with index.html.
 - Holds that are advised really cover the date, in the moves that the page says.
 - Neither a hold nor a shorter time ever changes the play or any other date.
 - Every clock time on a date follows that date's running times.
+- Giving a covered date more time never changes who plays what.
 - "Finish it for me" never makes more moves than the star on the same screen promises.
 
 Holds:
@@ -67,10 +68,22 @@ Shorter times:
   refused. Moves that were set aside are forgotten only if a move is added, or if they'd return and
   upset the chain.
 - Lengthening or removing a shorter time is never refused, and nor is removing a hold that made room
-  for one. The saved moves are then made again, as after any edit.
+  for one.
 - A shorter time moves with its scene, and is forgotten if that's removed, or is edited in the play
   to that time or less. "Start over" and "Hold the show" keep it.
 - Shortened scenes are listed beside the chain, which gives the end of the show once.
+
+More time:
+
+- On a date with no empty role, adding or lengthening a hold, or lengthening or removing a shorter
+  time, changes only the clock. So does making a scene longer in the play, if its roles stay as they
+  are. Everyone keeps their roles, even where fewer moves would now do. "Start over" finds those.
+- Shortening or removing a hold keeps that cast too, so long as it still has time for every change.
+  If it hasn't, or if the date has an empty role, the saved moves are made again, as after any edit.
+- The chain is put right to match. If an actor no longer has to give a role up, its cover takes it
+  "from" them, for as long as the move that made the clash stands. A move that gave an actor their
+  own role is dropped or added as needed, and one for a role that no longer starts out empty may
+  come later. If the chain changes, moves that were set aside are forgotten.
 
 The brief left these open, and this is what the page does:
 
@@ -133,8 +146,8 @@ every role. The claims are in site/src/rules and site/src/sheets.
   running times** (production.stet, replays.stet). Its scenes start and end by those times. Its
   chain starts from the usual cast, and has just the saved moves that still fit. Saving further
   moves, as "Finish it for me" does, gives the same moves and cast back.
-- **A move empties only the cover's own roles that clash,** and never undoes an earlier move
-  (cast.stet, chain.stet).
+- **A move empties only the cover's own roles that clash,** and never undoes an earlier move. If it
+  takes a role from someone, it names whoever had it (cast.stet, chain.stet).
 - **A chain is finished exactly when every role has an actor,** and no role can have two. Until then
   there's an empty role to center, and there are no running sheets.
 - **A role that can be played is offered to exactly those who know it and are on the bus,** with the
@@ -163,6 +176,9 @@ every role. The claims are in site/src/rules and site/src/sheets.
 - **Saving a hold or a running time changes neither the play nor any other date** (edits.stet,
   running_times.stet). A running time also leaves that date's curtain, absences, holds and other
   times alone.
+- **A date that has a full cast keeps it when it's given more time,** by its holds, its running
+  times or a longer scene in the play (more_time.stet, edits.stet, running_times.stet). It keeps it
+  through any other change of holds that leaves it time for every change.
 - **A running time over the play's is refused, and a refusal changes nothing** (running_times.stet).
   Any other time can be refused only if it's shorter than the scene runs now. If a change is given
   as the reason, it's between that actor's own roles, and its minutes are right and too few. That a
@@ -180,8 +196,7 @@ what's drawn. So "knows a part" means that it was saved that way, and the time g
 the show is only tested. They say nothing of a call that panics or never ends.
 
 They'd also allow a search that always stopped early, no lessons or advised holds at all, or a
-refusal of every shorter time. And they don't say that a finished cast outlasts a change of holds or
-a longer running time. The saved moves are then made again, which can recast a role or empty it.
+refusal of every shorter time. And they don't say which moves lead to a cast that's been kept.
 
 ## What's only tested
 
@@ -198,6 +213,8 @@ a longer running time. The saved moves are then made again, which can recast a r
 - That a shorter time is accepted whenever the rules say so, which is compared with following each
   actor through small plays (brute_force.tests). Also which change a refusal names, and that its
   minutes are for the time that was typed.
+- That keeping a cast sets no move aside (brute_force.tests), the order of its moves, and which of
+  them stand after a tap on the bus (more_time.tests).
 - That the forecast is given the offers that are on the screen, and that its buttons save its chain
   or its holds.
 - The words for a prospect, a forecast, a lesson, advised holds, an unplayable role and the cost of

@@ -43,6 +43,48 @@ test "a hold leaves a covered date's cast, though fewer moves would now do" {
   expect tab.is_visible("It can be finished in 3 moves.")
 }
 
+const kept_moves: List<Text> = [
+  "Chidi takes Goat", "and gives up Town Crier", "Tunde takes Town Crier", "Efosa takes Magistrate",
+  "from Chidi", "and gives up Herbalist", "Chidi takes Herbalist", "Bisi takes Reporter",
+]
+
+fn chain_of(tab: BrowserTab) -> List<Text> { tab.texts(css(".ledger ol p")) }
+
+test "the chain says whom a role is taken from, once they no longer have to give it up" {
+  set_time_limit(2m)
+  tab = covered_nsukka()
+  moves = chain_of(tab)
+  hold(tab, "The Drums", 2)
+  expect moves.has("and gives up Magistrate") and chain_of(tab) == kept_moves
+  expect not tab.has_text(css(".ledger"), "fit any more")
+  tab.click("Remove the hold")
+  expect chain_of(tab) == moves
+}
+
+test "a kept move stands through someone else's absence, and while the moves before it do" {
+  set_time_limit(2m)
+  tab = covered_nsukka()
+  hold(tab, "The Drums", 2)
+  for _ in 0..2 {
+    tab.click("Adaeze is on the bus")
+    expect chain_of(tab) == kept_moves
+  }
+
+  tab.click("Take back move 5")
+  expect chain_of(tab) == kept_moves[..7]
+  tab.click("Take back move 3")
+  expect tab.texts(css(".to-fill .role")) == ["Reporter"]
+}
+
+test "a hold on a date that has an empty role just makes its moves again" {
+  set_time_limit(2m)
+  tab = covered_nsukka()
+  tab.click("Take back move 5")
+  hold(tab, "The Drums", 2)
+  expect tab.texts(css(".takes .role")) == ["Goat", "Town Crier"]
+  expect tab.is_visible("2 earlier moves don’t fit any more.")
+}
+
 test "a cast that was kept through a hold is in the download" {
   set_time_limit(2m)
   tab = covered_nsukka()

@@ -1,6 +1,7 @@
 // The screen where a tour date is recast.
 import ../book
 import ../dates { DateTabs }
+import ../rules/production { DateId, TourDate }
 import ../wording
 import ./bus { Bus }
 import ./center
@@ -8,13 +9,17 @@ import ./ledger { Ledger }
 import ./stage { Stage }
 import ./timeline { Timeline }
 
-pub view Recast() {
-  // A new date, absence or move brings the next empty role to the center. A scene stays there
-  // while its time or its hold is being set.
-  task recenter {
-    restart on book.date_id, book.date.absent, book.date.choices
+data OpenDate { id: DateId, date: TourDate, minutes: Int }
 
-    center.follow_chain()
+pub view Recast() {
+  live open = OpenDate { id: book.date_id, date: book.date, minutes: book.night.running_minutes() }
+  var seen: OpenDate? = none
+
+  task recenter {
+    restart on @open
+
+    if needs_recentering(@seen, @open) { center.follow_chain() }
+    @seen = @open
   }
 
   <DateTabs>
@@ -29,6 +34,15 @@ pub view Recast() {
     <div class="workbench"><Stage/><Ledger/></div>
     <Timeline/>
   </DateTabs>
+}
+
+// A new date, absence or move brings the next empty role to the center. A scene stays there while
+// it's given a hold or more time, though that can rewrite the saved moves.
+fn needs_recentering(seen: OpenDate?, now: OpenDate) -> Bool {
+  was = seen else return true
+  if now.id != was.id or now.date.absent != was.date.absent { return true }
+  is_retimed = now.date.holds != was.date.holds or now.minutes > was.minutes
+  now.date.choices != was.date.choices and not is_retimed
 }
 
 fn headline() -> Text {

@@ -426,6 +426,8 @@ test "that holds on 5,000 plays, which lead to every answer to a running time" {
   expect SeenTimes.all.filter(kind => not seen.has(kind)) == []
 }
 
+type SeenKept = takeover_after_move | takeover_from_start | move_added | move_dropped
+
 // A date of a rushed play that has shorter times, and a cast that's drawn from all that work. It's
 // none if there's no such cast.
 fn covered_tour(seed: u32) -> Production? {
@@ -452,10 +454,10 @@ fn covered_tour(seed: u32) -> Production? {
 }
 
 // Gives a covered date more time in each way, and then takes the new holds off again in any order.
-fn check_more_time(seed: u32) {
+fn check_more_time(seed: u32, edit seen: List<SeenKept>) {
   var rng = random.new(seed), tour = covered_tour(seed) else return
   (id, play) = (DateId(1), Frozen.of(tour.play))
-  (cast, held) = (tour.dates[id].chain(play).cast, copy tour.dates[id].holds)
+  (before, held) = (tour.dates[id].chain(play), copy tour.dates[id].holds)
   var scenes = play.scenes_before_last()
   for _ in 0..4 {
     position = rng.below(play.scenes.size)
@@ -469,7 +471,7 @@ fn check_more_time(seed: u32) {
       expect save_running_time(edit tour, id, position, minutes) is none
     }
 
-    check_kept(tour, cast)
+    check_kept(tour, before, edit seen)
   }
 
   rng.shuffle(edit scenes)
@@ -478,21 +480,30 @@ fn check_more_time(seed: u32) {
     _ = holds.swap_remove(scene)
     if held.get(scene) is some(minutes) { holds[scene] = minutes }
     edits.save_holds(edit tour, id, holds)
-    check_kept(tour, cast)
+    check_kept(tour, before, edit seen)
   }
 }
 
-fn check_kept(tour: Production, cast: Cast) {
+fn check_kept(tour: Production, before: Chain, edit seen: List<SeenKept>) {
   date = tour.dates[DateId(1)]
   chain = date.chain(Frozen.of(tour.play))
-  expect chain.cast.players == cast.players and chain.choices() == date.choices
+  expect chain.cast.players == before.cast.players and chain.choices() == date.choices
+  if chain.moves.size > before.moves.size { seen.push(:move_added) }
+  if chain.moves.size < before.moves.size { seen.push(:move_dropped) }
+  for move in chain.moves {
+    takeover = move.takeover else continue
+    seen.push(if takeover is :always { :takeover_from_start } else { :takeover_after_move })
+  }
 }
 
 test "a covered date keeps its cast, however it's given more time" (seed: u32) {
-  check_more_time(seed)
+  var seen = List<SeenKept>()
+  check_more_time(seed, edit seen)
 }
 
-test "it keeps it in 5,000 plays" {
+test "it keeps it in 5,000 plays, which lead to every way of keeping it" {
   set_time_limit(2m)
-  for seed in 0..5000 { check_more_time(u32(seed)) }
+  var seen = List<SeenKept>()
+  for seed in 0..5000 { check_more_time(u32(seed), edit seen) }
+  expect SeenKept.all.filter(kind => not seen.has(kind)) == []
 }

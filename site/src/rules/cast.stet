@@ -105,6 +105,20 @@ pub fn Cast.can_offer(self, actor: ActorId, role: RoleId) -> Bool {
   @play.knows(actor, role) and not @absent.has(actor) and own_rush(@play.value, role) is none
 }
 
+// Whether these actors could play these roles on this cast's night.
+pub fn Cast.allows(self, players: Map<RoleId, ActorId>) -> Bool {
+  claim result == keeps_rules(@play.value, @absent, players)
+
+  players.all(
+    (role, actor) => @can_offer(actor, role)
+      and players.all(
+        (other, player) => other == role
+          or player != actor
+          or find_clash(@play.value, role, other) is none
+      )
+  )
+}
+
 // The actors who are offered for a role.
 pub fn Cast.covers_for(self, role: RoleId) -> List<ActorId> {
   claim every actor: ActorId {

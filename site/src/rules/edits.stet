@@ -2,7 +2,7 @@
 import unicode
 import ./cast { keeps_rules }
 import ./hold_search { keeps_all }
-import ./more_time { keeps_full_cast }
+import ./more_time { has_more_time, keep_full_cast, keep_full_casts, keeps_full_cast }
 import ./play {
   Actor, ActorId, Costume, Holds, Play, Role, RoleId, Scene, SceneId, SceneMinutes, ShorterTimes,
   has_learned,
@@ -40,6 +40,36 @@ pub fn save_scene(
     some(position) => play.scenes[position] = scene
     none => play.scenes.push(scene)
   }
+}
+
+// A scene that only gets longer gives every date more time, and changes no covered date's cast.
+pub fn save_scene_on_tour(
+  edit production: Production,
+  id: SceneId?,
+  title: Str,
+  minutes: SceneMinutes,
+  roles: [RoleId],
+) {
+  claim every key, before in old production.dates {
+    spec was = before.chain(Frozen.of(old production.play))
+    production.dates.get(key) is some(after)
+      and after == TourDate { ..before, choices: after.choices }
+      and if is_lengthening(old production.play, id, minutes, roles) {
+        keeps_full_cast(was, after.chain(Frozen.of(production.play)))
+      } else {
+        after == before
+      }
+  }
+
+  before = Frozen.of(production.play)
+  save_scene(edit production.play, id, title, minutes, roles)
+  if not is_lengthening(before.value, id, minutes, roles) { return }
+  keep_full_casts(edit production.dates, before, Frozen.of(production.play))
+}
+
+fn is_lengthening(play: Play, id: SceneId?, minutes: SceneMinutes, roles: [RoleId]) -> Bool {
+  scene = play.scenes.first_where(scene => id == scene.id) else return false
+  minutes > scene.minutes and roles == scene.roles
 }
 
 pub fn save_role(edit play: Play, id: RoleId?, role: Role, scenes: [SceneId]) {
@@ -141,7 +171,10 @@ pub fn save_date(edit production: Production, id: DateId?, date: TourDate) {
 
 pub fn save_holds(edit production: Production, id: DateId, holds: Holds) {
   claim if (old production.dates).get(id) is some(before) {
-    production.dates.get(id) == TourDate { ..before, holds }
+    production.dates.get(id) is some(after)
+      and after == TourDate { ..before, holds, choices: after.choices }
+      and (before.chain(Frozen.of(production.play)).is_finished()
+        or after.choices == before.choices)
   }
 
   // More time never changes who plays what on a covered date. Nor does less, if the cast still has
@@ -161,7 +194,14 @@ pub fn save_holds(edit production: Production, id: DateId, holds: Holds) {
     other == id or production.dates.get(other) == (old production.dates).get(other)
   }
 
-  if edit production.dates.get(id) is some(date) { date.holds = holds }
+  play = Frozen.of(production.play)
+  edit date = production.dates.get(id) else return
+  chain = date.chain(play)
+  date.holds = holds
+  keep_full_cast(edit date, play, chain)
+  prove if date.chain(play) returns now and keeps_all(holds, chain.cast.play.holds) {
+    has_more_time(now.cast.play.value, chain.cast.play.value)
+  }
 }
 
 // The last date stays, since there has to be a night to cast.

@@ -2,7 +2,7 @@
 import ./cast { Cast }
 import ./chain { Chain, Choice }
 import ./doubling { Rush, is_true_rush }
-import ./more_time { keeps_full_cast }
+import ./more_time { keep_full_cast, keeps_full_cast }
 import ./play { ActorId, Play, SceneId, SceneMinutes }
 import ./production { DateId, Production, TourDate }
 import ./replays { choices_in }
@@ -57,7 +57,9 @@ pub fn save_running_time(
   claim if result is none {
     production.dates.get(id) is some(after)
       and after == TourDate { ..before, shorter_times: after.shorter_times, choices: after.choices }
-      and (is_shorter or after.choices == before.choices)
+      and (is_shorter
+        or before.chain(Frozen.of(production.play)).is_finished()
+        or after.choices == before.choices)
       and after.shorter_times.get(usual.id)
         == (if minutes < usual.minutes { some(minutes) } else { none })
       and every other: SceneId {
@@ -88,9 +90,12 @@ pub fn save_running_time(
     date.shorter_times[scene.id] = minutes
   }
 
+  play = Frozen.of(production.play)
+  chain = production.dates[id].chain(play)
   if minutes < production.dates[id].minutes_for(scene) {
-    play = Frozen.of(production.play)
-    if keep_cast(edit date, play, production.dates[id].chain(play)) is some(why) { return why }
+    if keep_cast(edit date, play, chain) is some(why) { return why }
+  } else {
+    keep_full_cast(edit date, play, chain)
   }
 
   production.dates[id] = date
