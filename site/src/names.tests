@@ -1,9 +1,10 @@
 // Every field where a name is typed, tried on names that are easy to mistake for each other.
 import random
-import test_tabs { BrowserTab }
+import test_tabs { BrowserTab, css, open_tab }
 import ./helpers { centered, find, open_play, pick, saved_tour }
 import ./rules/edits
 import ./rules/play { ActorId, Play, Role, RoleId }
+import ./rules/sample { Member, Part, goat_tour }
 
 const names: List<Text> = ["Ade", "Adé", "Ade Ola", "Baba Ade", "Sade"]
 
@@ -74,6 +75,46 @@ test "a form is given the name that was typed in full, and no other" with test_t
     expect saved_names(tab, field) == [name]
     tab.click("Undo")
   }
+}
+
+// The form is saved with anything that's left in the field cleared.
+fn clear_and_save(tab: BrowserTab, label: Str) {
+  tab.type(label, " ")
+  tab.press("escape")
+  tab.click("Save")
+}
+
+test "Enter on Risi doesn't give Funke Mama Risi, and Enter on Mama does" with test_tabs {
+  set_time_limit(2m)
+  (tab, label) = (open_tab("/play?part=company"), "Parts that they know")
+  tab.click("Edit Funke")
+  pick(tab, label, "Risi")
+  clear_and_save(tab, label)
+  expect saved_tour(tab) == goat_tour()
+  tab.click("Recast")
+  tab.click(css(".ticket b", text: "Benin City"))
+  tab.click("Ngozi is on the bus")
+  expect centered(tab) == "Mama Risi"
+  expect tab.texts(css(".offer .actor-name")).sorted() == ["Adaeze", "Bisi"]
+
+  tab.visit("/play?part=company")
+  tab.click("Edit Funke")
+  pick(tab, label, "Mama")
+  tab.click("Save")
+  expect saved_tour(tab).play.knows(Member.funke.id(), Part.mama.id())
+}
+
+test "Enter on Risi doesn't put Mama Risi in The Shrine, and Enter on Mama does" with test_tabs {
+  set_time_limit(2m)
+  (tab, label) = (open_tab("/play"), "Roles on stage")
+  tab.click("Edit The Shrine")
+  pick(tab, label, "Risi")
+  clear_and_save(tab, label)
+  expect saved_tour(tab) == goat_tour()
+  tab.click("Edit The Shrine")
+  pick(tab, label, "Mama")
+  tab.click("Save")
+  expect saved_tour(tab).play.scenes[8].roles == [Part.herbalist, :risi, :mama].map(it => it.id())
 }
 
 type Ending = save | tab_and_save | enter_twice
