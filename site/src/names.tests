@@ -33,6 +33,7 @@ table Field | part: Str | button: Str    | label: Str {
   parts     | "company" | "Add an actor" | "Parts that they know"
   knowers   | "roles"   | "Add a role"   | "Also known by"
   scenes    | "roles"   | "Add a role"   | "On stage in"
+  worn_in   | "roles"   | "Add a role"   | "Worn in"
   on_stage  | "scenes"  | "Add a scene"  | "Roles on stage"
 }
 
@@ -45,6 +46,12 @@ fn open_form(tab: BrowserTab, field: Field) {
   } else {
     tab.type("Name", "New")
   }
+
+  if field == :worn_in {
+    for name in names { pick(tab, "On stage in", name) }
+    tab.click("Add a costume")
+    tab.type("Costume’s name", "Cloak")
+  }
 }
 
 // The names that the new item was saved with.
@@ -55,6 +62,9 @@ fn saved_names(tab: BrowserTab, field: Field) -> List<Text> {
     :parts => play.roles.values().filter(it => it.known_by.has(actor)).map(it => it.name)
     :knowers => play.roles[role].known_by.map(id => play.actor_name(id))
     :scenes => play.scenes.filter(scene => scene.roles.has(role)).map(scene => scene.title)
+    :worn_in => play.scenes
+      .filter(scene => play.roles[role].costume_in(scene.id) == 0)
+      .map(scene => scene.title)
     :on_stage => play.scenes[names.size].roles.map(id => play.role_name(id))
   }
 }
@@ -82,6 +92,30 @@ fn clear_and_save(tab: BrowserTab, label: Str) {
   tab.type(label, " ")
   tab.press("escape")
   tab.click("Save")
+}
+
+test "a name that's entered again leaves any list as it was" with test_tabs {
+  set_time_limit(2m)
+  (field, seed) = (each(Field.all), u32(each(0..2)))
+  tab = open_play("/play?part={field.part}", play_of_namesakes(seed), [])
+
+  // Each of these is in other names, or differs from one by an accent.
+  for name in ["Ade", "Adé"] {
+    open_form(tab, field)
+    for _ in 0..2 { pick(tab, field.label, as_typed(name, seed)) }
+    clear_and_save(tab, field.label)
+    expect saved_names(tab, field) == [name]
+    tab.click("Undo")
+  }
+}
+
+test "a role's usual actor counts as chosen among those who know it" with test_tabs {
+  tab = open_play("/play?part=roles", play_of_namesakes(0), [])
+  open_form(tab, :knowers)
+  tab.type("Usual actor", "Ade")
+  pick(tab, Field.knowers.label, "Ade")
+  clear_and_save(tab, Field.knowers.label)
+  expect saved_names(tab, :knowers) == ["Ade"]
 }
 
 test "Enter on Risi doesn't give Funke Mama Risi, and Enter on Mama does" with test_tabs {
