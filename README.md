@@ -123,8 +123,10 @@ The brief left these open, and this is what the page does:
   scrolls sideways under the actors' names. A scene's whole title shows on hover or focus. The
   tooltip of a role, a change or a hold is hidden by a scroll, even Tab's, until the focus comes to
   it again.
-- Enter takes a name that's typed in full before any that contains it. A form isn't saved while a
-  name has been typed in one of its lists but not chosen.
+- Enter takes a name that's typed in full before any that contains it. If that name is already
+  chosen, the list says so, and Enter adds and removes nothing. A role's usual actor counts as chosen
+  under "Also known by". A form isn't saved while a name has been typed in one of its lists but not
+  chosen.
 - A form can't be saved once another tab has changed what it shows. A tab that finds it has missed
   another's save catches up and says so, in place of doing what was pressed. If two tabs save within
   about 40 ms, one change is lost, since a browser has no lock on this storage.

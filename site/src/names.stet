@@ -7,10 +7,22 @@ pub fn matching<T: Copy + Owned>(items: [T], typed: Str, name_of: fn(T) -> Text)
   words = unicode.trim(typed)
   items
     .filter(item => text_search.contains(name_of(item), words))
-    .sorted_by(
-      item => (
-        unicode.name_key(name_of(item)) != unicode.name_key(words),
-        text_search.fold(name_of(item)) != text_search.fold(words),
-      )
-    )
+    .sorted_by(item => distance(name_of(item), words))
+}
+
+// The chosen name that's been typed in full, unless one of the others fits better.
+pub fn already_chosen(typed: Str, chosen: [Text], others: [Text]) -> Text? {
+  words = unicode.trim(typed)
+  name = try chosen.min_by(it => distance(it, words))
+  nearest = distance(name, words)
+  if nearest == (true, true) or others.any(it => distance(it, words) < nearest) { return none }
+  name
+}
+
+// Whether they differ by more than case, and whether by more than accents too.
+fn distance(name: Str, words: Str) -> (Bool, Bool) {
+  (
+    unicode.name_key(name) != unicode.name_key(words),
+    text_search.fold(name) != text_search.fold(words),
+  )
 }

@@ -1,6 +1,6 @@
 // Every field where a name is typed, tried on names that are easy to mistake for each other.
 import random
-import test_tabs { BrowserTab, css, open_tab }
+import test_tabs { BrowserTab, css, open_tab, role }
 import ./helpers { centered, find, open_play, pick, saved_tour }
 import ./rules/edits
 import ./rules/play { ActorId, Play, Role, RoleId }
@@ -203,4 +203,27 @@ test "a name that's typed without its accents comes before those that only conta
   listed: List<Text> = ["Bisi", "Fọlá", "Ọlá"]
   expect matching(listed, "ola", name => name) == ["Ọlá", "Fọlá"]
   expect matching(listed, "", name => name) == listed
+}
+
+test "a chosen name is repeated only if it's typed in full, and no other fits better" {
+  expect already_chosen(" risi ", ["Goat", "Risi"], ["Mama Risi"]) == "Risi"
+  expect already_chosen("ola", ["Ọlá"], ["Fọlá"]) == "Ọlá"
+  expect already_chosen("Song", ["Song"], ["Song"]) == "Song"
+  expect already_chosen("Ade", ["Adé"], ["Ade"]) is none
+  expect already_chosen(each("", "Ris", "Mama Risi"), ["Risi"], ["Mama Risi"]) is none
+}
+
+test "a longer name can still be chosen while one that it contains is typed again" with test_tabs {
+  (tab, label) = (open_tab("/play?part=company"), "Parts that they know")
+  tab.click("Edit Funke")
+  tab.type(label, "Risi")
+  expect tab.texts(role(:option)) == ["Risi is already chosen", "Mama Risi"]
+  if each(false, true) {
+    tab.click(role(:option, "Mama Risi"))
+  } else {
+    for key in ["down", "enter"] { tab.press(key) }
+  }
+
+  tab.click("Save")
+  expect saved_tour(tab).play.knows(Member.funke.id(), Part.mama.id())
 }

@@ -111,8 +111,23 @@ pub fn role_items() -> List<Item> {
 }
 
 // The pattern stops a form from being saved while a name has been typed here but not chosen.
-pub view Picker(label: Str, items: List<Item>, chosen: List<Int>, on.change: List<Int>) {
+// `implied` count as chosen, though they're neither among the items nor shown.
+pub view Picker(
+  label: Str,
+  items: List<Item>,
+  chosen: List<Int>,
+  implied: List<Item> = [],
+  on.change: List<Int>,
+) {
   var typed = ""
+
+  live chips = chosen.filter_map(id => items.first_where(item => item.id == id))
+
+  // The field leaves what's chosen out of its list, so Enter would take some other name. This goes
+  // first in its place. Its value is no id, so picking it just clears what was typed.
+  live repeated: List<Option> = names
+    .already_chosen(@typed, (@chips + implied).map(it => it.name), items.map(it => it.name))
+    .map(name => [Option { value: "repeated", label: "{name} is already chosen" }]) else []
 
   <div class="picker">
     <span>{label}</span>
@@ -122,8 +137,8 @@ pub view Picker(label: Str, items: List<Item>, chosen: List<Int>, on.change: Lis
       no_options="Nothing else matches."
       pattern=" *"
       title="Choose a name from the list, or clear this field."
-      chosen={options(chosen.filter_map(id => items.first_where(item => item.id == id)))}
-      options={options(names.matching(items, @typed, item => item.name))}
+      chosen={options(@chips)}
+      options={@repeated + options(names.matching(items, @typed, item => item.name))}
       on.search={@typed = value}
       on.change={on.change(value.filter_map(option => option.value.to_int()))}
     />

@@ -154,6 +154,7 @@ view RoleForm(id: RoleId?, on.close) {
       label="Also known by"
       items={@actors.filter(actor => @usual != actor.id)}
       chosen={@known_by}
+      implied={@actors.filter(actor => @usual == actor.id)}
       on.change={@known_by = value + @known_by.filter(actor => @usual == actor)}
     />
     <Picker label="On stage in" items={@all_scenes} chosen={@scenes} on.change={set_scenes(value)}/>
