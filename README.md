@@ -37,6 +37,7 @@ to serve it at the top of a site, and answer /sheets and /play with index.html.
 - Neither a hold nor a shorter time ever changes the play or any other date.
 - Every clock time on a date follows that date's running times.
 - Giving a covered date more time never changes who plays what.
+- Moves that were set aside never come back for a different absence.
 - "Finish it for me" never makes more moves than the star on the same screen promises.
 
 Holds:
@@ -99,9 +100,13 @@ The brief left these open, and this is what the page does:
   offered for it. The page says why.
 - A cover gives up every role of theirs that clashes, so a chain can branch. They can't give up a
   role that they took earlier in the chain, so it can't go round in a circle.
-- After an edit or a new absence, the saved moves are made again in order, and any that don't fit
-  when their turn comes are set aside. They return if the edit is reversed, and are forgotten at the
-  next move. If two of an actor's usual roles clash, the later one in the list is left empty.
+- After an edit, the saved moves are made again in order, and any that don't fit when their turn
+  comes are set aside. They return if the edit is reversed, and are forgotten at the next move. If
+  two of an actor's usual roles clash, the later one in the list is left empty.
+- After a tap on the bus, only the moves that stood are made again. Those that are set aside return
+  if the date's next tap reverses that one. They're forgotten at any other tap, at the next move, or
+  if an actor or a role that they mention is removed. Any that an earlier build set aside are treated
+  as if an edit had.
 - The search stops after 2,000 tries, or fewer when several share a screen. A cover or an actor is
   then marked "at most" or "too tangled to tell", and never "dead end" or "can't be covered". The
   chain's forecast and a lesson say "at most" too.
@@ -132,7 +137,8 @@ The brief left these open, and this is what the page does:
   about 40 ms, one change is lost, since a browser has no lock on this storage.
 - What's saved outlasts a killed browser. Earlier builds saved in another place, which is read until
   the first change, and is all that they'd see after a rollback. A build from before further
-  costumes, holds or shorter times ignores them, and drops them when it saves.
+  costumes, holds or shorter times ignores them, and drops them when it saves. The same goes for the
+  moves that a tap set aside, and for a role's being taken "from" someone, so it may recast that date.
 
 ## What's proved
 
@@ -148,6 +154,9 @@ every role. The claims are in site/src/rules and site/src/sheets.
   running times** (production.stet, replays.stet). Its scenes start and end by those times. Its
   chain starts from the usual cast, and has just the saved moves that still fit. Saving further
   moves, as "Finish it for me" does, gives the same moves and cast back.
+- **After a tap on the bus, a date has just the moves that stood and still fit,** unless the tap
+  brings back the absences from before the last one. Then it has the moves that were saved for those
+  (production.stet).
 - **A move empties only the cover's own roles that clash,** and never undoes an earlier move. If it
   takes a role from someone, it names whoever had it (cast.stet, chain.stet).
 - **A chain is finished exactly when every role has an actor,** and no role can have two. Until then
@@ -190,8 +199,9 @@ every role. The claims are in site/src/rules and site/src/sheets.
   that people know, the roles in a scene, the absences and the saved moves: repeats, and mentions of
   something that's been removed. A usual actor who still knows the part keeps it. It forgets a
   costume in just the scenes that its role isn't in, a hold just when its scene is gone or is the
-  last, and a shorter time just when its scene is gone or takes that time or less in the play. That
-  it leaves names, places, days and curtains alone is only tested.
+  last, and a shorter time just when its scene is gone or takes that time or less in the play. It
+  forgets the moves that a tap set aside just when they mention something that's gone. That it leaves
+  names, places, days and curtains alone is only tested.
 
 The proofs stop at those functions' answers. They don't cover what a form or a screen passes in, or
 what's drawn. So "knows a part" means that it was saved that way, and the time given for the end of
@@ -217,6 +227,7 @@ refusal of every shorter time. And they don't say which moves lead to a cast tha
   minutes are for the time that was typed.
 - That keeping a cast sets no move aside (brute_force.tests), the order of its moves, and which of
   them stand after a tap on the bus (more_time.tests).
+- That no run of taps, moves and edits brings a move back for other absences (production.tests).
 - That the forecast is given the offers that are on the screen, and that its buttons save its chain
   or its holds.
 - The words for a prospect, a forecast, a lesson, advised holds, an unplayable role and the cost of

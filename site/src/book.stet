@@ -79,11 +79,12 @@ fn change_date(make_change: pure fn(edit TourDate)) {
 }
 
 pub fn set_absent(actor: ActorId, is_absent: Bool) {
-  change_date(date => date.set_absent(actor, is_absent))
+  shown = copy @play
+  change_date(date => date.set_absent(shown, actor, is_absent))
 }
 
 // These are checked whenever they're replayed, so they needn't be here.
-pub fn set_choices(choices: List<Choice>) { change_date(date => date.choices = copy choices) }
+pub fn set_choices(choices: List<Choice>) { change_date(date => date.set_choices(choices)) }
 
 // With no minutes, this removes the hold.
 pub fn set_hold(scene: SceneId, minutes: HoldMinutes?) {
@@ -102,7 +103,7 @@ pub fn hold_the_show(holds: Holds) {
   id = @date_id
   change(it => {
     edits.save_holds(edit it, id, holds)
-    if edit it.dates.get(id) is some(date) { date.choices.clear() }
+    if edit it.dates.get(id) is some(date) { date.set_choices([]) }
   })
 }
 

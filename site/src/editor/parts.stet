@@ -125,9 +125,11 @@ pub view Picker(
 
   // The field leaves what's chosen out of its list, so Enter would take some other name. This goes
   // first in its place. Its value is no id, so picking it just clears what was typed.
-  live repeated: List<Option> = names
-    .already_chosen(@typed, (@chips + implied).map(it => it.name), items.map(it => it.name))
-    .map(name => [Option { value: "repeated", label: "{name} is already chosen" }]) else []
+  live repeated: List<Option> = names.already_chosen(
+    @typed,
+    (@chips + implied).map(it => it.name),
+    items.map(it => it.name),
+  ).map(name => [Option { value: "repeated", label: "{name} is already chosen" }]) else []
 
   <div class="picker">
     <span>{label}</span>

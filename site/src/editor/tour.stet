@@ -54,6 +54,7 @@ fn date_or_next(id: DateId?) -> TourDate {
     curtain: last.curtain,
     holds: Map(),
     shorter_times: Map(),
+    before_tap: none,
   }
 }
 

@@ -16,12 +16,13 @@ import ./running_times { ShortenedList }
 pub view Ledger() {
   moves = book.chain.moves
   empty = book.chain.cast.empty_roles()
-  set_aside = book.date.choices.size - moves.size
+  saved = book.date.count_saved_moves()
+  set_aside = saved - moves.size
 
   <aside id="ledger" class="ledger" aria-label="The chain" tabindex="-1">
     <header>
       <h2>"The chain"</h2>
-      if not book.date.choices.is_empty() {
+      if saved > 0 {
         <button class="ghost small" on.click={keep_moves(0)}>"Start over"</button>
       }
     </header>

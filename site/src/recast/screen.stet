@@ -42,7 +42,8 @@ fn needs_recentering(seen: OpenDate?, now: OpenDate) -> Bool {
   was = seen else return true
   if now.id != was.id or now.date.absent != was.date.absent { return true }
   is_retimed = now.date.holds != was.date.holds or now.minutes > was.minutes
-  now.date.choices != was.date.choices and not is_retimed
+  not is_retimed
+    and (now.date.choices != was.date.choices or now.date.before_tap != was.date.before_tap)
 }
 
 fn headline() -> Text {

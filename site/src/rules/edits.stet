@@ -7,7 +7,7 @@ import ./play {
   Actor, ActorId, Costume, Holds, Play, Role, RoleId, Scene, SceneId, SceneMinutes, ShorterTimes,
   has_learned,
 }
-import ./production { DateId, Production, TourDate }
+import ./production { BeforeTap, DateId, Production, TourDate }
 
 pub fn save_scene(
   edit play: Play,
@@ -53,7 +53,7 @@ pub fn save_scene_on_tour(
   claim every key, before in old production.dates {
     spec was = before.chain(Frozen.of(old production.play))
     production.dates.get(key) is some(after)
-      and after == TourDate { ..before, choices: after.choices }
+      and after == TourDate { ..before, choices: after.choices, before_tap: after.before_tap }
       and if is_lengthening(old production.play, id, minutes, roles) {
         keeps_full_cast(was, after.chain(Frozen.of(production.play)))
       } else {
@@ -172,9 +172,10 @@ pub fn save_date(edit production: Production, id: DateId?, date: TourDate) {
 pub fn save_holds(edit production: Production, id: DateId, holds: Holds) {
   claim if (old production.dates).get(id) is some(before) {
     production.dates.get(id) is some(after)
-      and after == TourDate { ..before, holds, choices: after.choices }
+      and after
+        == TourDate { ..before, holds, choices: after.choices, before_tap: after.before_tap }
       and (before.chain(Frozen.of(production.play)).is_finished()
-        or after.choices == before.choices)
+        or after == TourDate { ..before, holds })
   }
 
   // More time never changes who plays what on a covered date. Nor does less, if the cast still has
@@ -235,6 +236,17 @@ pub fn tidy(edit production: Production) {
       )
   }
 
+  // The moves that a tap set aside are forgotten just when they mention something that's gone.
+  claim every id, date in before.dates {
+    production.dates.get(id) is some(after)
+      and keeps_tap(
+        after.before_tap,
+        date.before_tap,
+        before.play.actors.keys(),
+        before.play.roles.keys(),
+      )
+  }
+
   // A hold is forgotten just when its scene is gone or is the last.
   claim every id, date in before.dates {
     production.dates.get(id) is some(after)
@@ -273,6 +285,7 @@ pub fn tidy(edit production: Production) {
   (actors, roles) = (production.play.actors.keys(), production.play.roles.keys())
   followed = production.play.scenes_before_last()
   forget_times_not_shorter(edit production.dates, production.play.scenes)
+  forget_taps_out_of_date(edit production.dates, actors, roles)
   forget_costumes_off_stage(edit production.play.roles, production.play.scenes)
   for edit scene in production.play.scenes { scene.roles = only(scene.roles, roles) }
   for _, edit role in production.play.roles {
@@ -285,6 +298,33 @@ pub fn tidy(edit production: Production) {
     date.choices.retain(choice => actors.has(choice.actor) and roles.has(choice.role))
     date.holds.retain((scene, _) => followed.has(scene))
   }
+}
+
+fn forget_taps_out_of_date(edit dates: Map<DateId, TourDate>, actors: [ActorId], roles: [RoleId]) {
+  claim dates.keys() == (old dates).keys()
+  claim every id, before in old dates {
+    identical(dates[id], TourDate { ..before, before_tap: dates[id].before_tap })
+      and keeps_tap(dates[id].before_tap, before.before_tap, actors, roles)
+  }
+
+  for _, edit date in dates { date.before_tap = if_intact(date.before_tap, actors, roles) }
+}
+
+fn if_intact(tap: BeforeTap?, actors: [ActorId], roles: [RoleId]) -> BeforeTap? {
+  claim keeps_tap(result, tap, actors, roles)
+
+  it = try tap
+  is_intact = it.absent.all(actor => actors.has(actor))
+    and it.choices.all(choice => actors.has(choice.actor) and roles.has(choice.role))
+  if is_intact { it } else { none }
+}
+
+spec fn keeps_tap(kept: BeforeTap?, tap: BeforeTap?, actors: [ActorId], roles: [RoleId]) -> Bool {
+  opaque
+  spec is_intact = tap is some(it)
+    and (every actor in it.absent { actors.has(actor) })
+    and every choice in it.choices { actors.has(choice.actor) and roles.has(choice.role) }
+  kept == if is_intact { tap } else { none }
 }
 
 spec fn keeps_holds(kept: Holds, holds: Holds, scenes: [Scene]) -> Bool {

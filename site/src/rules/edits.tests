@@ -122,3 +122,15 @@ test "a name can't be blank, or differ from another only in case" {
   expect name_problem(" ọlá ", ["Ọlá"]) == "There’s already one called Ọlá."
   expect name_problem("Ola", ["Ọlá"]) is none
 }
+
+test "a new actor doesn't inherit the moves for the absence of one who was removed" {
+  var tour = goat_tour()
+  (id, tunde) = (DateId(1), Member.tunde.id())
+  tour.dates[id].choices = [Choice { role: Part.driver.id(), actor: Member.chidi.id() }]
+  tour.dates[id].set_absent(Frozen.of(goat_play()), tunde, false)
+  tidy(edit tour)
+  expect tour.dates[id].count_saved_moves() == 1
+  _ = tour.play.actors.swap_remove(tunde)
+  tidy(edit tour)
+  expect tour.dates[id].count_saved_moves() == 0
+}

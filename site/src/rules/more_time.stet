@@ -55,7 +55,7 @@ pub fn keep_full_cast(edit date: TourDate, play: Frozen<Play>, before: Chain) {
     keeps_full_cast(before, date.chain(play))
   }
 
-  claim identical(date, TourDate { ..old date, choices: date.choices })
+  claim identical(date, TourDate { ..old date, choices: date.choices, before_tap: date.before_tap })
   claim before.is_finished() or identical(date, old date)
 
   if not before.is_finished() { return }
@@ -69,7 +69,7 @@ pub fn keep_full_cast(edit date: TourDate, play: Frozen<Play>, before: Chain) {
   proof replays.none_is_set_aside(replayed.start.value, choices)
 
   // If the chain is as it was, any moves that were set aside are still saved.
-  if choices != before.choices() or choices != replayed.choices() { date.choices = choices }
+  if choices != before.choices() or choices != replayed.choices() { date.set_choices(choices) }
 }
 
 // The same for every date, once scenes have got longer in the play.
@@ -81,7 +81,7 @@ pub fn keep_full_casts(
   proved require has_more_time(play.value, before.value)
   claim every id, date in old dates {
     dates.get(id) is some(after)
-      and after == TourDate { ..date, choices: after.choices }
+      and after == TourDate { ..date, choices: after.choices, before_tap: after.before_tap }
       and keeps_full_cast(date.chain(before), after.chain(play))
   }
 

@@ -9,6 +9,9 @@ import ./replays { choices_in, none_is_set_aside, those_that_fit }
 
 pub type DateId = distinct Int
 
+// A date's absences and saved moves, as they were before a tap on the bus set some moves aside.
+pub data BeforeTap { absent: List<ActorId>, choices: List<Choice> }
+
 // A date keeps only what was chosen. Its cast is worked out from the play as it is now, so no edit
 // to the play can leave a saved cast that breaks the rules.
 pub data TourDate {
@@ -19,6 +22,7 @@ pub data TourDate {
   choices: List<Choice> = [],
   holds: Holds = Map(),
   shorter_times: ShorterTimes = Map(),
+  before_tap: BeforeTap? = none,
 }
 
 pub data Production { play: Play, dates: Map<DateId, TourDate> } where dates.size >= 1
@@ -89,15 +93,57 @@ pub proof fn saved_chain_comes_back(
   none_is_set_aside(chain.start.value, saved.choices)
 }
 
-pub fn TourDate.set_absent(edit self, actor: ActorId, is_absent: Bool) {
+// Any moves that were set aside are forgotten.
+pub fn TourDate.set_choices(edit self, take choices: List<Choice>) {
+  (@choices, @before_tap) = (choices, none)
+}
+
+// The saved moves, with those that don't fit.
+pub fn TourDate.count_saved_moves(self) -> Size { @before_tap?.choices.size else @choices.size }
+
+spec fn are_same_actors(a: [ActorId], b: [ActorId]) -> Bool {
+  every actor: ActorId { a.has(actor) == b.has(actor) }
+}
+
+pub fn TourDate.set_absent(edit self, play: Frozen<Play>, actor: ActorId, is_absent: Bool) {
   claim every other: ActorId {
     @absent.has(other) == if other == actor { is_absent } else { (old @absent).has(other) }
   }
 
-  claim identical(self, TourDate { ..old self, absent: @absent })
+  claim identical(self, TourDate {
+    ..old self,
+    absent: @absent,
+    choices: @choices,
+    before_tap: @before_tap,
+  })
 
+  // The saved moves come back if this reverses the last tap. Otherwise the date has just those that
+  // stood until now and still fit, so none comes back for a different absence.
+  claim if old @before_tap is some(earlier) and are_same_actors(earlier.absent, @absent) {
+    @choices == earlier.choices and @before_tap is none
+  } else {
+    spec standing = choices_in((old self).chain(play).moves)
+    @choices == those_that_fit(@chain(play).start.value, standing)
+      and if @choices == old @choices {
+        @before_tap is none
+      } else {
+        @before_tap == BeforeTap { absent: old @absent, choices: old @choices }
+      }
+  }
+
+  before = BeforeTap { absent: @absent, choices: @choices }
+  standing = @chain(play).choices()
   @absent.retain(other => other != actor)
   if is_absent { @absent.push(actor) }
+  if @before_tap is some(earlier)
+      and earlier.absent.all(other => @absent.has(other))
+      and @absent.all(other => earlier.absent.has(other)) {
+    return @set_choices(earlier.choices)
+  }
+
+  @set_choices(standing)
+  @choices = @chain(play).choices()
+  if @choices != before.choices { @before_tap = before }
 }
 
 // The time on a 24-hour clock, this many minutes after the curtain.

@@ -29,7 +29,7 @@ test "dates are in order of their day, and then their curtain" {
 fn who_missed(date: TourDate) -> List<Int> { date.absent.map(actor => Int(actor)).sorted() }
 
 fn tap(edit date: TourDate, play: Frozen<Play>, actor: ActorId) {
-  date.set_absent(actor, not date.absent.has(actor))
+  date.set_absent(play, actor, not date.absent.has(actor))
 }
 
 fn cover_at_random(edit date: TourDate, play: Frozen<Play>, edit rng: random.Rng) {
@@ -38,7 +38,7 @@ fn cover_at_random(edit date: TourDate, play: Frozen<Play>, edit rng: random.Rng
     role = chain.next_role() else return
     covers = chain.cast.covers_for(role).filter(actor => chain.can_cover(actor, role))
     if covers.is_empty() { return }
-    date.choices = chain.choices() + [Choice { role, actor: covers[rng.below(covers.size)] }]
+    date.set_choices(chain.choices() + [Choice { role, actor: covers[rng.below(covers.size)] }])
   }
 }
 
@@ -79,7 +79,7 @@ test "a tap leaves the moves that still fit, and reversing it brings back the re
     tap(edit date, play, Member.all[rng.below(Member.all.size)].id())
     cover_at_random(edit date, play, edit rng)
     before = date.chain(play).choices()
-    date.choices = copy before
+    date.set_choices(before)
     actor = Member.all[rng.below(Member.all.size)].id()
     for _ in 0..2 {
       tap(edit date, play, actor)

@@ -56,10 +56,15 @@ pub fn save_running_time(
   // The curtain, the absences, the holds and the other scenes' times stay.
   claim if result is none {
     production.dates.get(id) is some(after)
-      and after == TourDate { ..before, shorter_times: after.shorter_times, choices: after.choices }
+      and after == TourDate {
+        ..before,
+        shorter_times: after.shorter_times,
+        choices: after.choices,
+        before_tap: after.before_tap,
+      }
       and (is_shorter
         or before.chain(Frozen.of(production.play)).is_finished()
-        or after.choices == before.choices)
+        or (after.choices, after.before_tap) == (before.choices, before.before_tap))
       and after.shorter_times.get(usual.id)
         == (if minutes < usual.minutes { some(minutes) } else { none })
       and every other: SceneId {
@@ -105,7 +110,7 @@ pub fn save_running_time(
 // Sees that the date still has the roles and moves of `before`, which had longer scenes.
 fn keep_cast(edit date: TourDate, play: Frozen<Play>, before: Chain) -> Refusal? {
   proved require has_same_parts(play.value, before.cast.play.value)
-  claim identical(date, TourDate { ..old date, choices: date.choices })
+  claim identical(date, TourDate { ..old date, choices: date.choices, before_tap: date.before_tap })
   claim result is not some(:longer_than_play)
   claim if result is none { is_kept(before, date.chain(play)) }
   claim if result is some(:rushed(actor, rush)) {
@@ -120,7 +125,7 @@ fn keep_cast(edit date: TourDate, play: Frozen<Play>, before: Chain) -> Refusal?
 
   // The moves start from the usual cast, where an actor may now lose a role to one that they give
   // up later. A further move gives it back.
-  date.choices = before.choices()
+  date.set_choices(before.choices())
   replayed = date.chain(play)
   for role, actor in before.cast.players {
     if not replayed.cast.players.has(role) { date.choices.push(Choice { role, actor }) }
