@@ -1,0 +1,71 @@
+import test_tabs { BrowserTab, css, open_tab }
+import time
+import ./helpers { save_elsewhere }
+import ./rules/edits
+import ./rules/production { TourDate }
+import ./rules/sample { goat_tour }
+
+with test_tabs
+
+const march: List<Text> = [
+  "Ibadan", "Lagos", "Abeokuta", "Akure", "Ilorin", "Enugu", "Calabar", "Jos", "Kano", "Sokoto",
+]
+
+data Screen { width: Int, height: Int }
+
+// The sample, with a date at each of these places from 1 March on.
+fn open_tour(places: [Text], screen: Screen) -> BrowserTab {
+  var tour = goat_tour(), day = time.Date { year: 2027, month: 3, day: 1 }
+  for place in places {
+    edits.save_date(edit tour, none, TourDate {
+      place,
+      day,
+      curtain: tour.dates.values()[0].curtain,
+    })
+
+    day = day.plus_days(1) else panic("it's in 2027")
+  }
+
+  tab = open_tab("/play")
+  tab.resize(screen.width, screen.height)
+  save_elsewhere(tab, tour)
+  tab.click("Recast")
+  tab
+}
+
+fn ticket(place: Str) -> Text { css(".ticket b", text: place) }
+
+// A click would scroll to its target, which a plain mouse can't.
+fn is_in_sight(tab: BrowserTab, target: Str, screen: Screen) -> Bool {
+  (it, row) = (tab.bounding_box(target), tab.bounding_box(css("[role=tablist]")))
+  row.x <= it.x
+    and it.x + it.width <= row.x + row.width
+    and 0.0 <= it.y
+    and it.y + it.height <= F64(screen.height)
+}
+
+fn open_by_sight(tab: BrowserTab, place: Str, screen: Screen, arrow: Str) {
+  for _ in 0..20 {
+    if is_in_sight(tab, ticket(place), screen) or not tab.is_visible(arrow) { break }
+    tab.click(arrow)
+  }
+
+  expect is_in_sight(tab, ticket(place), screen)
+  tab.click(ticket(place))
+}
+
+fn check_stays_in_sight(tab: BrowserTab, place: Str, screen: Screen) {
+  for step in ["Running sheets", "Recast", "reload"] {
+    if step == "reload" { tab.reload() } else { tab.click(step) }
+    expect tab.texts(css("[aria-selected=true] b")) == [place]
+    expect is_in_sight(tab, css("[aria-selected=true]"), screen)
+  }
+}
+
+test "the last of 14 dates can be opened with a plain mouse, and stays in sight" {
+  set_time_limit(2m)
+  screen = Screen { width: each(1366, 390), height: 768 }
+  tab = open_tour(march, screen)
+  open_by_sight(tab, "Sokoto", screen, "Later date")
+  check_stays_in_sight(tab, "Sokoto", screen)
+}
