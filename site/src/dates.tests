@@ -69,3 +69,32 @@ test "the last of 14 dates can be opened with a plain mouse, and stays in sight"
   open_by_sight(tab, "Sokoto", screen, "Later date")
   check_stays_in_sight(tab, "Sokoto", screen)
 }
+
+table Device  | width: Int | height: Int | is_phone: Bool {
+  small_phone | 320        | 640         | true
+  on_its_side | 844        | 390         | true
+  tablet      | 820        | 600         | false
+  laptop      | 1366       | 768         | false
+}
+
+// The tabs and the gap under them, when they're in one row.
+const height_of_one_row = 73.0
+
+test "on any screen, the open date is in sight, and the dates on either side can be opened" {
+  set_time_limit(3m)
+  device = each(Device.all)
+  screen = Screen { width: device.width, height: device.height }
+  places = List.filled_by(60, at => "{march[at % march.size]} {at}")
+  tab = open_tour(places, screen)
+  if device.is_phone {
+    top = tab.bounding_box(css("[role=tablist]")).y
+    expect tab.bounding_box(css("[role=tabpanel]")).y - top <= height_of_one_row
+  }
+
+  expect not tab.overflows_horizontally(css("html"))
+  tab.press_in(css("[aria-selected=true]"), "end")
+  check_stays_in_sight(tab, places[59], screen)
+  open_by_sight(tab, places[55], screen, "Earlier date")
+  check_stays_in_sight(tab, places[55], screen)
+  open_by_sight(tab, places[58], screen, "Later date")
+}
