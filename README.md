@@ -128,6 +128,9 @@ The brief left these open, and this is what the page does:
   scrolls sideways under the actors' names. A scene's whole title shows on hover or focus. The
   tooltip of a role, a change or a hold is hidden by a scroll, even Tab's, until the focus comes to
   it again.
+- The tour's dates wrap onto further rows, which scroll down after the third. On a phone, or in any
+  narrow or low window, they're one row, with an arrow at each end that opens the next date that way.
+  The open date is scrolled into sight when it changes, and on coming to Recast or Running sheets.
 - Enter takes a name that's typed in full before any that contains it. If that name is already
   chosen, the list says so, and Enter adds and removes nothing. A role's usual actor counts as chosen
   under "Also known by". A form isn't saved while a name has been typed in one of its lists but not

@@ -1,4 +1,15 @@
+.date-row {
+  display: flex;
+  align-items: center;
+}
+
+.step {
+  flex: none;
+}
+
 .dates {
+  flex: 1;
+  min-width: 0;
   gap: 0.5rem;
   border: 0;
   box-shadow: none;
@@ -34,6 +45,8 @@
   display: grid;
   justify-items: start;
   line-height: 1.35;
+  /* This clears the page's header, and shows the edge of the next dates. */
+  scroll-margin: 4rem 2.5rem 2.5rem;
 }
 
 .ticket b {
@@ -44,8 +57,23 @@
   font-size: 0.8rem;
 }
 
-@media print {
+/* Where there's room, the dates wrap, and scroll down after three rows and a bit. A phone keeps one
+   row, even on its side. */
+@media (min-width: 48rem) and (min-height: 32rem) {
   .dates {
+    flex-wrap: wrap;
+    max-height: 13.25rem;
+    overflow-y: auto;
+    scrollbar-width: thin;
+  }
+
+  .step {
+    display: none;
+  }
+}
+
+@media print {
+  .date-row {
     display: none;
   }
 }

@@ -1,4 +1,4 @@
-import test_tabs { BrowserTab, css, open_tab }
+import test_tabs { BrowserTab, becomes_true, css, open_tab }
 import time
 import ./helpers { save_elsewhere }
 import ./rules/edits
@@ -40,14 +40,19 @@ fn is_in_sight(tab: BrowserTab, target: Str, screen: Screen) -> Bool {
   (it, row) = (tab.bounding_box(target), tab.bounding_box(css("[role=tablist]")))
   row.x <= it.x
     and it.x + it.width <= row.x + row.width
-    and 0.0 <= it.y
-    and it.y + it.height <= F64(screen.height)
+    and max(row.y, 0.0) <= it.y
+    and it.y + it.height <= min(row.y + row.height, F64(screen.height))
 }
 
+// It uses the arrow if there is one, and otherwise the wheel.
 fn open_by_sight(tab: BrowserTab, place: Str, screen: Screen, arrow: Str) {
   for _ in 0..20 {
-    if is_in_sight(tab, ticket(place), screen) or not tab.is_visible(arrow) { break }
-    tab.click(arrow)
+    if is_in_sight(tab, ticket(place), screen) { break }
+    if tab.is_visible(arrow) {
+      tab.click(arrow)
+    } else {
+      tab.scroll_by(css("[role=tablist]"), 0.0, if arrow == "Later date" { 60.0 } else { -60.0 })
+    }
   }
 
   expect is_in_sight(tab, ticket(place), screen)
@@ -66,8 +71,26 @@ test "the last of 14 dates can be opened with a plain mouse, and stays in sight"
   set_time_limit(2m)
   screen = Screen { width: each(1366, 390), height: 768 }
   tab = open_tour(march, screen)
+  expect is_in_sight(tab, ticket("Sokoto"), screen) == (screen.width == 1366)
   open_by_sight(tab, "Sokoto", screen, "Later date")
   check_stays_in_sight(tab, "Sokoto", screen)
+}
+
+test "the open date is in sight after a reload or Back, though the page had been scrolled" {
+  set_time_limit(2m)
+  screen = Screen { width: 390, height: 768 }
+  tab = open_tour(march, screen)
+  tab.press_in(css("[aria-selected=true]"), "end")
+  tab.scroll_by(css("h1"), 0.0, 900.0)
+  expect not is_in_sight(tab, ticket("Sokoto"), screen)
+  if each(false, true) {
+    tab.reload()
+  } else {
+    tab.click("The play")
+    tab.back()
+  }
+
+  expect becomes_true(1s, () => is_in_sight(tab, ticket("Sokoto"), screen))
 }
 
 table Device  | width: Int | height: Int | is_phone: Bool {
@@ -94,7 +117,7 @@ test "on any screen, the open date is in sight, and the dates on either side can
   expect not tab.overflows_horizontally(css("html"))
   tab.press_in(css("[aria-selected=true]"), "end")
   check_stays_in_sight(tab, places[59], screen)
-  open_by_sight(tab, places[55], screen, "Earlier date")
-  check_stays_in_sight(tab, places[55], screen)
-  open_by_sight(tab, places[58], screen, "Later date")
+  open_by_sight(tab, places[48], screen, "Earlier date")
+  check_stays_in_sight(tab, places[48], screen)
+  open_by_sight(tab, places[59], screen, "Later date")
 }
