@@ -1,7 +1,10 @@
 // What's marked as covered, on the chart, in the cast list and on the sheets.
 import test_tabs { BrowserTab, css }
-import ./helpers { make_moves, open_date, open_play, run_in }
-import ./rules/sample { Part, goat_play }
+import ./helpers { make_moves, open_date, open_play, run_in, save_elsewhere }
+import ./rules/chain { Chain }
+import ./rules/production { DateId, Production }
+import ./rules/search { look_ahead }
+import ./rules/sample { Part, goat_play, goat_tour }
 
 with test_tabs
 
@@ -38,4 +41,52 @@ test "nor is one that's chosen from two usual roles that clash" {
 
   tab.click("Running sheets")
   expect covered_scenes(tab, "Efosa") == ["The Motorcade", "The Festival"]
+}
+
+// The part has no usual actor, or else takes so long to dress for that it may clash with their
+// other roles. They take any of their own roles that are empty, and the search does the rest.
+fn tour_with_odd_part(part: Part, has_usual_actor: Bool) -> (Production, Chain)? {
+  var tour = goat_tour()
+  edit role = tour.play.roles[part.id()]
+  if has_usual_actor { role.minutes_to_dress = 30 } else { role.usual_actor = none }
+  tour.dates[DateId(1)].absent.clear()
+  var chain = tour.dates[DateId(1)].chain(Frozen.of(tour.play))
+  for own in chain.cast.empty_roles() {
+    actor = tour.play.roles[own].usual_actor else continue
+    if chain.can_cover(actor, own) { chain.cover(actor, own) }
+  }
+
+  :finishes(ending, _) = look_ahead(chain) else return none
+  tour.dates[DateId(1)].set_choices(ending.choices())
+  (tour, ending)
+}
+
+test "in each place, a role is marked exactly when its actor isn't its usual one" {
+  set_time_limit(3m)
+  has_usual_actor = each(true, false)
+  tab = open_play("/", goat_play(), [])
+  var own_moves = 0
+  for part in Part.all {
+    (tour, chain) = tour_with_odd_part(part, has_usual_actor) else continue
+    (play, players) = (tour.play, chain.cast.players)
+    covered = play.roles.keys().filter(id => play.roles[id].usual_actor != players[id])
+    own_moves += chain.moves.count(move => not covered.has(move.role))
+    save_elsewhere(tab, tour)
+    for selector in ["button.block.new", ".finale .new"] {
+      expect roles_in(tab, selector) == covered.map(id => play.role_name(id)).sorted()
+    }
+
+    expect tab.count(css(".finale .recast")) == Set.of(covered.map(id => players[id])).size
+    tab.click("Running sheets")
+    for id, actor in play.actors {
+      expect covered_scenes(tab, actor.name)
+        == play.scenes
+          .filter(scene => scene.roles.any(role => covered.has(role) and players[role] == id))
+          .map(scene => scene.title)
+    }
+
+    tab.click("Recast")
+  }
+
+  expect own_moves > 0 or not has_usual_actor
 }

@@ -36,11 +36,18 @@ pub spec fn is_dressing(cue: Cue, play: Play, date: TourDate, first: Appearance)
     and cue.detail == "It takes {dressing(play, outfit)} min."
 }
 
-pub spec fn is_entrance(cue: Cue, play: Play, date: TourDate, it: Appearance) -> Bool {
+// A scene is marked as covered exactly when the role isn't usually this actor's.
+pub spec fn is_entrance(
+  cue: Cue,
+  play: Play,
+  date: TourDate,
+  actor: ActorId,
+  it: Appearance,
+) -> Bool {
   opaque
   role = play.roles.get(it.role) else return false
   scene = play.scenes.get(it.scene) else return false
-  cue.kind is :scene | :covered_scene
+  cue.kind == (if role.usual_actor == actor { :scene } else { :covered_scene })
     and is_at(cue, date, it.starts)
     and cue.title == scene.title
     and cue.detail == "On as {role.name} until {time_at(date, it.ends)}."
@@ -71,17 +78,23 @@ pub spec fn is_change(
 
 // The cues are the first dressing, and then each entrance in order, with a change before it
 // wherever the costume differs from the last. There are no others.
-pub spec fn follows_track(cues: [Cue], play: Play, date: TourDate, track: [Appearance]) -> Bool {
+pub spec fn follows_track(
+  cues: [Cue],
+  play: Play,
+  date: TourDate,
+  actor: ActorId,
+  track: [Appearance],
+) -> Bool {
   last = track.last() else return cues.is_empty()
-  if cues.size < 2 or not is_entrance(cues[cues.size - 1], play, date, last) { return false }
+  if cues.size < 2 or not is_entrance(cues[cues.size - 1], play, date, actor, last) { return false }
   (earlier, cue_before) = (track[..track.size - 1], cues[cues.size - 2])
   before = earlier.last() else return cues.size == 2 and is_dressing(cue_before, play, date, last)
   if stays_dressed(play, before, last) {
-    return follows_track(cues[..cues.size - 1], play, date, earlier)
+    return follows_track(cues[..cues.size - 1], play, date, actor, earlier)
   }
 
   is_change(cue_before, play, date, before, last)
-    and follows_track(cues[..cues.size - 2], play, date, earlier)
+    and follows_track(cues[..cues.size - 2], play, date, actor, earlier)
 }
 
 // A hold starts when its scene ends.
@@ -144,7 +157,13 @@ pub spec fn tells_news(news: [Text], cast: Cast, actor: ActorId) -> Bool {
 pub spec fn is_right(sheet: Sheet, cast: Cast, date: TourDate) -> Bool {
   opaque
   cast.play.actors.get(sheet.actor)?.name == sheet.name
-    and follows_track(without_holds(sheet.cues), cast.play.value, date, track_of(cast, sheet.actor))
+    and follows_track(
+      without_holds(sheet.cues),
+      cast.play.value,
+      date,
+      sheet.actor,
+      track_of(cast, sheet.actor),
+    )
     and sheet.cues.is_empty() == track_of(cast, sheet.actor).is_empty()
     and (sheet.cues.is_empty()
       or gives_holds(sheet.cues, cast.play.value, date, cast.play.scenes.size))
@@ -181,16 +200,23 @@ pub proof fn every_entrance_is_called(sheets: [Sheet], cast: Cast, date: TourDat
         without_holds(sheet.cues),
         cast.play.value,
         date,
+        sheet.actor,
         track_of(cast, sheet.actor),
       )
     }
   }
 }
 
-proof fn no_entrance_is_left_out(cues: [Cue], play: Play, date: TourDate, track: [Appearance]) {
-  require follows_track(cues, play, date, track)
+proof fn no_entrance_is_left_out(
+  cues: [Cue],
+  play: Play,
+  date: TourDate,
+  actor: ActorId,
+  track: [Appearance],
+) {
+  require follows_track(cues, play, date, actor, track)
   claim every it in track {
-    any cue in cues { is_entrance(cue, play, date, it) }
+    any cue in cues { is_entrance(cue, play, date, actor, it) }
   }
 
   if track.size > 1 {
@@ -200,6 +226,6 @@ proof fn no_entrance_is_left_out(cues: [Cue], play: Play, date: TourDate, track:
       2
     }
 
-    no_entrance_is_left_out(cues[..cues.size - added], play, date, track[..track.size - 1])
+    no_entrance_is_left_out(cues[..cues.size - added], play, date, actor, track[..track.size - 1])
   }
 }

@@ -59,7 +59,7 @@ fn sheet_for(chain: Chain, date: TourDate, actor: ActorId) -> Sheet {
   track = track_of(chain.cast, actor)
   var cues = List<Cue>()
   for at, appearance in track {
-    invariant follows_track(cues, play, date, track[..at])
+    invariant follows_track(cues, play, date, actor, track[..at])
     invariant is_in_order(cues) and cues.is_empty() == (at == 0)
     invariant every cue in cues { cue.kind != :hold and cue.minute <= track[at - 1].starts }
 
@@ -157,8 +157,10 @@ fn change_cue(play: Play, date: TourDate, change: Change) -> Cue {
 }
 
 fn scene_cue(chain: Chain, date: TourDate, appearance: Appearance) -> Cue {
-  require chain.cast.play.roles.has(appearance.role)
-  claim is_entrance(result, chain.cast.play.value, date, appearance)
+  require chain.cast.players.has(appearance.role)
+
+  spec actor = chain.cast.players[appearance.role]
+  claim is_entrance(result, chain.cast.play.value, date, actor, appearance)
   claim result.kind != :hold and result.minute == appearance.starts
 
   play = chain.cast.play.value
