@@ -38,6 +38,8 @@ to serve it at the top of a site, and answer /sheets and /play with index.html.
 - Every clock time on a date follows that date's running times.
 - Giving a covered date more time never changes who plays what.
 - Moves that were set aside never come back for a different absence.
+- Nobody is shown as covering their own usual role. On the chart, in the cast list and on a sheet, a
+  role is marked as covered exactly when its actor isn't its usual one.
 - "Finish it for me" never makes more moves than the star on the same screen promises.
 
 Holds:
@@ -183,7 +185,8 @@ every role. The claims are in site/src/rules and site/src/sheets.
   right** (sheet.stet, reading.stet, track.stet). It has the first dressing, each of their scenes,
   each costume change and each hold, and no other cues. An actor who is in no scene has no cues.
   They're in time order, with a hold first in its minute, and each change has enough time. The sheet
-  tells of just the roles that they've gained or lost.
+  tells of just the roles that they've gained or lost, and marks a scene as covered exactly when its
+  role isn't usually theirs.
 - **An edit saves what it's given** (edits.stet): a scene, a role and the scenes that it's in, the
   parts that an actor knows, or a date's new place and time. It changes the minutes of no other
   scene, and of no other role's costumes.
@@ -236,8 +239,9 @@ refusal of every shorter time. And they don't say which moves lead to a cast tha
 - The words for a prospect, a forecast, a lesson, advised holds, an unplayable role and the cost of
   an absence, including when the search stops early (tangles.tests).
 - Which empty role is centered next.
-- On a sheet, the list of roles, the mark on a covered scene and the copied message, and the order
-  of the sheets.
+- On a sheet, the list of roles and the copied message, and the order of the sheets.
+- That the chart and the cast list mark the covered roles (covering.tests), and that any date can be
+  reached and stays in sight (dates.tests).
 - Everything that's drawn, and that each screen uses the open date, its holds, its running times and
   the current cast.
 - The forms, typed names, removing and reordering, what else an edit leaves alone, storage, files

@@ -71,11 +71,17 @@ view Cover(role: RoleId, offer: Offer, thread: Thread) {
       <p class="cost success">"No clash, and time for every change."</p>
     }
     for other in given_up key other {
-      is_covering = book.chain.move_into(other) is not none
-      if offer.prospect == :tied_up and not is_covering { continue }
+      was_chosen = book.chain.move_into(other) is not none
+      if offer.prospect == :tied_up and not was_chosen { continue }
       clash = find_clash(book.night.value, role, other) else continue
       <p class="cost">
-        if is_covering { "Already covers " } else { "Gives up " }
+        if not was_chosen {
+          "Gives up "
+        } else if book.chain.cast.is_covered(other) {
+          "Already covers "
+        } else {
+          "Already chosen for "
+        }
         <RoleLink id={other}/>
         " "
         <span class="muted">{explain(clash)}</span>

@@ -20,11 +20,11 @@ pub view Finale() {
     <ul aria-label="Tonight’s cast">
       for actor in book.play.actors.keys() if not book.date.absent.has(actor) {
         roles = book.chain.cast.roles_of(actor)
-        <li class.recast={roles.any(role => book.chain.move_into(role) is not none)}>
+        <li class.recast={roles.any(role => book.chain.cast.is_covered(role))}>
           <ActorLink id={actor}/>
           <div>
             for role in roles key role {
-              <span class.new={book.chain.move_into(role) is not none}><RoleLink id={role}/></span>
+              <span class.new={book.chain.cast.is_covered(role)}><RoleLink id={role}/></span>
             }
           </div>
         </li>

@@ -136,7 +136,7 @@ view Block(it: Appearance) {
   <button
     class="plain block"
     class.vacant={not book.chain.cast.players.has(it.role)}
-    class.new={book.chain.move_into(it.role) is not none}
+    class.new={book.chain.cast.is_covered(it.role)}
     class.centered={center.subject == some(:role(it.role))}
     data-tip="{outfit}, {book.date.clock(it.starts)}–{book.date.clock(it.ends)}"
     style.left="{percent(it.starts)}%"

@@ -134,6 +134,14 @@ pub fn Cast.roles_of(self, actor: ActorId) -> List<RoleId> {
   @play.roles.keys().filter(role => @players.get(role) == actor)
 }
 
+// Whether the role is played by anyone but its usual actor. A move may have given it to them.
+pub fn Cast.is_covered(self, role: RoleId) -> Bool {
+  claim result == (@players.has(role) and @players.get(role) != @play.roles.get(role)?.usual_actor)
+
+  actor = @players.get(role) else return false
+  @play.roles[role].usual_actor != actor
+}
+
 // The roles that an actor would have to give up to take this one.
 pub fn Cast.must_give_up(self, actor: ActorId, role: RoleId) -> List<RoleId> {
   claim every other: RoleId {

@@ -165,7 +165,7 @@ fn scene_cue(chain: Chain, date: TourDate, appearance: Appearance) -> Cue {
 
   play = chain.cast.play.value
   Cue {
-    kind: if chain.move_into(appearance.role) is none { :scene } else { :covered_scene },
+    kind: if chain.cast.is_covered(appearance.role) { :covered_scene } else { :scene },
     minute: appearance.starts,
     time: date.clock(appearance.starts),
     title: play.scenes[appearance.scene].title,
