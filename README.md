@@ -92,6 +92,10 @@ The brief left these open, and this is what the page does:
 
 - A role is on stage for the whole of a scene. Split a scene where someone has to leave early. An
   interval is a scene with nobody in it.
+- Scenes need different titles to be told apart. The page allows a repeated one, but its advice,
+  its lists and Find name a scene only by its title.
+- Taking a part off an actor's list ends their being its usual actor, and adding it back doesn't
+  restore that. Undo does, or choose them again in the role's form.
 - A role wears its first costume in each of its scenes, unless a further one is chosen there. Each
   further costume has a name that's unique in the role. Taking the role out of a scene, or removing
   the scene, forgets what it wore there. Choosing a scene for one costume takes it from any other.
