@@ -87,6 +87,9 @@ More time:
   "from" them, for as long as the move that made the clash stands. A move that gave an actor their
   own role is dropped or added as needed, and one for a role that no longer starts out empty may
   come later. If the chain changes, moves that were set aside are forgotten.
+- A cover who was needed only because two usual roles clashed keeps the role until that move is taken
+  back, even with everyone on the bus.
+- Any other edit to the play, such as a quicker costume or a new order, makes the saved moves again.
 
 The brief left these open, and this is what the page does:
 
@@ -163,9 +166,9 @@ every role. The claims are in site/src/rules and site/src/sheets.
   running times** (production.stet, replays.stet). Its scenes start and end by those times. Its
   chain starts from the usual cast, and has just the saved moves that still fit. Saving further
   moves, as "Finish it for me" does, gives the same moves and cast back.
-- **After a tap on the bus, a date has just the moves that stood and still fit,** unless the tap
-  brings back the absences from before the last one. Then it has the moves that were saved for those
-  (production.stet).
+- **After a tap on the bus, a date has just the moves that stood and still fit,** unless it
+  remembers moves from before the last tap, and is back to the very absences that it had then. In that
+  case it has those moves (production.stet).
 - **A move empties only the cover's own roles that clash,** and never undoes an earlier move. If it
   takes a role from someone, it names whoever had it (cast.stet, chain.stet).
 - **A chain is finished exactly when every role has an actor,** and no role can have two. Until then
@@ -265,7 +268,7 @@ the play is that large, the search for holds often stops early.
 
 Setting a running time was timed through a test in Chromium, with every scene shortened on four
 dates. It took about 0.2 s with 60 roles and 60 scenes, and 3.5 s with 300 of each, where setting a
-hold took 2.8 s.
+hold took 2.8 s. Keeping a covered date's cast adds little to a hold at that size.
 
 ## The code
 

@@ -115,6 +115,7 @@ fn Chain.takes_over(self, choice: Choice) -> Bool {
   @move_into(choice.role) is none and @cast.players.get(choice.role) != choice.actor
 }
 
+// A move into an empty role. What any move does is claimed of `make`.
 pub fn Chain.cover(edit self, actor: ActorId, role: RoleId) {
   proved require @can_cover(actor, role)
 

@@ -2,7 +2,7 @@
 import unicode
 import ./cast { keeps_rules }
 import ./hold_search { keeps_all }
-import ./more_time { has_more_time, keep_full_cast, keep_full_casts, keeps_full_cast }
+import ./more_time { has_more_time, is_full_cast_kept, keep_full_cast, keep_full_casts }
 import ./play {
   Actor, ActorId, Costume, Holds, Play, Role, RoleId, Scene, SceneId, SceneMinutes, ShorterTimes,
   has_learned,
@@ -50,12 +50,15 @@ pub fn save_scene_on_tour(
   minutes: SceneMinutes,
   roles: [RoleId],
 ) {
+  spec is_only_longer = (old production.play.scenes).first_where(it => id == it.id) is some(usual)
+    and usual.minutes < minutes
+    and usual.roles == roles
   claim every key, before in old production.dates {
     spec was = before.chain(Frozen.of(old production.play))
     production.dates.get(key) is some(after)
       and after == TourDate { ..before, choices: after.choices, before_tap: after.before_tap }
-      and if is_lengthening(old production.play, id, minutes, roles) {
-        keeps_full_cast(was, after.chain(Frozen.of(production.play)))
+      and if is_only_longer {
+        is_full_cast_kept(was, after.chain(Frozen.of(production.play)))
       } else {
         after == before
       }
@@ -63,13 +66,9 @@ pub fn save_scene_on_tour(
 
   before = Frozen.of(production.play)
   save_scene(edit production.play, id, title, minutes, roles)
-  if not is_lengthening(before.value, id, minutes, roles) { return }
+  scene = before.scenes.first_where(it => id == it.id) else return
+  if minutes <= scene.minutes or roles != scene.roles { return }
   keep_full_casts(edit production.dates, before, Frozen.of(production.play))
-}
-
-fn is_lengthening(play: Play, id: SceneId?, minutes: SceneMinutes, roles: [RoleId]) -> Bool {
-  scene = play.scenes.first_where(scene => id == scene.id) else return false
-  minutes > scene.minutes and roles == scene.roles
 }
 
 pub fn save_role(edit play: Play, id: RoleId?, role: Role, scenes: [SceneId]) {
@@ -185,7 +184,7 @@ pub fn save_holds(edit production: Production, id: DateId, holds: Holds) {
     spec (was, now) = (before.chain(play), production.dates[id].chain(play))
     if keeps_all(holds, before.holds)
         or keeps_rules(now.cast.play.value, before.absent, was.cast.players) {
-      keeps_full_cast(was, now)
+      is_full_cast_kept(was, now)
     }
   }
 

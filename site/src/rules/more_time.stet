@@ -7,7 +7,7 @@ import ./production { DateId, TourDate }
 import ./replays
 
 // If every role had an actor, everyone still has their roles.
-pub spec fn keeps_full_cast(before: Chain, after: Chain) -> Bool {
+pub spec fn is_full_cast_kept(before: Chain, after: Chain) -> Bool {
   if before.is_finished() {
     every role, actor in before.cast.players { after.cast.players.get(role) == actor }
   }
@@ -52,7 +52,7 @@ pub fn keep_full_cast(edit date: TourDate, play: Frozen<Play>, before: Chain) {
   proved require date.absent == before.cast.absent
   claim if has_more_time(date.chain(play).cast.play.value, before.cast.play.value)
       or keeps_rules(date.chain(play).cast.play.value, date.absent, before.cast.players) {
-    keeps_full_cast(before, date.chain(play))
+    is_full_cast_kept(before, date.chain(play))
   }
 
   claim identical(date, TourDate { ..old date, choices: date.choices, before_tap: date.before_tap })
@@ -82,7 +82,7 @@ pub fn keep_full_casts(
   claim every id, date in old dates {
     dates.get(id) is some(after)
       and after == TourDate { ..date, choices: after.choices, before_tap: after.before_tap }
-      and keeps_full_cast(date.chain(before), after.chain(play))
+      and is_full_cast_kept(date.chain(before), after.chain(play))
   }
 
   for _, edit date in dates { keep_full_cast(edit date, play, date.chain(before)) }

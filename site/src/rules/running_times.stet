@@ -2,7 +2,7 @@
 import ./cast { Cast }
 import ./chain { Chain, Choice }
 import ./doubling { Rush, is_true_rush }
-import ./more_time { keep_full_cast, keeps_full_cast }
+import ./more_time { is_full_cast_kept, keep_full_cast }
 import ./play { ActorId, Play, SceneId, SceneMinutes }
 import ./production { DateId, Production, TourDate }
 import ./replays { choices_in }
@@ -83,7 +83,7 @@ pub fn save_running_time(
     production.dates[id].minutes_for(scene) >= before.minutes_for(scene)
   } {
     spec play = Frozen.of(production.play)
-    keeps_full_cast(before.chain(play), production.dates[id].chain(play))
+    is_full_cast_kept(before.chain(play), production.dates[id].chain(play))
   }
 
   scene = production.play.scenes[position]
