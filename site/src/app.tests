@@ -1,5 +1,5 @@
 import test_tabs { css, open_tab }
-import ./helpers { centered, cover_for_tunde }
+import ./helpers { centered, choose_date, cover_for_tunde }
 import ./rules/examples { crowded_play }
 import ./rules/production { Production }
 import ./rules/sample { goat_tour }
@@ -12,7 +12,7 @@ test "Undo and Redo step through changes, and show the date that changed" {
   expect tab.is_disabled("Undo") and tab.is_disabled("Redo")
   cover_for_tunde(tab)
   tab.click("Start over")
-  tab.click(css(".ticket b", text: "Zaria"))
+  choose_date(tab, "Zaria")
   tab.click("Undo")
   expect tab.is_visible("Tunde missed the bus to Ile-Ife.") and tab.is_visible("The show goes on.")
   tab.press("ctrl+z")

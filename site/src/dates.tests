@@ -1,6 +1,6 @@
 import test_tabs { BrowserTab, becomes_true, css, open_tab }
 import time
-import ./helpers { save_elsewhere }
+import ./helpers { save_elsewhere, ticket }
 import ./rules/edits
 import ./rules/production { TourDate }
 import ./rules/sample { goat_tour }
@@ -32,8 +32,6 @@ fn open_tour(places: [Text], screen: Screen) -> BrowserTab {
   tab.click("Recast")
   tab
 }
-
-fn ticket(place: Str) -> Text { css(".ticket b", text: place) }
 
 // A click would scroll to its target, which a plain mouse can't.
 fn is_in_sight(tab: BrowserTab, target: Str, screen: Screen) -> Bool {

@@ -1,4 +1,5 @@
-import test_tabs { BrowserTab, css, open_tab }
+// Steps and questions that the page's tests share.
+import test_tabs { BrowserTab, becomes_true, css, open_tab }
 import ./rules/edits
 import ./rules/play { ActorId, Play }
 import ./rules/production { DateId, Production }
@@ -9,9 +10,14 @@ pub fn centered(tab: BrowserTab) -> Text { tab.texts(css(".spotlight h2")).join(
 
 pub fn find(tab: BrowserTab, name: Str) { pick(tab, "Find", name) }
 
+// The target for a date's tab.
+pub fn ticket(place: Str) -> Text { css(".ticket b", text: place) }
+
+pub fn choose_date(tab: BrowserTab, place: Str) { tab.click(ticket(place)) }
+
 pub fn open_date(place: Str) -> BrowserTab {
   tab = open_tab("/")
-  tab.click(css(".ticket b", text: place))
+  choose_date(tab, place)
   tab
 }
 
@@ -48,6 +54,9 @@ pub fn make_moves(tab: BrowserTab, moves: [(Text, Text)]) {
   }
 }
 
+// Who takes each role, from whom, and what they give up.
+pub fn chain_lines(tab: BrowserTab) -> List<Text> { tab.texts(css(".ledger ol p")) }
+
 // What the open date's tab says of it.
 pub fn status(tab: BrowserTab) -> Text { tab.texts(css("[aria-selected=true] .status")).join("") }
 
@@ -63,6 +72,16 @@ pub fn move_scene(tab: BrowserTab, number: Int, key: Str, steps: Int) {
 // One of the shortest chains for the sample's first date.
 pub fn cover_for_tunde(tab: BrowserTab) {
   for name in ["Ibrahim", "Ngozi", "Bisi", "Chidi"] { tab.click("Choose {name}") }
+}
+
+// The sample's third date, with one of its shortest chains.
+pub fn covered_nsukka() -> BrowserTab {
+  tab = open_date("Nsukka")
+  make_moves(tab, [
+    ("Chidi", "Goat"), ("Tunde", "Town Crier"), ("Efosa", "Magistrate"), ("Chidi", "Herbalist"),
+    ("Bisi", "Reporter"),
+  ])
+  tab
 }
 
 pub fn pick(tab: BrowserTab, field: Str, name: Str) {
@@ -84,6 +103,20 @@ pub fn open_play(address: Str, play: Play, absent: [ActorId]) -> BrowserTab {
   save_elsewhere(tab, tour)
   tab.visit(address)
   tab
+}
+
+// Downloads the play, and opens that file in another browser, which is left on Recast.
+pub fn reopen_download(tab: BrowserTab) -> BrowserTab {
+  tab.click("The play")
+  tab.click("Download")
+  file = tab.downloads()[0]
+  other = open_tab("/play", browser: "phone")
+  other.add_file(file.name, "application/json", file.body)
+  other.type("Open a file", file.name)
+  expect becomes_true(5s, () => other.is_visible("Replace"))
+  other.click("Replace")
+  other.click("Recast")
+  other
 }
 
 // What the next visit would open.

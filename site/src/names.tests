@@ -1,7 +1,7 @@
 // Every field where a name is typed, tried on names that are easy to mistake for each other.
 import random
 import test_tabs { BrowserTab, css, open_tab, role }
-import ./helpers { centered, find, open_play, pick, saved_tour }
+import ./helpers { centered, choose_date, find, open_play, pick, saved_tour }
 import ./rules/edits
 import ./rules/play { ActorId, Play, Role, RoleId }
 import ./rules/sample { Member, Part, goat_tour }
@@ -126,7 +126,7 @@ test "Enter on Risi doesn't give Funke Mama Risi, and Enter on Mama does" with t
   clear_and_save(tab, label)
   expect saved_tour(tab) == goat_tour()
   tab.click("Recast")
-  tab.click(css(".ticket b", text: "Benin City"))
+  choose_date(tab, "Benin City")
   tab.click("Ngozi is on the bus")
   expect centered(tab) == "Mama Risi"
   expect tab.texts(css(".offer .actor-name")).sorted() == ["Adaeze", "Bisi"]

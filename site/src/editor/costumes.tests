@@ -1,5 +1,5 @@
-import test_tabs { BrowserTab, becomes_true, css, in_row, open_tab, role }
-import ../helpers { open_play, pick, saved_tour }
+import test_tabs { BrowserTab, css, in_row, open_tab, role }
+import ../helpers { choose_date, open_play, pick, reopen_download, saved_tour }
 import ../rules/examples { play_with_costume }
 import ../rules/play { SceneId }
 import ../rules/sample { Part, goat_play }
@@ -36,16 +36,9 @@ test "a costume outlasts a reload, and a download and reopening" {
   tab.click("Save")
   expect saved_tour(tab).play == wrapper
   tab.reload()
-  tab.click("Download")
-  file = tab.downloads()[0]
-
-  other = open_tab("/play", browser: "phone")
-  other.add_file(file.name, "application/json", file.body)
-  other.type("Open a file", file.name)
-  expect becomes_true(5s, () => other.is_visible("Replace"))
-  other.click("Replace")
+  other = reopen_download(tab)
   other.click("Running sheets")
-  other.click(css(".ticket b", text: "Benin City"))
+  choose_date(other, "Benin City")
   expect other.texts(css("[aria-label='Funke’s sheet'] li"))[3]
     == "19:46 Change to Risi (white wrapper) It takes 8 min, and you have 33."
 }
@@ -62,7 +55,7 @@ test "a change that lacks time is saved, empties the role on every date, and can
     ("Zaria", "Hold 1 min after The Gong and 8 min after Market Day, and 7 moves would do it."),
     ("Benin City", "Hold 8 min after Market Day, and the usual cast can go on."),
   ] {
-    tab.click(css(".ticket b", text: place))
+    choose_date(tab, place)
     expect tab.texts(css(".to-fill .role")).has("Risi")
     expect tab.texts(css(".forecast p")) == [
       "No chain can cover this date.",
@@ -72,7 +65,7 @@ test "a change that lacks time is saved, empties the role on every date, and can
   }
 
   tab.click("Undo")
-  tab.click(css(".ticket b", text: "Benin City"))
+  choose_date(tab, "Benin City")
   expect tab.is_visible("The usual cast goes on.")
 }
 

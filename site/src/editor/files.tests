@@ -1,5 +1,5 @@
-import test_tabs { BrowserTab, becomes_true, css, open_tab }
-import ../helpers { centered, hold, holds_listed, pick }
+import test_tabs { BrowserTab, css, open_tab }
+import ../helpers { centered, hold, holds_listed, pick, reopen_download }
 
 with test_tabs
 
@@ -51,16 +51,8 @@ test "a download can be opened again, with its chains and holds" {
   tab.click("Rename the play")
   tab.type("Title", "Ewúrẹ́")
   tab.click("Save")
-  tab.click("Download")
-  file = tab.downloads()[0]
-  expect file.name == "Ewúrẹ́.json"
-
-  other = open_tab("/play", browser: "phone")
-  other.add_file(file.name, "application/json", file.body)
-  other.type("Open a file", file.name)
-  expect becomes_true(5s, () => other.is_visible("Replace"))
-  other.click("Replace")
-  other.click("Recast")
+  other = reopen_download(tab)
+  expect tab.downloads()[0].name == "Ewúrẹ́.json"
   expect other.is_visible("Ewúrẹ́") and other.is_visible("The show goes on.")
   expect holds_listed(other)[0] == "2 min after The Trial 20:42–20:44"
 }

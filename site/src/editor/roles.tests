@@ -1,5 +1,5 @@
 import test_tabs { css, open_tab }
-import ../helpers { centered, pick, row_of }
+import ../helpers { centered, choose_date, pick, row_of }
 
 with test_tabs
 
@@ -24,7 +24,7 @@ test "a new role needs its own name, and is empty until someone plays it" {
   tab.click("Save")
 
   tab.click("Recast")
-  tab.click(css(".ticket b", text: "Benin City"))
+  choose_date(tab, "Benin City")
   expect centered(tab) == "Drummer" and tab.is_visible("It has no usual actor.")
   expect tab.texts(css(".mark")) == ["Finishes the chain"]
   expect tab.texts(css(".cost")) == ["No clash, and time for every change."]

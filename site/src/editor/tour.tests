@@ -1,5 +1,5 @@
 import test_tabs { css, open_tab }
-import ../helpers { cover_for_tunde }
+import ../helpers { choose_date, cover_for_tunde }
 
 with test_tabs
 
@@ -30,7 +30,7 @@ test "a later curtain moves the sheets' times, and keeps the chain" {
 
 test "any date but the last can be removed, even the one that's open" {
   tab = open_tab("/")
-  tab.click(css(".ticket b", text: "Zaria"))
+  choose_date(tab, "Zaria")
   tab.visit("/play?part=tour")
   for place in ["Zaria", "Ile-Ife", "Benin City"] { tab.click("Remove {place}") }
   expect tab.is_disabled("Remove Nsukka")

@@ -1,5 +1,7 @@
 import test_tabs { BrowserTab, css, open_tab }
-import ../helpers { centered, find, hold, holds_listed, open_date, save_elsewhere, saved_tour }
+import ../helpers {
+  centered, choose_date, find, hold, holds_listed, open_date, save_elsewhere, saved_tour,
+}
 import ../rules/examples { play_with_costume }
 import ../rules/play { ChangeMinutes }
 import ../rules/production { Production }
@@ -61,7 +63,7 @@ test "the advice adds to a hold that's there" {
 test "a hold is offered where it would shorten a chain that hasn't begun" {
   tab = open_tab("/")
   expect forecast(tab) == ["It can be finished in 4 moves."]
-  tab.click(css(".ticket b", text: "Nsukka"))
+  choose_date(tab, "Nsukka")
   expect forecast(tab)
     == ["It can be finished in 5 moves.", "Hold 2 min after The Drums, and 3 moves would do it."]
   tab.click("Choose Chidi")

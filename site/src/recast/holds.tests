@@ -1,5 +1,8 @@
 import test_tabs { BrowserTab, css, open_tab, role }
-import ../helpers { centered, find, hold, holds_listed, move_scene, open_date, row_of, saved_tour }
+import ../helpers {
+  centered, choose_date, find, hold, holds_listed, make_moves, move_scene, open_date, row_of,
+  saved_tour,
+}
 import ../rules/production { DateId }
 import ../rules/sample { goat_tour }
 
@@ -21,7 +24,7 @@ test "holds are listed in order, with their total and the end of the show, on th
   var others = saved_tour(tab)
   others.dates[DateId(2)].holds.clear()
   expect others == goat_tour()
-  tab.click(css(".ticket b", text: "Zaria"))
+  choose_date(tab, "Zaria")
   expect tab.count(css(".holds")) == 0
 }
 
@@ -86,22 +89,15 @@ test "the offers, their reasons and the costs of absences follow the open date's
   expect row_of(tab, "Halima").last() == "3 moves"
   expect tab.is_visible("The cost of an absence counts the holds at Nsukka.")
   tab.click("Recast")
-  tab.click(css(".ticket b", text: "Benin City"))
+  choose_date(tab, "Benin City")
   tab.visit("/play?part=company")
   expect row_of(tab, "Halima").last() == "5 moves" and not tab.has_text(css("main"), "holds")
-}
-
-fn cover_for_halima(tab: BrowserTab) {
-  for (part, actor) in [("Goat", "Chidi"), ("Town Crier", "Tunde"), ("Reporter", "Bisi")] {
-    tab.click(css(".to-fill .role", text: part))
-    tab.click("Choose {actor}")
-  }
 }
 
 test "the saved moves are made again when a hold is shortened, and starting over keeps it" {
   tab = open_date("Nsukka")
   hold(tab, "The Drums", 2)
-  cover_for_halima(tab)
+  make_moves(tab, [("Chidi", "Goat"), ("Tunde", "Town Crier"), ("Bisi", "Reporter")])
   expect tab.is_visible("The show goes on.")
   tab.click("Running sheets")
   expect tab.texts(css("[aria-label='Chidi’s sheet'] li"))

@@ -1,5 +1,5 @@
 import test_tabs { css, open_tab }
-import ../helpers { centered, cover_for_tunde, open_play }
+import ../helpers { centered, choose_date, cover_for_tunde, open_play }
 import ../rules/play { Play }
 import ../rules/sample { Member, Part, goat_play }
 
@@ -52,7 +52,7 @@ test "a dead end points back to the wrong turn" {
 
 test "a date that can't be covered says who could learn what" {
   tab = open_tab("/")
-  tab.click(css(".ticket b", text: "Zaria"))
+  choose_date(tab, "Zaria")
   expect tab.texts(css(".forecast p")) == [
     "No chain can cover this date.",
     "Hold 1 min after The Gong, and 7 moves would do it.",

@@ -1,6 +1,9 @@
 // A covered date that's given more time keeps its cast.
-import test_tabs { BrowserTab, becomes_true, css, open_tab }
-import ../helpers { centered, find, hold, make_moves, open_date, run_in, sheet_of, status }
+import test_tabs { BrowserTab, css, open_tab }
+import ../helpers {
+  centered, chain_lines, choose_date, covered_nsukka, find, hold, make_moves, open_date,
+  reopen_download, run_in, sheet_of, status,
+}
 
 with test_tabs
 
@@ -10,15 +13,6 @@ fn cast_of(tab: BrowserTab) -> List<Text> {
   cast = tab.texts(css(".paper :is(h2, .roles)"))
   tab.click("Recast")
   cast
-}
-
-fn covered_nsukka() -> BrowserTab {
-  tab = open_date("Nsukka")
-  make_moves(tab, [
-    ("Chidi", "Goat"), ("Tunde", "Town Crier"), ("Efosa", "Magistrate"), ("Chidi", "Herbalist"),
-    ("Bisi", "Reporter"),
-  ])
-  tab
 }
 
 test "a hold leaves a covered date's cast, though fewer moves would now do" {
@@ -48,17 +42,15 @@ const kept_moves: List<Text> = [
   "from Chidi", "and gives up Herbalist", "Chidi takes Herbalist", "Bisi takes Reporter",
 ]
 
-fn chain_of(tab: BrowserTab) -> List<Text> { tab.texts(css(".ledger ol p")) }
-
 test "the chain says whom a role is taken from, once they no longer have to give it up" {
   set_time_limit(2m)
   tab = covered_nsukka()
-  moves = chain_of(tab)
+  moves = chain_lines(tab)
   hold(tab, "The Drums", 2)
-  expect moves.has("and gives up Magistrate") and chain_of(tab) == kept_moves
+  expect moves.has("and gives up Magistrate") and chain_lines(tab) == kept_moves
   expect not tab.has_text(css(".ledger"), "fit any more")
   tab.click("Remove the hold")
-  expect chain_of(tab) == moves
+  expect chain_lines(tab) == moves
 }
 
 test "a kept move stands through someone else's absence, and while the moves before it do" {
@@ -67,11 +59,11 @@ test "a kept move stands through someone else's absence, and while the moves bef
   hold(tab, "The Drums", 2)
   for _ in 0..2 {
     tab.click("Adaeze is on the bus")
-    expect chain_of(tab) == kept_moves
+    expect chain_lines(tab) == kept_moves
   }
 
   tab.click("Take back move 5")
-  expect chain_of(tab) == kept_moves[..7]
+  expect chain_lines(tab) == kept_moves[..7]
   tab.click("Take back move 3")
   expect tab.texts(css(".to-fill .role")) == ["Reporter"]
 }
@@ -90,16 +82,8 @@ test "a cast that was kept through a hold is in the download" {
   tab = covered_nsukka()
   cast = cast_of(tab)
   hold(tab, "The Drums", 2)
-  tab.click("The play")
-  tab.click("Download")
-  file = tab.downloads()[0]
-  other = open_tab("/play", browser: "phone")
-  other.add_file(file.name, "application/json", file.body)
-  other.type("Open a file", file.name)
-  expect becomes_true(5s, () => other.is_visible("Replace"))
-  other.click("Replace")
-  other.click("Recast")
-  other.click(css(".ticket b", text: "Nsukka"))
+  other = reopen_download(tab)
+  choose_date(other, "Nsukka")
   expect cast_of(other) == cast
 }
 

@@ -1,7 +1,7 @@
-import test_tabs { BrowserTab, becomes_true, css, open_tab, role }
+import test_tabs { BrowserTab, css, open_tab, role }
 import ../helpers {
-  centered, cover_for_tunde, find, hold, holds_listed, move_scene, open_date, row_of, run_in,
-  save_elsewhere, saved_tour, sheet_of, shortened,
+  centered, choose_date, cover_for_tunde, find, hold, holds_listed, move_scene, open_date,
+  reopen_download, row_of, run_in, save_elsewhere, saved_tour, sheet_of, shortened,
 }
 import ../rules/production { DateId }
 import ../rules/sample { goat_tour }
@@ -31,9 +31,9 @@ test "a shorter interval ends the show sooner, on its own date alone" {
   var others = saved_tour(tab)
   others.dates[DateId(2)].shorter_times.clear()
   expect others == goat_tour()
-  tab.click(css(".ticket b", text: "Nsukka"))
+  choose_date(tab, "Nsukka")
   expect shortened(tab) == [] and headings(tab)[7] == "19:09 The Motorcade"
-  tab.click(css(".ticket b", text: "Benin City"))
+  choose_date(tab, "Benin City")
   tab.click("The play")
   expect tab.is_visible("12 scenes, 124 minutes in all. Drag one to move it.")
   expect tab.texts(css(".length"))[6] == "15 min"
@@ -173,16 +173,8 @@ test "a shorter time moves with its scene, even to the end, and goes when that's
 
 test "a download that has a shorter interval ends at the same time when it's opened again" {
   tab = benin_with_short_interval()
-  tab.click("The play")
-  tab.click("Download")
-  file = tab.downloads()[0]
-  other = open_tab("/play", browser: "phone")
-  other.add_file(file.name, "application/json", file.body)
-  other.type("Open a file", file.name)
-  expect becomes_true(5s, () => other.is_visible("Replace"))
-  other.click("Replace")
-  other.click("Recast")
-  other.click(css(".ticket b", text: "Benin City"))
+  other = reopen_download(tab)
+  choose_date(other, "Benin City")
   expect shortened(other) == short_interval
 }
 

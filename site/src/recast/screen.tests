@@ -1,4 +1,5 @@
 import test_tabs { css, open_tab }
+import ../helpers { choose_date }
 
 with test_tabs
 
@@ -16,7 +17,7 @@ test "the first visit shows who's missing, and how each date stands" {
 
 test "each date has its own absences, which outlast a reload" {
   tab = open_tab("/")
-  tab.click(css(".ticket b", text: "Benin City"))
+  choose_date(tab, "Benin City")
   expect tab.texts(css("h1")) == ["Everyone is on the bus to Benin City."]
   tab.click("Efosa is on the bus")
   tab.click("Bisi is on the bus")
@@ -25,7 +26,7 @@ test "each date has its own absences, which outlast a reload" {
   expect tab.is_visible("Curtain is at 19:00, and 5 roles have no actor.")
   expect tab.texts(css(".seat[aria-pressed=false] .name")) == ["Bisi", "Efosa"]
 
-  tab.click(css(".ticket b", text: "Ile-Ife"))
+  choose_date(tab, "Ile-Ife")
   tab.click("Tunde is on the bus")
   expect tab.is_visible("Curtain is at 19:00, and every role has an actor.")
 }

@@ -1,5 +1,5 @@
 import test_tabs { css, open_tab }
-import ../helpers { centered, find, open_play }
+import ../helpers { centered, choose_date, find, open_play }
 import ../rules/examples { play_with_costume }
 
 with test_tabs
@@ -44,7 +44,7 @@ test "another date starts from its own empty role" {
   tab = open_tab("/")
   find(tab, "prologue")
   expect tab.texts(css(".left .scene")) == ["The Palace"]
-  tab.click(css(".ticket b", text: "Nsukka"))
+  choose_date(tab, "Nsukka")
   expect centered(tab) == "Goat"
   expect tab.texts(css(".left small")) == ["18:23–18:37", "19:51–20:04"]
 }

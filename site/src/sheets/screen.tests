@@ -1,5 +1,5 @@
 import test_tabs { BrowserTab, css, open_tab }
-import ../helpers { cover_for_tunde, hold, open_date, open_play }
+import ../helpers { choose_date, cover_for_tunde, hold, open_date, open_play }
 import ../rules/examples { play_with_costume }
 import ../rules/play { Actor, ActorId }
 import ../rules/sample { goat_play }
@@ -71,7 +71,7 @@ test "a sheet can be copied as a message" {
 
 test "a date with the usual cast has sheets at once" {
   tab = open_tab("/sheets")
-  tab.click(css(".ticket b", text: "Benin City"))
+  choose_date(tab, "Benin City")
   expect tab.count(css(".paper")) == 9 and tab.count(css(".news")) == 0
   expect tab.texts(css("[aria-label='Bisi’s sheet'] li")).first()
     == "18:57 Dress as Storyteller It takes 3 min."
@@ -79,7 +79,7 @@ test "a date with the usual cast has sheets at once" {
 
 test "a sheet has its own date's place and curtain" {
   tab = open_tab("/")
-  tab.click(css(".ticket b", text: "Nsukka"))
+  choose_date(tab, "Nsukka")
   tab.click("Halima is on the bus")
   tab.click("Running sheets")
   sheet = "[aria-label='Bisi’s sheet']"
@@ -171,10 +171,10 @@ test "another date's sheets are as they were" {
   tab = open_date("Benin City")
   tab.click("Running sheets")
   before = tab.texts(css(".paper"))
-  tab.click(css(".ticket b", text: "Zaria"))
+  choose_date(tab, "Zaria")
   tab.click("Recast")
   hold(tab, "The Gong", 1)
   tab.click("Running sheets")
-  tab.click(css(".ticket b", text: "Benin City"))
+  choose_date(tab, "Benin City")
   expect tab.texts(css(".paper")) == before and before.size == 9
 }
