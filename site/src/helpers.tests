@@ -69,6 +69,18 @@ pub fn move_scene(tab: BrowserTab, number: Int, key: Str, steps: Int) {
   tab.click("Recast")
 }
 
+pub fn set_minutes_to_dress(tab: BrowserTab, part: Str, minutes: Int) {
+  for button in ["The play", "Roles", "Edit {part}"] { tab.click(button) }
+  tab.type("Minutes to dress", "{minutes}")
+  for button in ["Save", "Recast"] { tab.click(button) }
+}
+
+pub fn set_scene_minutes(tab: BrowserTab, scene: Str, minutes: Int) {
+  for button in ["The play", "Edit {scene}"] { tab.click(button) }
+  tab.type("Running time in minutes", "{minutes}")
+  for button in ["Save", "Recast"] { tab.click(button) }
+}
+
 // One of the shortest chains for the sample's first date.
 pub fn cover_for_tunde(tab: BrowserTab) {
   for name in ["Ibrahim", "Ngozi", "Bisi", "Chidi"] { tab.click("Choose {name}") }

@@ -2,7 +2,7 @@
 import test_tabs { BrowserTab, css, open_tab }
 import ../helpers {
   centered, chain_lines, choose_date, covered_nsukka, find, hold, make_moves, open_date,
-  reopen_download, run_in, sheet_of, status,
+  reopen_download, run_in, set_scene_minutes, sheet_of, status,
 }
 
 with test_tabs
@@ -122,9 +122,23 @@ test "a scene that's made longer in the play leaves a covered date's cast" {
   set_time_limit(2m)
   tab = covered_nsukka()
   cast = cast_of(tab)
-  tab.click("The play")
-  tab.click("Edit The Drums")
-  tab.type("Running time in minutes", "11")
-  tab.click("Save")
+  set_scene_minutes(tab, "The Drums", 11)
   expect cast_of(tab) == cast
+}
+
+test "a cover for usual roles that clashed stays after a hold, until the move is taken back" {
+  set_time_limit(2m)
+  tab = open_date("Benin City")
+  set_scene_minutes(tab, "The Gong", 4)
+  make_moves(tab, [
+    ("Ibrahim", "Palm-wine Tapper"), ("Efosa", "Teacher"), ("Tunde", "Chief"),
+    ("Efosa", "Governor"), ("Tunde", "Herbalist"),
+  ])
+  hold(tab, "The Gong", 1)
+  expect status(tab) == "Covered" and tab.is_visible("Everyone is on the bus to Benin City.")
+  expect tab.count(css(".takes")) == 4
+  expect chain_lines(tab)[..4]
+    == ["Efosa takes Teacher", "from Ibrahim", "and gives up Chief", "and gives up Herbalist"]
+  tab.click("Take back move 1")
+  expect status(tab) == "Usual cast"
 }

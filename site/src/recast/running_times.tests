@@ -1,7 +1,8 @@
 import test_tabs { BrowserTab, css, open_tab, role }
 import ../helpers {
-  centered, choose_date, cover_for_tunde, find, hold, holds_listed, move_scene, open_date,
-  reopen_download, row_of, run_in, save_elsewhere, saved_tour, sheet_of, shortened,
+  centered, choose_date, cover_for_tunde, find, hold, holds_listed, make_moves, move_scene,
+  open_date, reopen_download, row_of, run_in, save_elsewhere, saved_tour, set_minutes_to_dress,
+  set_scene_minutes, sheet_of, shortened,
 }
 import ../rules/production { DateId }
 import ../rules/sample { goat_tour }
@@ -125,6 +126,17 @@ test "a time that would make someone late is refused, until a hold makes up for 
   expect tab.texts(css(".to-fill .role")) == ["Constable"] and sheet_of(tab, "Adaeze") == []
 }
 
+test "a time is refused if it would change which of their usual roles an actor starts with" {
+  set_time_limit(2m)
+  tab = open_date("Benin City")
+  set_minutes_to_dress(tab, "Aide", 31)
+  make_moves(tab, [("Halima", "Aide"), ("Ibrahim", "Goat")])
+  run_in(tab, "The Gong", 4)
+  expect tab.texts(role(:alert))
+    == ["That’s too short. Two of an actor’s usual roles would clash, and change the cast."]
+  expect tab.texts(css(".takes .role")) == ["Aide", "Goat"] and shortened(tab) == []
+}
+
 test "the offers and the costs of absences follow the open date's shorter times" {
   tab = open_date("Ile-Ife")
   run_in(tab, "The Drums", 8)
@@ -141,19 +153,11 @@ test "the offers and the costs of absences follow the open date's shorter times"
   expect row_of(tab, "Tunde").last() == "4 moves"
 }
 
-fn edit_interval(tab: BrowserTab, minutes: Int) {
-  tab.click("The play")
-  tab.click("Edit Interval")
-  tab.type("Running time in minutes", "{minutes}")
-  tab.click("Save")
-  tab.click("Recast")
-}
-
 test "a shorter time outlasts a longer one in the play, but not one that's as short" {
   tab = benin_with_short_interval()
-  edit_interval(tab, 20)
+  set_scene_minutes(tab, "Interval", 20)
   expect shortened(tab) == ["Interval: 11 min, usually 20", "The show ends at 21:00."]
-  for minutes in [11, 15] { edit_interval(tab, minutes) }
+  for minutes in [11, 15] { set_scene_minutes(tab, "Interval", minutes) }
   expect shortened(tab) == [] and saved_tour(tab) == goat_tour()
   expect sheet_of(tab, "Funke").last() == "20:51 The Festival On as Masquerade until 21:04."
 }

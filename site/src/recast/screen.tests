@@ -1,5 +1,5 @@
 import test_tabs { css, open_tab }
-import ../helpers { choose_date }
+import ../helpers { centered, choose_date, find, hold, make_moves, open_date, run_in }
 
 with test_tabs
 
@@ -29,4 +29,36 @@ test "each date has its own absences, which outlast a reload" {
   choose_date(tab, "Ile-Ife")
   tab.click("Tunde is on the bus")
   expect tab.is_visible("Curtain is at 19:00, and every role has an actor.")
+}
+
+test "the stage returns to the chain when Undo changes a move or an absence, but not a hold" {
+  set_time_limit(2m)
+  tab = open_tab("/")
+  for button in ["Choose Ibrahim", "Adaeze is on the bus"] { tab.click(button) }
+  hold(tab, "The Trial", 2)
+  for subject in ["The Trial", "Aide", "Governor"] {
+    find(tab, "The Trial")
+    tab.click("Undo")
+    expect centered(tab) == subject
+  }
+}
+
+test "a shorter time leaves its scene centered, unless it adds a move" {
+  set_time_limit(2m)
+  tab = open_date("Benin City")
+  tab.click("Halima is on the bus")
+  make_moves(tab, [("Tunde", "Reporter")])
+  run_in(tab, "Interval", 12)
+  expect centered(tab) == "Interval" and tab.count(css(".takes")) == 1
+  run_in(tab, "Interval", 7)
+  expect centered(tab) == "Governor" and tab.count(css(".takes")) == 2
+}
+
+test "starting over returns to the chain, even if it only forgets what a tap set aside" {
+  set_time_limit(2m)
+  tab = open_tab("/")
+  for button in ["Choose Ibrahim", "Tunde is on the bus"] { tab.click(button) }
+  find(tab, "The Trial")
+  tab.click("Start over")
+  expect tab.is_visible("The usual cast goes on.")
 }
