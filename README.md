@@ -227,18 +227,18 @@ refusal of every shorter time. And they don't say which moves lead to a cast tha
 
 - That the search does reach an answer, that a lesson is offered for each role where one would help,
   that it names the best person and the fewest moves, and the order of ties. These, the prospects and
-  the wrong turn are compared with trying every cast of small, generated plays (brute_force.tests).
+  the wrong turn are compared with trying every cast of small, generated plays (brute_force/).
   On variants of the sample, the lessons are compared with teaching each role to each actor in turn
   (rescue.tests).
 - That advised holds are found, are the least, and break ties as the rules say, and that a chain is
   offered only one hold, of up to 5 minutes, which beats the forecast. These are compared with trying
-  every set of holds and every cast of small plays (brute_force.tests). For all 512 sets of absences
+  every set of holds and every cast of small plays (brute_force/). For all 512 sets of absences
   in the sample, no search for holds stops early and the forecast bears the advice out. The single
   hold is compared there with trying each in turn (hold_advice.tests).
 - That a shorter time is accepted whenever the rules say so, which is compared with following each
-  actor through small plays (brute_force.tests). Also which change a refusal names, and that its
+  actor through small plays (brute_force/). Also which change a refusal names, and that its
   minutes are for the time that was typed.
-- That keeping a cast sets no move aside (brute_force.tests), the order of its moves, and which of
+- That keeping a cast sets no move aside (brute_force/), the order of its moves, and which of
   them stand after a tap on the bus (more_time.tests).
 - That no run of taps, moves and edits brings a move back for other absences (production.tests).
 - That the forecast is given the offers that are on the screen, and that its buttons save its chain
