@@ -83,7 +83,7 @@ pub fn set_absent(actor: ActorId, is_absent: Bool) {
   change_date(date => date.set_absent(shown, actor, is_absent))
 }
 
-// These are checked whenever they're replayed, so they needn't be here.
+// This takes the choices unchecked, since the chain leaves out any that don't fit.
 pub fn set_choices(choices: List<Choice>) { change_date(date => date.set_choices(choices)) }
 
 // With no minutes, this removes the hold.

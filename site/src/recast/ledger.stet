@@ -16,13 +16,12 @@ import ./running_times { ShortenedList }
 pub view Ledger() {
   moves = book.chain.moves
   empty = book.chain.cast.empty_roles()
-  saved = book.date.count_saved_moves()
-  set_aside = saved - moves.size
+  set_aside = book.date.count_set_aside(book.chain)
 
   <aside id="ledger" class="ledger" aria-label="The chain" tabindex="-1">
     <header>
       <h2>"The chain"</h2>
-      if saved > 0 {
+      if moves.size + set_aside > 0 {
         <button class="ghost small" on.click={keep_moves(0)}>"Start over"</button>
       }
     </header>

@@ -9,16 +9,21 @@ import ./ledger { Ledger }
 import ./stage { Stage }
 import ./timeline { Timeline }
 
+// `minutes` is the length of its show.
 data OpenDate { id: DateId, date: TourDate, minutes: Int }
+
+type Change = date | absences | timing | moves
 
 pub view Recast() {
   live open = OpenDate { id: book.date_id, date: book.date, minutes: book.night.running_minutes() }
   var seen: OpenDate? = none
 
+  // A new date, absence or move brings the next empty role to the center. Undo and other tabs can
+  // cause any of those, so this watches the date, and not the buttons.
   task recenter {
     restart on @open
 
-    if needs_recentering(@seen, @open) { center.follow_chain() }
+    if change_since(@seen, @open) is some(:date | :absences | :moves) { center.follow_chain() }
     @seen = @open
   }
 
@@ -36,14 +41,14 @@ pub view Recast() {
   </DateTabs>
 }
 
-// A new date, absence or move brings the next empty role to the center. A scene stays there while
-// it's given a hold or more time, though that can rewrite the saved moves.
-fn needs_recentering(seen: OpenDate?, now: OpenDate) -> Bool {
-  was = seen else return true
-  if now.id != was.id or now.date.absent != was.date.absent { return true }
-  is_retimed = now.date.holds != was.date.holds or now.minutes > was.minutes
-  not is_retimed
-    and (now.date.choices != was.date.choices or now.date.before_tap != was.date.before_tap)
+// Keeping the cast through a hold or more time can rewrite the saved moves. That counts as timing,
+// so that a scene stays centered while it's being timed.
+fn change_since(seen: OpenDate?, now: OpenDate) -> Change? {
+  was = seen else return :date
+  if now.id != was.id { return :date }
+  if now.date.absent != was.date.absent { return :absences }
+  if now.date.holds != was.date.holds or now.minutes > was.minutes { return :timing }
+  if now.date.has_same_moves(was.date) { none } else { :moves }
 }
 
 fn headline() -> Text {

@@ -7,7 +7,7 @@ import ./play {
   Actor, ActorId, Costume, Holds, Play, Role, RoleId, Scene, SceneId, SceneMinutes, ShorterTimes,
   has_learned,
 }
-import ./production { BeforeTap, DateId, Production, TourDate }
+import ./production { BeforeTap, DateId, Production, TourDate, is_same_but_for_moves }
 
 pub fn save_scene(
   edit play: Play,
@@ -56,7 +56,7 @@ pub fn save_scene_on_tour(
   claim every key, before in old production.dates {
     spec was = before.chain(Frozen.of(old production.play))
     production.dates.get(key) is some(after)
-      and after == TourDate { ..before, choices: after.choices, before_tap: after.before_tap }
+      and is_same_but_for_moves(after, before)
       and if is_only_longer {
         is_full_cast_kept(was, after.chain(Frozen.of(production.play)))
       } else {
@@ -171,8 +171,7 @@ pub fn save_date(edit production: Production, id: DateId?, date: TourDate) {
 pub fn save_holds(edit production: Production, id: DateId, holds: Holds) {
   claim if (old production.dates).get(id) is some(before) {
     production.dates.get(id) is some(after)
-      and after
-        == TourDate { ..before, holds, choices: after.choices, before_tap: after.before_tap }
+      and is_same_but_for_moves(after, TourDate { ..before, holds })
       and (before.chain(Frozen.of(production.play)).is_finished()
         or after == TourDate { ..before, holds })
   }

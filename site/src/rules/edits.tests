@@ -129,8 +129,8 @@ test "a new actor doesn't inherit the moves for the absence of one who was remov
   tour.dates[id].choices = [Choice { role: Part.driver.id(), actor: Member.chidi.id() }]
   tour.dates[id].set_absent(Frozen.of(goat_play()), tunde, false)
   tidy(edit tour)
-  expect tour.dates[id].count_saved_moves() == 1
+  expect tour.dates[id].choices == [] and tour.dates[id].before_tap?.choices.size == 1
   _ = tour.play.actors.swap_remove(tunde)
   tidy(edit tour)
-  expect tour.dates[id].count_saved_moves() == 0
+  expect tour.dates[id].choices == [] and tour.dates[id].before_tap is none
 }

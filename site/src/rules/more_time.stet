@@ -3,7 +3,7 @@ import ./cast { Cast, keeps_rules }
 import ./chain { Chain, Choice, Takeover }
 import ./doubling { has_time, minutes_between }
 import ./play { Play, RoleId }
-import ./production { DateId, TourDate }
+import ./production { DateId, TourDate, is_same_but_for_moves }
 import ./replays
 
 // If every role had an actor, everyone still has their roles.
@@ -55,7 +55,7 @@ pub fn keep_full_cast(edit date: TourDate, play: Frozen<Play>, before: Chain) {
     is_full_cast_kept(before, date.chain(play))
   }
 
-  claim identical(date, TourDate { ..old date, choices: date.choices, before_tap: date.before_tap })
+  claim is_same_but_for_moves(date, old date)
   claim before.is_finished() or identical(date, old date)
 
   if not before.is_finished() { return }
@@ -81,7 +81,7 @@ pub fn keep_full_casts(
   proved require has_more_time(play.value, before.value)
   claim every id, date in old dates {
     dates.get(id) is some(after)
-      and after == TourDate { ..date, choices: after.choices, before_tap: after.before_tap }
+      and is_same_but_for_moves(after, date)
       and is_full_cast_kept(date.chain(before), after.chain(play))
   }
 

@@ -9,11 +9,19 @@ import ./replays { choices_in, none_is_set_aside, those_that_fit }
 
 pub type DateId = distinct Int
 
-// A date's absences and saved moves, as they were before a tap on the bus set some moves aside.
+// A date's `absent` and `choices`, as they were before a tap on the bus set some moves aside.
 pub data BeforeTap { absent: List<ActorId>, choices: List<Choice> }
 
 // A date keeps only what was chosen. Its cast is worked out from the play as it is now, so no edit
 // to the play can leave a saved cast that breaks the rules.
+//
+// Its saved moves are `choices` and `before_tap` together, which are apart because files have them
+// so. A move that doesn't fit is set aside, and where it waits depends on what may bring it back.
+// - After an edit it stays in `choices`, and every replay tries it again. So it returns when the
+//   edit is reversed.
+// - After a tap on the bus it's only in `before_tap`, since a replay could bring it back for
+//   someone else's absence. It returns if the next tap reverses that one.
+// Other files use the functions below, so that none of them deals with just one of the two.
 pub data TourDate {
   place: Text,
   day: time.Date,
@@ -98,8 +106,19 @@ pub fn TourDate.set_choices(edit self, take choices: List<Choice>) {
   (@choices, @before_tap) = (choices, none)
 }
 
-// The saved moves, with those that don't fit.
-pub fn TourDate.count_saved_moves(self) -> Size { @before_tap?.choices.size else @choices.size }
+// `chain` is this date's. The moves from before a tap include those that still stand.
+pub fn TourDate.count_set_aside(self, chain: Chain) -> Int {
+  (@before_tap?.choices.size else @choices.size) - chain.moves.size
+}
+
+pub fn TourDate.has_same_moves(self, other: TourDate) -> Bool {
+  @choices == other.choices and @before_tap == other.before_tap
+}
+
+// Only the saved moves may have changed.
+pub spec fn is_same_but_for_moves(after: TourDate, before: TourDate) -> Bool {
+  identical(after, TourDate { ..before, choices: after.choices, before_tap: after.before_tap })
+}
 
 spec fn are_same_actors(a: [ActorId], b: [ActorId]) -> Bool {
   every actor: ActorId { a.has(actor) == b.has(actor) }
@@ -110,12 +129,7 @@ pub fn TourDate.set_absent(edit self, play: Frozen<Play>, actor: ActorId, is_abs
     @absent.has(other) == if other == actor { is_absent } else { (old @absent).has(other) }
   }
 
-  claim identical(self, TourDate {
-    ..old self,
-    absent: @absent,
-    choices: @choices,
-    before_tap: @before_tap,
-  })
+  claim is_same_but_for_moves(self, TourDate { ..old self, absent: @absent })
 
   // The saved moves come back if this reverses the last tap. Otherwise the date has just those that
   // stood until now and still fit, so none comes back for a different absence.

@@ -4,7 +4,7 @@ import ./chain { Chain, Choice }
 import ./doubling { Rush, is_true_rush }
 import ./more_time { is_full_cast_kept, keep_full_cast }
 import ./play { ActorId, Play, SceneId, SceneMinutes }
-import ./production { DateId, Production, TourDate }
+import ./production { DateId, Production, TourDate, is_same_but_for_moves }
 import ./replays { choices_in }
 import ./track { change_before, track_of }
 
@@ -56,15 +56,10 @@ pub fn save_running_time(
   // The curtain, the absences, the holds and the other scenes' times stay.
   claim if result is none {
     production.dates.get(id) is some(after)
-      and after == TourDate {
-        ..before,
-        shorter_times: after.shorter_times,
-        choices: after.choices,
-        before_tap: after.before_tap,
-      }
+      and is_same_but_for_moves(after, TourDate { ..before, shorter_times: after.shorter_times })
       and (is_shorter
         or before.chain(Frozen.of(production.play)).is_finished()
-        or (after.choices, after.before_tap) == (before.choices, before.before_tap))
+        or after == TourDate { ..before, shorter_times: after.shorter_times })
       and after.shorter_times.get(usual.id)
         == (if minutes < usual.minutes { some(minutes) } else { none })
       and every other: SceneId {
@@ -110,7 +105,7 @@ pub fn save_running_time(
 // Sees that the date still has the roles and moves of `before`, which had longer scenes.
 fn keep_cast(edit date: TourDate, play: Frozen<Play>, before: Chain) -> Refusal? {
   proved require has_same_parts(play.value, before.cast.play.value)
-  claim identical(date, TourDate { ..old date, choices: date.choices, before_tap: date.before_tap })
+  claim is_same_but_for_moves(date, old date)
   claim result is not some(:longer_than_play)
   claim if result is none { is_kept(before, date.chain(play)) }
   claim if result is some(:rushed(actor, rush)) {
