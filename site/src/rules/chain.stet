@@ -67,6 +67,23 @@ pub fn Chain.replay(take cast: Cast, choices: [Choice]) -> Chain {
   chain
 }
 
+// The chain that gives each role that comes up empty to its actor in `players`, if that can be
+// done.
+pub fn Chain.leading_to(players: Map<RoleId, ActorId>, take start: Cast) -> Chain? {
+  claim if result is some(ending) {
+    ending.is_finished() and identical(ending.start.value, old start)
+  }
+
+  var chain = Chain(start)
+  while chain.next_role() is some(role) {
+    actor = try players.get(role)
+    if not chain.can_cover(actor, role) { return none }
+    chain.cover(actor, role)
+  }
+
+  chain
+}
+
 // The chain as it was after this many moves.
 pub fn Chain.first_moves(self, count: Size) -> Chain {
   require count <= @moves.size

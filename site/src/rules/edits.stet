@@ -1,8 +1,9 @@
 // Edits to a production. Each `save` adds a new item if it's given no id.
 import unicode
 import ./cast { keeps_rules }
-import ./hold_search { keeps_all }
-import ./more_time { has_more_time, is_full_cast_kept, keep_full_cast, keep_full_casts }
+import ./more_time {
+  has_more_time, is_full_cast_kept, keep_full_cast, keep_full_casts, shortens_no_hold,
+}
 import ./play {
   Actor, ActorId, Costume, Holds, Play, Role, RoleId, Scene, SceneId, SceneMinutes, ShorterTimes,
   has_learned,
@@ -181,7 +182,7 @@ pub fn save_holds(edit production: Production, id: DateId, holds: Holds) {
   claim if (old production.dates).get(id) is some(before) {
     spec play = Frozen.of(production.play)
     spec (was, now) = (before.chain(play), production.dates[id].chain(play))
-    if keeps_all(holds, before.holds)
+    if shortens_no_hold(holds, before.holds)
         or keeps_rules(now.cast.play.value, before.absent, was.cast.players) {
       is_full_cast_kept(was, now)
     }
@@ -198,7 +199,7 @@ pub fn save_holds(edit production: Production, id: DateId, holds: Holds) {
   chain = date.chain(play)
   date.holds = holds
   keep_full_cast(edit date, play, chain)
-  prove if date.chain(play) returns now and keeps_all(holds, chain.cast.play.holds) {
+  prove if date.chain(play) returns now and shortens_no_hold(holds, chain.cast.play.holds) {
     has_more_time(now.cast.play.value, chain.cast.play.value)
   }
 }

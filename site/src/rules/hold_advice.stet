@@ -1,11 +1,11 @@
 // The holds that are advised for a date.
 import ./cast { Cast, is_usual, keeps_rules }
 import ./chain { Chain }
-import ./doubling { has_time, minutes_between }
-import ./hold_search { HoldSearch, keeps_all, usual_after }
+import ./hold_search { HoldSearch }
+import ./more_time { more_time_breaks_no_rule, shortens_no_hold }
 import ./play { ActorId, Holds, Play, RoleId, max_hold_minutes }
-import ./rescue { chain_to }
 import ./search { look_ahead }
+import ./shortfalls { usual_after }
 
 // With these in place of the date's holds, it could be covered in this many moves.
 pub data Plan { holds: Holds, moves: Int }
@@ -16,7 +16,7 @@ pub data HoldAdvice { plan: Plan?, stopped_early: Bool }
 // With the plan's holds and no other change, a chain of just that many moves leads from the usual
 // cast to a full one. None of the date's holds is taken away or shortened.
 spec fn covers_date(plan: Plan, play: Play, absent: [ActorId]) -> Bool {
-  keeps_all(plan.holds, play.holds) and any ending: Chain {
+  shortens_no_hold(plan.holds, play.holds) and any ending: Chain {
     identical(ending.cast.play.value, Play { ..play, holds: plan.holds })
       and ending.cast.absent == absent
       and is_usual(ending.start.value)
@@ -83,7 +83,7 @@ spec fn has_longest_holds(roomiest: Play, play: Play) -> Bool {
     and every scene in play.scenes { roomiest.holds.get(scene.id) == max_hold_minutes }
 }
 
-// A cast that works with any holds works with the longest, since no change gets less time.
+// A cast that works with any holds works with the longest.
 proof fn longest_holds_are_best(play: Play, roomiest: Play, absent: [ActorId]) {
   require has_longest_holds(roomiest, play)
   claim every holds: Holds {
@@ -93,15 +93,8 @@ proof fn longest_holds_are_best(play: Play, roomiest: Play, absent: [ActorId]) {
       }
     }
   } by {
-    no_change_gets_less_time(Play { ..play, holds }, roomiest)
-  }
-}
-
-proof fn no_change_gets_less_time(play: Play, roomiest: Play) {
-  require has_longest_holds(roomiest, play)
-  claim every from: RoleId {
-    every to: RoleId {
-      if has_time(play, from, to) { has_time(roomiest, from, to) }
+    if keeps_rules(Play { ..play, holds }, absent, players) {
+      more_time_breaks_no_rule(roomiest, Play { ..play, holds }, absent, players)
     }
   }
 }
@@ -112,6 +105,6 @@ fn plan_from(search: HoldSearch, cast: Cast) -> Plan? {
   claim if result is some(plan) { covers_date(plan, cast.play.value, cast.absent) }
 
   proposal = try search.best
-  ending = try chain_to(proposal.players, usual_after(cast, proposal.added))
+  ending = try Chain.leading_to(proposal.players, usual_after(cast, proposal.added))
   Plan { holds: ending.cast.play.holds, moves: ending.moves.size }
 }

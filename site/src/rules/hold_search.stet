@@ -2,11 +2,9 @@
 // which only lacks minutes can be paid for with holds. No claim rests on it, since its answer is
 // checked by making the moves.
 import ./cast { Cast }
-import ./play { ActorId, HoldMinutes, Holds, Play, RoleId }
-import ./rescue { chain_to }
-import ./shortfalls {
-  Shortfall, least_holds, least_single_hold, room_for_holds, shortfalls_between,
-}
+import ./chain { Chain }
+import ./play { ActorId, Play, RoleId }
+import ./shortfalls { Shortfall, least_holds, least_single_hold, room_for_holds, shortfalls_between, usual_after }
 import ./track { Appearance, appearances_of }
 
 const max_minutes_to_shorten = 5
@@ -195,7 +193,7 @@ fn HoldSearch.settle(edit self, draft: Draft, room: [Size]) {
   if not @could_win(draft.added, draft.moves) or not @spend(10 * @covers.size) { return }
   var players = copy @usual.players
   for role, actor in draft.decided { players[role] = actor }
-  ending = chain_to(players, usual_after(@usual, draft.added)) else panic("nothing lacks time")
+  ending = Chain.leading_to(players, usual_after(@usual, draft.added)) else panic("nothing lacks time")
   if @could_win(draft.added, ending.moves.size) {
     @best = Proposal { added: draft.added, players }
     @to_beat = @goal.rank(draft.added, ending.moves.size)
@@ -218,21 +216,4 @@ fn HoldSearch.settle(edit self, draft: Draft, room: [Size]) {
     _ = other.shortfalls.pop()
     left[position] = minutes
   }
-}
-
-pub spec fn keeps_all(longer: Holds, holds: Holds) -> Bool {
-  every scene, minutes in holds { longer.get(scene) is some(it) and it >= minutes }
-}
-
-// The usual cast, once these minutes have been added to the date's holds.
-pub fn usual_after(cast: Cast, added: [Size]) -> Cast {
-  var holds = copy cast.play.holds
-  for position, minutes in added {
-    scene = cast.play.scenes[position].id
-    if minutes > 0 {
-      holds[scene] = HoldMinutes((holds.get(scene) else 0) + minutes)
-    }
-  }
-
-  Cast.usual(cast.play.with_holds(holds), cast.absent)
 }

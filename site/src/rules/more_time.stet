@@ -2,7 +2,7 @@
 import ./cast { Cast, keeps_rules }
 import ./chain { Chain, Choice, Takeover }
 import ./doubling { has_time, minutes_between }
-import ./play { Play, RoleId }
+import ./play { ActorId, Holds, Play, RoleId }
 import ./production { DateId, TourDate, is_same_but_for_moves }
 import ./replays
 
@@ -27,12 +27,21 @@ pub spec fn has_more_time(roomier: Play, night: Play) -> Bool {
     }
 }
 
-// A cast that works still does with more time, since no change gets less.
-proof fn more_time_breaks_no_rule(cast: Cast, roomier: Play) {
-  require has_more_time(roomier, cast.play.value)
-  claim keeps_rules(roomier, cast.absent, cast.players)
+// Each of the holds is still there, and is at least as long.
+pub spec fn shortens_no_hold(longer: Holds, holds: Holds) -> Bool {
+  every scene, minutes in holds { longer.get(scene) is some(it) and it >= minutes }
+}
 
-  spec night = cast.play.value
+// A cast that works still does with more time, since no change gets less.
+pub proof fn more_time_breaks_no_rule(
+  roomier: Play,
+  night: Play,
+  absent: [ActorId],
+  players: Map<RoleId, ActorId>,
+) {
+  require has_more_time(roomier, night) and keeps_rules(night, absent, players)
+  claim keeps_rules(roomier, absent, players)
+
   prove every earlier in 0..night.scenes.size {
     every later in earlier + 1..night.scenes.size {
       minutes_between(roomier, earlier, later) >= minutes_between(night, earlier, later)
@@ -61,7 +70,7 @@ pub fn keep_full_cast(edit date: TourDate, play: Frozen<Play>, before: Chain) {
   if not before.is_finished() { return }
   replayed = date.chain(play)
   proof if has_more_time(replayed.cast.play.value, before.cast.play.value) {
-    more_time_breaks_no_rule(before.cast, replayed.cast.play.value)
+    more_time_breaks_no_rule(replayed.cast.play.value, before.cast.play.value, date.absent, before.cast.players)
   }
 
   if not replayed.cast.allows(before.cast.players) { return }

@@ -128,7 +128,8 @@ fn lesson_from(search: Search, usual: Cast, actor: ActorId, role: RoleId) -> Les
     lesson.actor == actor and saves_date(lesson, usual.play.value, usual.absent)
   }
 
-  ending = try chain_to((try search.best).cast.players, after_teaching(usual, role, [actor]))
+  ending =
+    try Chain.leading_to((try search.best).cast.players, after_teaching(usual, role, [actor]))
   Lesson { actor, role, moves: ending.moves.size, is_shortest: not search.stopped_early }
 }
 
@@ -137,23 +138,6 @@ fn after_teaching(cast: Cast, role: RoleId, actors: [ActorId]) -> Cast {
   var play = copy cast.play.value
   play.roles[role].known_by.extend(actors)
   Cast.usual(Frozen.of(play), cast.absent)
-}
-
-// The chain that gives each role that comes up empty to its actor in `players`, if that can be
-// done.
-pub fn chain_to(players: Map<RoleId, ActorId>, take start: Cast) -> Chain? {
-  claim if result is some(ending) {
-    ending.is_finished() and identical(ending.start.value, old start)
-  }
-
-  var chain = Chain(start)
-  while chain.next_role() is some(role) {
-    actor = try players.get(role)
-    if not chain.can_cover(actor, role) { return none }
-    chain.cover(actor, role)
-  }
-
-  chain
 }
 
 // The tries that all of a date's lessons share. Each search gets at least `least`.

@@ -1,6 +1,7 @@
 // The minutes that costume changes lack, and the least holds that make them up. Minutes of hold are
 // listed here by the position of the scene that they follow.
-import ./play { Play, max_hold_minutes }
+import ./cast { Cast }
+import ./play { HoldMinutes, Play, max_hold_minutes }
 import ./track { Appearance }
 
 // The holds between the scenes at these two positions have to grow by this much in all.
@@ -66,4 +67,17 @@ pub fn least_single_hold(shortfalls: [Shortfall], room: [Size]) -> List<Size>? {
   }
 
   none
+}
+
+// The usual cast, once these minutes have been added to the date's holds.
+pub fn usual_after(cast: Cast, added: [Size]) -> Cast {
+  var holds = copy cast.play.holds
+  for position, minutes in added {
+    scene = cast.play.scenes[position].id
+    if minutes > 0 {
+      holds[scene] = HoldMinutes((holds.get(scene) else 0) + minutes)
+    }
+  }
+
+  Cast.usual(cast.play.with_holds(holds), cast.absent)
 }
