@@ -197,13 +197,13 @@ every role. The claims are in site/src/rules and site/src/sheets.
 - **An edit saves what it's given** (edits.stet): a scene, a role and the scenes that it's in, the
   parts that an actor knows, or a date's new place and time. It changes the minutes of no other
   scene, and of no other role's costumes.
-- **Saving a hold or a running time changes neither the play nor any other date** (edits.stet,
-  running_times.stet). A running time also leaves that date's curtain, absences, holds and other
+- **Saving a hold or a running time changes neither the play nor any other date**
+  (timing.stet). A running time also leaves that date's curtain, absences, holds and other
   times alone.
 - **A date that has a full cast keeps it when it's given more time,** by its holds, its running
-  times or a longer scene in the play (more_time.stet, edits.stet, running_times.stet). It keeps it
+  times or a longer scene in the play (kept_casts.stet, edits.stet, timing.stet). It keeps it
   through any other change of holds that leaves it time for every change.
-- **A running time over the play's is refused, and a refusal changes nothing** (running_times.stet).
+- **A running time over the play's is refused, and a refusal changes nothing** (timing.stet).
   Any other time can be refused only if it's shorter than the scene runs now. If a change is given
   as the reason, it's between that actor's own roles, and its minutes are right and too few. That a
   shorter time keeps everyone's roles and the moves is checked on every call. The check allows a

@@ -4,11 +4,12 @@ import extra/undo
 import widgets/toasts
 import ./rules/chain { Choice }
 import ./rules/edits
+import ./rules/kept_casts { Refusal }
 import ./rules/play { ActorId, HoldMinutes, Holds, Play, Scene, SceneId, SceneMinutes }
 import ./rules/production { DateId, Production, TourDate }
-import ./rules/running_times { Refusal, save_running_time }
 import ./rules/sample
 import ./rules/saving
+import ./rules/timing { save_holds, save_running_time }
 
 // A step in the history has the date that was open, so that Undo shows what it has changed.
 data Snapshot { production: Production, date_id: DateId }
@@ -95,14 +96,14 @@ pub fn set_hold(scene: SceneId, minutes: HoldMinutes?) {
   }
 
   id = @date_id
-  change(it => edits.save_holds(edit it, id, holds))
+  change(it => save_holds(edit it, id, holds))
 }
 
 // This also starts the chain over, in the same step of Undo.
 pub fn hold_the_show(holds: Holds) {
   id = @date_id
   change(it => {
-    edits.save_holds(edit it, id, holds)
+    save_holds(edit it, id, holds)
     if edit it.dates.get(id) is some(date) { date.set_choices([]) }
   })
 }

@@ -2,8 +2,8 @@
 import icons { Icon }
 import ../book
 import ../editor/parts { MinutesField }
+import ../rules/kept_casts { Refusal }
 import ../rules/play { Scene, SceneMinutes }
-import ../rules/running_times { Refusal }
 import ../wording { rushed_change }
 import ./cards { show_ends }
 import ./links { SceneLink }

@@ -1,9 +1,6 @@
 // Edits to a production. Each `save` adds a new item if it's given no id.
 import unicode
-import ./cast { keeps_rules }
-import ./more_time {
-  has_more_time, is_full_cast_kept, keep_full_cast, keep_full_casts, shortens_no_hold,
-}
+import ./kept_casts { is_covered_cast_kept, keep_casts_on_covered_dates }
 import ./play {
   Actor, ActorId, Costume, Holds, Play, Role, RoleId, Scene, SceneId, SceneMinutes, ShorterTimes,
   has_learned,
@@ -59,7 +56,7 @@ pub fn save_scene_on_tour(
     production.dates.get(key) is some(after)
       and is_same_but_for_moves(after, before)
       and if is_only_longer {
-        is_full_cast_kept(was, after.chain(Frozen.of(production.play)))
+        is_covered_cast_kept(was, after.chain(Frozen.of(production.play)))
       } else {
         after == before
       }
@@ -69,7 +66,7 @@ pub fn save_scene_on_tour(
   save_scene(edit production.play, id, title, minutes, roles)
   scene = before.scenes.first_where(it => id == it.id) else return
   if minutes <= scene.minutes or roles != scene.roles { return }
-  keep_full_casts(edit production.dates, before, Frozen.of(production.play))
+  keep_casts_on_covered_dates(edit production.dates, before, Frozen.of(production.play))
 }
 
 pub fn save_role(edit play: Play, id: RoleId?, role: Role, scenes: [SceneId]) {
@@ -167,41 +164,6 @@ pub fn save_date(edit production: Production, id: DateId?, date: TourDate) {
   date_id = id else DateId(unused(production.dates.keys().map(key => Int(key))))
   edit saved = production.dates.get_or_insert(date_id, date)
   (saved.place, saved.day, saved.curtain) = (date.place, date.day, date.curtain)
-}
-
-pub fn save_holds(edit production: Production, id: DateId, holds: Holds) {
-  claim if (old production.dates).get(id) is some(before) {
-    production.dates.get(id) is some(after)
-      and is_same_but_for_moves(after, TourDate { ..before, holds })
-      and (before.chain(Frozen.of(production.play)).is_finished()
-        or after == TourDate { ..before, holds })
-  }
-
-  // More time never changes who plays what on a covered date. Nor does less, if the cast still has
-  // enough, as it does when a hold is taken off again.
-  claim if (old production.dates).get(id) is some(before) {
-    spec play = Frozen.of(production.play)
-    spec (was, now) = (before.chain(play), production.dates[id].chain(play))
-    if shortens_no_hold(holds, before.holds)
-        or keeps_rules(now.cast.play.value, before.absent, was.cast.players) {
-      is_full_cast_kept(was, now)
-    }
-  }
-
-  // A hold never changes the play or any other date.
-  claim identical(production.play, old production.play)
-  claim every other: DateId {
-    other == id or production.dates.get(other) == (old production.dates).get(other)
-  }
-
-  play = Frozen.of(production.play)
-  edit date = production.dates.get(id) else return
-  chain = date.chain(play)
-  date.holds = holds
-  keep_full_cast(edit date, play, chain)
-  prove if date.chain(play) returns now and shortens_no_hold(holds, chain.cast.play.holds) {
-    has_more_time(now.cast.play.value, chain.cast.play.value)
-  }
 }
 
 // The last date stays, since there has to be a night to cast.

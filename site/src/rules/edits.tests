@@ -1,6 +1,7 @@
 import ./chain { Choice }
 import ./examples { holds_after, play_with_costume }
 import ./sample { Member, Part, goat_play, goat_tour }
+import ./timing { save_holds }
 
 test "a scene is changed in its place, and a new one goes last" {
   var play = goat_play()

@@ -1,11 +1,10 @@
 // Any cast that works in a small play is kept when its date is given more time.
 import random
 import ../chain { Chain, Choice }
-import ../edits
 import ../play { ActorId, HoldMinutes }
 import ../production { DateId, Production }
-import ../running_times { save_running_time }
 import ../sample { goat_tour }
+import ../timing { save_holds, save_running_time }
 import ./model { working_lineups }
 import ./small_plays { actor_count, rushed_play }
 
@@ -48,7 +47,7 @@ fn check_more_time(seed: u32, edit seen: List<SeenKept>) {
     if scenes.has(scene.id) and rng.below(3) > 0 {
       var holds = copy tour.dates[id].holds
       holds[scene.id] = HoldMinutes(min((holds.get(scene.id) else 0) + 1 + rng.below(3), 15))
-      edits.save_holds(edit tour, id, holds)
+      save_holds(edit tour, id, holds)
     } else {
       minutes = min(tour.dates[id].minutes_for(scene) + 1 + rng.below(3), scene.minutes)
       expect save_running_time(edit tour, id, position, minutes) is none
@@ -62,7 +61,7 @@ fn check_more_time(seed: u32, edit seen: List<SeenKept>) {
     var holds = copy tour.dates[id].holds
     _ = holds.swap_remove(scene)
     if held.get(scene) is some(minutes) { holds[scene] = minutes }
-    edits.save_holds(edit tour, id, holds)
+    save_holds(edit tour, id, holds)
     check_kept(tour, before, edit seen)
   }
 }

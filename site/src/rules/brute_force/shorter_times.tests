@@ -4,8 +4,8 @@ import ../cast { Cast }
 import ../chain { Choice }
 import ../play { ActorId, Play, RoleId, SceneMinutes }
 import ../production { DateId, Production }
-import ../running_times { save_running_time }
 import ../sample { goat_tour }
+import ../timing { save_running_time }
 import ./model { gets_through }
 import ./small_plays { actor_count, role_count, small_play }
 

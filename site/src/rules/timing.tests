@@ -1,3 +1,5 @@
+import ./chain { Chain, Choice }
+import ./doubling { Rush }
 import ./examples { holds_after, play_with_costume }
 import ./sample { Member, Part, goat_tour }
 
