@@ -208,7 +208,7 @@ every role. The claims are in site/src/rules and site/src/sheets.
   as the reason, it's between that actor's own roles, and its minutes are right and too few. That a
   shorter time keeps everyone's roles and the moves is checked on every call. The check allows a
   move to be added, and moves that were set aside to be forgotten.
-- **The tidying after each save forgets only what no longer applies** (edits.stet), among the parts
+- **The tidying after each save forgets only what no longer applies** (tidying.stet), among the parts
   that people know, the roles in a scene, the absences and the saved moves: repeats, and mentions of
   something that's been removed. A usual actor who still knows the part keeps it. It forgets a
   costume in just the scenes that its role isn't in, a hold just when its scene is gone or is the

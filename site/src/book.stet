@@ -3,12 +3,12 @@ import storage
 import extra/undo
 import widgets/toasts
 import ./rules/chain { Choice }
-import ./rules/edits
 import ./rules/kept_casts { Refusal }
 import ./rules/play { ActorId, HoldMinutes, Holds, Play, Scene, SceneId, SceneMinutes }
 import ./rules/production { DateId, Production, TourDate }
 import ./rules/sample
 import ./rules/saving
+import ./rules/tidying { tidy }
 import ./rules/timing { save_holds, save_running_time }
 
 // A step in the history has the date that was open, so that Undo shows what it has changed.
@@ -68,7 +68,7 @@ pub fn change(make_change: pure fn(edit Production)) {
   before = snapshot()
   @store.change(it => {
     make_change(edit it)
-    edits.tidy(edit it)
+    tidy(edit it)
   })
 
   if @production != before.production { @history.record(before) }

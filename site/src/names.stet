@@ -1,4 +1,4 @@
-// Finds things by what's been typed of their names.
+// Names as they're typed: finding things by them, and checking a new one.
 import text_search
 import unicode
 
@@ -17,6 +17,14 @@ pub fn already_chosen(typed: Str, chosen: [Text], others: [Text]) -> Text? {
   nearest = distance(name, words)
   if nearest == (true, true) or others.any(it => distance(it, words) < nearest) { return none }
   name
+}
+
+// What's wrong with a name, given the names that it mustn't be confused with.
+pub fn name_problem(name: Str, others: [Text]) -> Text? {
+  key = unicode.name_key(name)
+  if key.is_empty() { return "Enter a name." }
+  twin = try others.first_where(other => unicode.name_key(other) == key)
+  "There’s already one called {twin}."
 }
 
 // Whether they differ by more than case, and whether by more than accents too.

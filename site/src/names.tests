@@ -227,3 +227,9 @@ test "a longer name can still be chosen while one that it contains is typed agai
   tab.click("Save")
   expect saved_tour(tab).play.knows(Member.funke.id(), Part.mama.id())
 }
+
+test "a name can't be blank, or differ from another only in case" {
+  expect name_problem("  ", []) == "Enter a name."
+  expect name_problem(" ọlá ", ["Ọlá"]) == "There’s already one called Ọlá."
+  expect name_problem("Ola", ["Ọlá"]) is none
+}

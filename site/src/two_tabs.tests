@@ -7,6 +7,7 @@ import ./rules/examples { play_with_costume }
 import ./rules/play { Play, SceneId }
 import ./rules/production { DateId, Production }
 import ./rules/sample { Member, Part, goat_tour }
+import ./rules/tidying { tidy }
 
 with test_tabs
 
@@ -103,7 +104,7 @@ fn edited(change: Edit) -> Production {
     :rename_play => tour.play.title = "The Goat"
   }
 
-  edits.tidy(edit tour)
+  tidy(edit tour)
   tour
 }
 

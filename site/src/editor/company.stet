@@ -3,6 +3,7 @@ import fields
 import unicode
 import extra/data_table
 import ../book
+import ../names { name_problem }
 import ../rules/cast { Cast }
 import ../rules/chain { Chain }
 import ../rules/edits
@@ -114,7 +115,7 @@ view ActorForm(id: ActorId?, on.close) {
 
   fn save() {
     others = book.play.actors.keys().filter(other => id != other)
-    @problem = edits.name_problem(@name, others.map(other => book.play.actor_name(other)))
+    @problem = name_problem(@name, others.map(other => book.play.actor_name(other)))
     if @problem is not none { return }
     (actor, trimmed, roles) = (id, unicode.trim(@name), @knows.map(role => RoleId(role)))
     book.change(it => edits.save_actor(edit it.play, actor, trimmed, roles))

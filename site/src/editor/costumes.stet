@@ -1,7 +1,7 @@
 // The part of a role's form that has its costumes.
 import icons { Icon }
 import unicode
-import ../rules/edits
+import ../names { name_problem }
 import ../rules/play { ChangeMinutes, Costume, SceneId, max_change_minutes }
 import ./parts { Item, MinutesField, Picker }
 
@@ -31,7 +31,7 @@ pub fn drafts_of(costumes: [Costume]) -> List<Draft> {
 pub fn costumes_of(drafts: [Draft]) -> List<Costume> {
   var costumes = List<Costume>()
   for at, draft in drafts {
-    if edits.name_problem(draft.name, costumes.map(other => other.name)) is some(why) {
+    if name_problem(draft.name, costumes.map(other => other.name)) is some(why) {
       fail Unfinished { why: "{heading(at)}: {why}" }
     }
 

@@ -3,6 +3,7 @@ import fields
 import unicode
 import extra/data_table
 import ../book
+import ../names { name_problem }
 import ../rules/edits
 import ../rules/play { ActorId, ChangeMinutes, Role, RoleId, SceneId }
 import ../wording
@@ -113,7 +114,7 @@ view RoleForm(id: RoleId?, on.close) {
   fn save() {
     others =
       book.play.roles.keys().filter(other => id != other).map(other => book.play.role_name(other))
-    if edits.name_problem(@name, others) is some(why) { return refuse(why) }
+    if name_problem(@name, others) is some(why) { return refuse(why) }
     (some(minutes_to_dress), some(minutes_to_undress)) =
       (@dress, @undress) else return refuse(missing_minutes)
     further_costumes = costumes_of(@drafts) catch e { return refuse(e.why) }

@@ -1,11 +1,7 @@
-// Edits to a production. Each `save` adds a new item if it's given no id.
-import unicode
+// What the editor's forms save. Each `save` adds a new item if it's given no id.
 import ./kept_casts { is_covered_cast_kept, keep_casts_on_covered_dates }
-import ./play {
-  Actor, ActorId, Costume, Holds, Play, Role, RoleId, Scene, SceneId, SceneMinutes, ShorterTimes,
-  has_learned,
-}
-import ./production { BeforeTap, DateId, Production, TourDate, is_same_but_for_moves }
+import ./play { Actor, ActorId, Play, Role, RoleId, Scene, SceneId, SceneMinutes, has_learned }
+import ./production { DateId, Production, TourDate, is_same_but_for_moves }
 
 pub fn save_scene(
   edit play: Play,
@@ -171,199 +167,6 @@ pub fn remove_date(edit production: Production, id: DateId) {
   if production.dates.size > 1 { _ = production.dates.swap_remove(id) }
 }
 
-// Drops every mention of something that's been removed. It follows each edit, so that an id can be
-// used again without inheriting anything.
-pub fn tidy(edit production: Production) {
-  spec before = old production
-
-  // Of those who remain, it changes neither who knows what, who's in a scene, who's absent nor
-  // which moves are saved.
-  claim every id, role in before.play.roles {
-    production.play.roles.get(id) is some(after)
-      and keeps_only(after.known_by, role.known_by, before.play.actors.keys())
-  }
-
-  claim production.play.scenes.size == before.play.scenes.size
-  claim every position, scene in before.play.scenes {
-    keeps_only(production.play.scenes[position].roles, scene.roles, before.play.roles.keys())
-  }
-
-  claim every id, date in before.dates {
-    production.dates.get(id) is some(after)
-      and keeps_only(after.absent, date.absent, before.play.actors.keys())
-      and after.choices == date.choices.filter(
-        choice => before.play.actors.keys().has(choice.actor)
-          and before.play.roles.keys().has(choice.role)
-      )
-  }
-
-  // The moves that a tap set aside are forgotten just when they mention something that's gone.
-  claim every id, date in before.dates {
-    production.dates.get(id) is some(after)
-      and keeps_tap(
-        after.before_tap,
-        date.before_tap,
-        before.play.actors.keys(),
-        before.play.roles.keys(),
-      )
-  }
-
-  // A hold is forgotten just when its scene is gone or is the last.
-  claim every id, date in before.dates {
-    production.dates.get(id) is some(after)
-      and keeps_holds(after.holds, date.holds, before.play.scenes)
-  }
-
-  // A shorter time is forgotten just when its scene is gone, or is no longer than that in the play.
-  claim every id, date in before.dates {
-    production.dates.get(id) is some(after)
-      and keeps_times(after.shorter_times, date.shorter_times, before.play.scenes)
-  }
-
-  // No scene or costume gets longer or shorter, and a usual actor who knows the part keeps it.
-  claim every position, scene in before.play.scenes {
-    production.play.scenes[position]
-      == Scene { ..scene, roles: production.play.scenes[position].roles }
-  }
-
-  claim every id, role in before.play.roles {
-    spec keeps_part = role.usual_actor is some(actor) and has_learned(before.play, actor, id)
-    production.play.roles.get(id) is some(after)
-      and after == Role {
-        ..role,
-        known_by: after.known_by,
-        usual_actor: if keeps_part { role.usual_actor } else { none },
-        further_costumes: after.further_costumes,
-      }
-  }
-
-  // A costume is forgotten in just those scenes that its role is no longer in.
-  claim every id, role in before.play.roles {
-    production.play.roles.get(id) is some(after)
-      and keeps_costumes(after.further_costumes, role.further_costumes, before.play.scenes, id)
-  }
-
-  (actors, roles) = (production.play.actors.keys(), production.play.roles.keys())
-  followed = production.play.scenes_before_last()
-  forget_times_not_shorter(edit production.dates, production.play.scenes)
-  forget_taps_out_of_date(edit production.dates, actors, roles)
-  forget_costumes_off_stage(edit production.play.roles, production.play.scenes)
-  for edit scene in production.play.scenes { scene.roles = only(scene.roles, roles) }
-  for _, edit role in production.play.roles {
-    role.known_by = only(role.known_by, actors)
-    if role.usual_actor is some(actor) and not role.known_by.has(actor) { role.usual_actor = none }
-  }
-
-  for _, edit date in production.dates {
-    date.absent = only(date.absent, actors)
-    date.choices.retain(choice => actors.has(choice.actor) and roles.has(choice.role))
-    date.holds.retain((scene, _) => followed.has(scene))
-  }
-}
-
-fn forget_taps_out_of_date(edit dates: Map<DateId, TourDate>, actors: [ActorId], roles: [RoleId]) {
-  claim dates.keys() == (old dates).keys()
-  claim every id, before in old dates {
-    identical(dates[id], TourDate { ..before, before_tap: dates[id].before_tap })
-      and keeps_tap(dates[id].before_tap, before.before_tap, actors, roles)
-  }
-
-  for _, edit date in dates { date.before_tap = if_intact(date.before_tap, actors, roles) }
-}
-
-fn if_intact(tap: BeforeTap?, actors: [ActorId], roles: [RoleId]) -> BeforeTap? {
-  claim keeps_tap(result, tap, actors, roles)
-
-  it = try tap
-  is_intact = it.absent.all(actor => actors.has(actor))
-    and it.choices.all(choice => actors.has(choice.actor) and roles.has(choice.role))
-  if is_intact { it } else { none }
-}
-
-spec fn keeps_tap(kept: BeforeTap?, tap: BeforeTap?, actors: [ActorId], roles: [RoleId]) -> Bool {
-  opaque
-  spec is_intact = tap is some(it)
-    and (every actor in it.absent { actors.has(actor) })
-    and every choice in it.choices { actors.has(choice.actor) and roles.has(choice.role) }
-  kept == if is_intact { tap } else { none }
-}
-
-spec fn keeps_holds(kept: Holds, holds: Holds, scenes: [Scene]) -> Bool {
-  every id: SceneId {
-    spec is_followed = any at in 0..scenes.size - 1 { scenes[at].id == id }
-    kept.get(id) == if is_followed { holds.get(id) } else { none }
-  }
-}
-
-fn forget_times_not_shorter(edit dates: Map<DateId, TourDate>, scenes: [Scene]) {
-  claim dates.keys() == (old dates).keys()
-  claim every id, before in old dates {
-    identical(dates[id], TourDate { ..before, shorter_times: dates[id].shorter_times })
-      and keeps_times(dates[id].shorter_times, before.shorter_times, scenes)
-  }
-
-  for _, edit date in dates {
-    date.shorter_times.retain(
-      (id, minutes) => scenes.any(it => it.id == id and minutes < it.minutes)
-    )
-  }
-}
-
-spec fn keeps_times(kept: ShorterTimes, times: ShorterTimes, scenes: [Scene]) -> Bool {
-  every id: SceneId {
-    spec is_shorter = times.get(id) is some(minutes)
-      and any scene in scenes { scene.id == id and scene.minutes > minutes }
-    kept.get(id) == if is_shorter { times.get(id) } else { none }
-  }
-}
-
-fn forget_costumes_off_stage(edit roles: Map<RoleId, Role>, scenes: [Scene]) {
-  claim roles.keys() == (old roles).keys()
-  claim every id, before in old roles {
-    roles[id] == Role { ..before, further_costumes: roles[id].further_costumes }
-      and keeps_costumes(roles[id].further_costumes, before.further_costumes, scenes, id)
-  }
-
-  for id, edit role in roles {
-    role.further_costumes = worn_on_stage(role.further_costumes, scenes, id)
-  }
-}
-
-fn worn_on_stage(costumes: [Costume], scenes: [Scene], role: RoleId) -> List<Costume> {
-  claim keeps_costumes(result, costumes, scenes, role)
-
-  on_stage = scenes.filter(scene => scene.roles.has(role)).map(scene => scene.id)
-  costumes.map(costume => Costume { ..costume, scenes: only(costume.scenes, on_stage) })
-}
-
-spec fn keeps_costumes(
-  kept: [Costume],
-  costumes: [Costume],
-  scenes: [Scene],
-  role: RoleId,
-) -> Bool {
-  kept.size == costumes.size and every at, costume in costumes {
-    kept[at] == Costume { ..costume, scenes: kept[at].scenes } and every id: SceneId {
-      kept[at].scenes.has(id)
-        == (costume.scenes.has(id)
-          and any scene in scenes { scene.id == id and scene.roles.has(role) })
-    }
-  }
-}
-
-spec fn keeps_only<T: Equal>(kept: [T], items: [T], allowed: [T]) -> Bool {
-  (every item in kept { items.has(item) and allowed.has(item) })
-    and (every item in items { kept.has(item) or not allowed.has(item) })
-}
-
-// What's wrong with a name, given the names that it mustn't be confused with.
-pub fn name_problem(name: Str, others: [Text]) -> Text? {
-  key = unicode.name_key(name)
-  if key.is_empty() { return "Enter a name." }
-  twin = try others.first_where(other => unicode.name_key(other) == key)
-  "There’s already one called {twin}."
-}
-
 fn unused(taken: [Int]) -> Int {
   claim not taken.has(result)
 
@@ -378,13 +181,4 @@ fn include<T: Equal + Copy + Owned>(edit items: List<T>, item: T, is_included: B
   } else if not items.has(item) {
     items.push(item)
   }
-}
-
-// The items that are allowed, in their order and without repeats.
-fn only<T: Equal + Copy + Owned>(items: [T], allowed: [T]) -> List<T> {
-  claim keeps_only(result, items, allowed)
-
-  var kept = List<T>()
-  for item in items { include(edit kept, item, allowed.has(item)) }
-  kept
 }

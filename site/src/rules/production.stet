@@ -106,6 +106,16 @@ pub fn TourDate.set_choices(edit self, take choices: List<Choice>) {
   (@choices, @before_tap) = (choices, none)
 }
 
+// Forgets the moves of any other actor or role. Those from before a tap come back together or not at
+// all, so they're all forgotten if they or their absences mention one.
+pub fn TourDate.keep_moves_among(edit self, actors: [ActorId], roles: [RoleId]) {
+  @choices.retain(choice => actors.has(choice.actor) and roles.has(choice.role))
+  tap = @before_tap else return
+  is_intact = tap.absent.all(actor => actors.has(actor))
+    and tap.choices.all(choice => actors.has(choice.actor) and roles.has(choice.role))
+  if not is_intact { @before_tap = none }
+}
+
 // `chain` is this date's. The moves from before a tap include those that still stand.
 pub fn TourDate.count_set_aside(self, chain: Chain) -> Int {
   (@before_tap?.choices.size else @choices.size) - chain.moves.size

@@ -1,7 +1,7 @@
 // A production as text, for the browser's storage and for files.
 import json
-import ./edits
 import ./production { Production }
+import ./tidying { tidy }
 
 pub fn write(production: Production) -> Text { json.encode(production) }
 
@@ -10,6 +10,6 @@ pub fn parse(text: Str) -> Production? {
   var production = try json.try_decode<Production>(text)
   scene_ids = production.play.scenes.map(scene => Int(scene.id))
   if Set.of(scene_ids).size < scene_ids.size { return none }
-  edits.tidy(edit production)
+  tidy(edit production)
   production
 }
