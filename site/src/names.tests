@@ -4,13 +4,15 @@ import test_tabs { BrowserTab, css, open_tab, role }
 import ./helpers { centered, choose_date, find, open_play, pick, saved_tour }
 import ./rules/edits
 import ./rules/play { ActorId, Play, Role, RoleId }
+import ./rules/production { Production }
 import ./rules/sample { Member, Part, goat_tour }
 
 const names: List<Text> = ["Ade", "Adé", "Ade Ola", "Baba Ade", "Sade"]
 
 // It has an actor, a role and a scene of each name, in an order that the seed chooses.
 fn play_of_namesakes(seed: u32) -> Play {
-  var rng = random.new(seed), shuffled = copy names, play = Play { title: "Namesakes" }
+  var rng = random.new(seed), shuffled = copy names
+  var tour = Production { ..goat_tour(), play: Play { title: "Namesakes" } }
   rng.shuffle(edit shuffled)
   for name in shuffled {
     role = Role {
@@ -21,12 +23,12 @@ fn play_of_namesakes(seed: u32) -> Play {
       usual_actor: none,
     }
 
-    edits.save_actor(edit play, none, name, [])
-    edits.save_role(edit play, none, role, [])
-    edits.save_scene(edit play, none, name, 5, [])
+    edits.save_actor(edit tour.play, none, name, [])
+    edits.save_role(edit tour.play, none, role, [])
+    edits.save_scene(edit tour, none, name, 5, [])
   }
 
-  play
+  tour.play
 }
 
 table Field | part: Str | button: Str    | label: Str {

@@ -131,7 +131,7 @@ test "Undo in a tab that was frozen doesn't erase a scene that was entered meanw
   tab = open_tab("/")
   tab.click("Choose Ibrahim")
   var theirs = saved_tour(tab)
-  edits.save_scene(edit theirs.play, none, "Bows", 3, [])
+  edits.save_scene(edit theirs, none, "Bows", 3, [])
   save_elsewhere(tab, theirs, is_heard: false)
   tab.click("Undo")
   expect saved_tour(tab).play.scenes.last()?.title == "Bows"

@@ -73,7 +73,7 @@ view SceneForm(scene: Scene?, on.close) {
     (id, name, on_stage) = (scene?.id, unicode.trim(@title), @roles.map(role => RoleId(role)))
     if name.is_empty() { return refuse("Enter a title.") }
     length = @minutes else return refuse("Enter how long it runs.")
-    book.change(it => edits.save_scene_on_tour(edit it, id, name, length, on_stage))
+    book.change(it => edits.save_scene(edit it, id, name, length, on_stage))
     on.close()
   }
 

@@ -3,13 +3,37 @@ import ./kept_casts { is_covered_cast_kept, keep_casts_on_covered_dates }
 import ./play { Actor, ActorId, Play, Role, RoleId, Scene, SceneId, SceneMinutes, has_learned }
 import ./production { DateId, Production, TourDate, is_same_but_for_moves }
 
+// A scene that only gets longer gives every date more time, and changes no covered date's cast.
 pub fn save_scene(
-  edit play: Play,
+  edit production: Production,
   id: SceneId?,
   title: Str,
   minutes: SceneMinutes,
   roles: [RoleId],
 ) {
+  spec is_only_longer = (old production.play.scenes).first_where(it => id == it.id) is some(usual)
+    and usual.minutes < minutes
+    and usual.roles == roles
+  claim every key, before in old production.dates {
+    spec was = before.chain(Frozen.of(old production.play))
+    production.dates.get(key) is some(after)
+      and is_same_but_for_moves(after, before)
+      and if is_only_longer {
+        is_covered_cast_kept(was, after.chain(Frozen.of(production.play)))
+      } else {
+        after == before
+      }
+  }
+
+  before = Frozen.of(production.play)
+  put_scene(edit production.play, id, title, minutes, roles)
+  scene = before.scenes.first_where(it => id == it.id) else return
+  if minutes <= scene.minutes or roles != scene.roles { return }
+  keep_casts_on_covered_dates(edit production.dates, before, Frozen.of(production.play))
+}
+
+// This is private, since a form that skipped `save_scene` would recast covered dates.
+fn put_scene(edit play: Play, id: SceneId?, title: Str, minutes: SceneMinutes, roles: [RoleId]) {
   // The scene takes its old place or goes last, and no other scene is touched.
   claim any position, saved in play.scenes {
     saved.title == title
@@ -34,35 +58,6 @@ pub fn save_scene(
     some(position) => play.scenes[position] = scene
     none => play.scenes.push(scene)
   }
-}
-
-// A scene that only gets longer gives every date more time, and changes no covered date's cast.
-pub fn save_scene_on_tour(
-  edit production: Production,
-  id: SceneId?,
-  title: Str,
-  minutes: SceneMinutes,
-  roles: [RoleId],
-) {
-  spec is_only_longer = (old production.play.scenes).first_where(it => id == it.id) is some(usual)
-    and usual.minutes < minutes
-    and usual.roles == roles
-  claim every key, before in old production.dates {
-    spec was = before.chain(Frozen.of(old production.play))
-    production.dates.get(key) is some(after)
-      and is_same_but_for_moves(after, before)
-      and if is_only_longer {
-        is_covered_cast_kept(was, after.chain(Frozen.of(production.play)))
-      } else {
-        after == before
-      }
-  }
-
-  before = Frozen.of(production.play)
-  save_scene(edit production.play, id, title, minutes, roles)
-  scene = before.scenes.first_where(it => id == it.id) else return
-  if minutes <= scene.minutes or roles != scene.roles { return }
-  keep_casts_on_covered_dates(edit production.dates, before, Frozen.of(production.play))
 }
 
 pub fn save_role(edit play: Play, id: RoleId?, role: Role, scenes: [SceneId]) {

@@ -3,11 +3,11 @@ import ./sample { Member, Part, goat_play, goat_tour }
 import ./timing { save_holds }
 
 test "a scene is changed in its place, and a new one goes last" {
-  var play = goat_play()
-  save_scene(edit play, SceneId(2), "The Throne", 3, [])
-  save_scene(edit play, none, "Bows", 2, [Part.goat.id()])
-  expect play.scenes[1] == Scene { id: SceneId(2), title: "The Throne", minutes: 3, roles: [] }
-  expect play.scenes[12..]
+  var tour = goat_tour()
+  save_scene(edit tour, SceneId(2), "The Throne", 3, [])
+  save_scene(edit tour, none, "Bows", 2, [Part.goat.id()])
+  expect tour.play.scenes[1] == Scene { id: SceneId(2), title: "The Throne", minutes: 3, roles: [] }
+  expect tour.play.scenes[12..]
     == [Scene { id: SceneId(13), title: "Bows", minutes: 2, roles: [Part.goat.id()] }]
 }
 

@@ -35,13 +35,13 @@ test "a role that leaves a scene comes back to it in its first costume" {
   play = play_with_costume(:risi, "white wrapper", 6, 4, ["Market Day", "The Shrine"])
   var tour = Production { ..goat_tour(), play }
   match each(Exit.all) {
-    :by_scene => save_scene(edit tour.play, shrine, "The Shrine", 7, [])
+    :by_scene => save_scene(edit tour, shrine, "The Shrine", 7, [])
     :by_role => save_role(edit tour.play, risi, play.roles[risi], [SceneId(4), SceneId(5)])
     :scene_removed => tour.play.scenes.retain(scene => scene.id != shrine)
   }
 
   tidy(edit tour)
-  save_scene(edit tour.play, shrine, "The Shrine", 7, [risi])
+  save_scene(edit tour, shrine, "The Shrine", 7, [risi])
   tidy(edit tour)
   expect tour.play.roles[risi].further_costumes
     == play_with_costume(:risi, "white wrapper", 6, 4, ["Market Day"]).roles[risi].further_costumes
@@ -58,7 +58,7 @@ test "a hold is forgotten when its scene is removed or becomes the last" {
   tidy(edit tour)
 
   // The new scene gets The Gong's id, and comes after The Drums.
-  save_scene(edit tour.play, none, "Bows", 2, [])
+  save_scene(edit tour, none, "Bows", 2, [])
   tidy(edit tour)
   expect tour.dates[DateId(2)].holds == holds_after([("The Trial", 2)])
 }
@@ -67,7 +67,7 @@ test "a shorter time is forgotten when its scene is edited to that time or less"
   minutes: SceneMinutes = each(10, 11, 12)
   var tour = goat_tour()
   tour.dates[DateId(2)].shorter_times[SceneId(7)] = 11
-  save_scene(edit tour.play, SceneId(7), "Interval", minutes, [])
+  save_scene(edit tour, SceneId(7), "Interval", minutes, [])
   tidy(edit tour)
   expect tour.dates[DateId(2)].shorter_times.has(SceneId(7)) == (minutes == 12)
 }
@@ -77,7 +77,7 @@ test "a new scene doesn't inherit the shorter time of one that was removed" {
   tour.dates[DateId(2)].shorter_times[SceneId(7)] = 11
   tour.play.scenes.retain(scene => scene.title != "Interval")
   tidy(edit tour)
-  save_scene(edit tour.play, none, "Bows", 20, [])
+  save_scene(edit tour, none, "Bows", 20, [])
   tidy(edit tour)
   expect tour.play.scenes[11].id == SceneId(7) and tour.dates[DateId(2)].shorter_times.is_empty()
 }
