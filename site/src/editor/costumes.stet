@@ -1,9 +1,10 @@
 // The part of a role's form that has its costumes.
 import icons { Icon }
 import unicode
+import ../minutes_field { MinutesField }
 import ../names { name_problem }
 import ../rules/play { ChangeMinutes, Costume, SceneId, max_change_minutes }
-import ./parts { Item, MinutesField, Picker }
+import ./parts { Item, Picker }
 
 pub const missing_minutes = "Enter both costume times. Either can be 0."
 

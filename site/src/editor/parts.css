@@ -23,7 +23,6 @@ form > * {
   max-width: none;
 }
 
-.minutes,
 .picker {
   display: grid;
   gap: 0.35rem;

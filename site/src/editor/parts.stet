@@ -1,6 +1,5 @@
 // The pieces that the editor's lists and forms share.
 import icons { Icon }
-import page
 import widgets/combobox { Option }
 import widgets/dialog
 import widgets/toasts
@@ -68,39 +67,6 @@ pub view FormDialog<T: Copy + Equal + Owned>(
       </footer>
     </form>
   </dialog.AlertDialog>
-}
-
-// `low` and `high` are the limits of the value's type. The browser's own message would say only
-// "This isn't valid." `problem` is why the form has refused a value that the type allows.
-pub view MinutesField(label: Str, low: Int, high: Int, problem: Str? = none, ...input) {
-  var id = page.uuid()
-  var is_refused = false
-
-  <div class="minutes">
-    <label>
-      {label}
-      <input
-        id="minutes-{@id}"
-        inputmode="numeric"
-        aria-describedby="hint-{@id}"
-        ...
-        on.input={@is_refused = false}
-        on.invalid.prevent={
-          @is_refused = true
-          Window.focus("minutes-{@id}")
-        }
-      />
-    </label>
-    <small id="hint-{@id}" class="muted">
-      if @is_refused {
-        <b class="danger" role="alert">"Enter whole minutes, from {low} to {high}."</b>
-      } else if problem is some(why) {
-        <b class="danger" role="alert">{why}</b>
-      } else {
-        "Whole minutes, from {low} to {high}."
-      }
-    </small>
-  </div>
 }
 
 // An actor, a role or a scene, for a Picker to offer.

@@ -2,10 +2,11 @@
 import unicode
 import extra/sortable { Sortable }
 import ../book
+import ../minutes_field { MinutesField }
 import ../rules/edits
 import ../rules/play { RoleId, Scene, SceneId, SceneMinutes, max_scene_minutes }
 import ../wording
-import ./parts { FormDialog, ListHead, MinutesField, Picker, RowButtons, role_items }
+import ./parts { FormDialog, ListHead, Picker, RowButtons, role_items }
 
 pub view Scenes() {
   var is_adding = false

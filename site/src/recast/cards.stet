@@ -3,6 +3,7 @@ import ../book
 import ../rules/doubling { own_rush }
 import ../rules/play { ActorId, RoleId }
 import ../wording
+import ./clock { scene_times }
 import ./links { ActorLink, RoleLink, SceneLink }
 import ./orbit { Card }
 
@@ -13,21 +14,6 @@ pub view SceneCard(position: Size) {
     <div><SceneLink scene={scene}/></div>
     <small class="muted">{scene_times(position)}</small>
   </Card>
-}
-
-pub fn scene_times(position: Size) -> Text {
-  (starts, ends) = (book.night.start_of(position), book.night.end_of(position))
-  "{book.date.clock(starts)}–{book.date.clock(ends)}"
-}
-
-// For the hold after the scene at this position.
-pub fn hold_times(position: Size) -> Text {
-  (starts, ends) = (book.night.end_of(position), book.night.start_of(position + 1))
-  "{book.date.clock(starts)}–{book.date.clock(ends)}"
-}
-
-pub fn show_ends() -> Text {
-  "The show ends at {book.date.clock(book.night.running_minutes())}."
 }
 
 pub view RoleCard(role: RoleId, children: view()) {

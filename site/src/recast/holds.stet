@@ -1,9 +1,9 @@
 // The open date's holds: the form on a centered scene, and the list beside the chain.
 import icons { Icon }
 import ../book
-import ../editor/parts { MinutesField }
+import ../minutes_field { MinutesField }
 import ../rules/play { HoldMinutes, Scene, max_hold_minutes }
-import ./cards { hold_times, show_ends }
+import ./clock { hold_times, show_ends }
 import ./links { SceneLink }
 
 pub view HoldForm(scene: Scene) {

@@ -1,11 +1,11 @@
 // The open date's shorter times: the form on a centered scene, and the list beside the chain.
 import icons { Icon }
 import ../book
-import ../editor/parts { MinutesField }
+import ../minutes_field { MinutesField }
 import ../rules/kept_casts { Refusal }
 import ../rules/play { Scene, SceneMinutes }
 import ../wording { rushed_change }
-import ./cards { show_ends }
+import ./clock { show_ends }
 import ./links { SceneLink }
 
 // The scene is the play's, with its usual time.

@@ -3,7 +3,8 @@ import locale
 import ../book
 import ../rules/play { ActorId, Role, RoleId, SceneId }
 import ../wording { why_unplayable }
-import ./cards { RoleCard, SceneCard, availability, scene_times }
+import ./cards { RoleCard, SceneCard, availability }
+import ./clock { scene_times }
 import ./covers { Covers }
 import ./holds { HoldForm }
 import ./links { ActorLink, RoleLink }

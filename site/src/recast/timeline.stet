@@ -4,8 +4,8 @@ import widgets/tooltips
 import ../book
 import ../rules/play { ActorId, RoleId }
 import ../rules/track { Appearance, appearances_of, change_before, track_of }
-import ./cards { hold_times }
 import ./center
+import ./clock { hold_times }
 import ./links { ActorLink }
 
 pub view Timeline() {
