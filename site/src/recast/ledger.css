@@ -86,27 +86,3 @@ li :global(.avatar) {
 .forecast.stuck {
   background: var(--destructive-soft);
 }
-
-/* The date's holds, and its shortened scenes. */
-.ledger :global(.date-list) {
-  display: grid;
-  gap: 0.35rem;
-  font-size: 0.85rem;
-}
-
-.ledger :global(.date-list ul) {
-  margin: 0;
-  padding: 0;
-  list-style: none;
-}
-
-.ledger :global(.date-list li) {
-  display: grid;
-  grid-template-columns: minmax(0, 1fr) auto;
-  align-items: center;
-  margin: 0 0 0.3rem;
-}
-
-.ledger :global(.date-list small) {
-  display: block;
-}

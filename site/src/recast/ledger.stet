@@ -9,9 +9,8 @@ import ../wording { move_count, why_unplayable }
 import ./center
 import ./covers
 import ./hold_offers { SavingHolds, ShorteningHold }
-import ./holds { HoldList }
 import ./links { ActorLink, RoleLink }
-import ./running_times { ShortenedList }
+import ./timing_lists { TimingLists }
 
 pub view Ledger() {
   moves = book.chain.moves
@@ -42,8 +41,7 @@ pub view Ledger() {
         "{set_aside.with_noun("earlier move doesn’t", "earlier moves don’t")} fit any more."
       </p>
     }
-    <HoldList/>
-    <ShortenedList/>
+    <TimingLists/>
     if not empty.is_empty() {
       <div class="to-fill">
         <h3 class="eyebrow">"Still empty"</h3>

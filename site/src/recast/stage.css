@@ -30,32 +30,6 @@ header {
   background: #ffffff10;
 }
 
-/* A centered scene's running time, and its hold. */
-.stage :global(.date-form) {
-  display: flex;
-  flex-flow: row wrap;
-  align-items: center;
-  gap: 0.5rem 0.75rem;
-  max-width: none;
-  margin-top: 0.5rem;
-  padding: 0.75rem 0 0.25rem;
-  border-top: 1px solid #3a4180;
-}
-
-.stage :global(.date-form > *) {
-  align-self: center;
-  margin: 0;
-}
-
-/* A long reason wraps, and doesn't push the buttons along. */
-.stage :global(.date-form .minutes) {
-  width: min(18rem, 100%);
-}
-
-.stage :global(.date-form input) {
-  background: #ffffff10;
-}
-
 @container stage (width < 30rem) {
   .finder {
     flex-basis: 100%;

@@ -6,10 +6,9 @@ import ../wording { why_unplayable }
 import ./cards { RoleCard, SceneCard, availability }
 import ./clock { scene_times }
 import ./covers { Covers }
-import ./holds { HoldForm }
 import ./links { ActorLink, RoleLink }
 import ./orbit { Card, Orbit, Spotlight, Wing, plain_threads }
-import ./running_times { RunningTimeForm }
+import ./timing_forms { HoldForm, RunningTimeForm }
 
 pub view RoleOrbit(id: RoleId) {
   role = book.play.roles.get(id) else return

@@ -4,7 +4,9 @@
 import ./cast { Cast }
 import ./chain { Chain }
 import ./play { ActorId, Play, RoleId }
-import ./shortfalls { Shortfall, least_holds, least_single_hold, room_for_holds, shortfalls_between, usual_after }
+import ./shortfalls {
+  Shortfall, least_holds, least_single_hold, room_for_holds, shortfalls_between, usual_after,
+}
 import ./track { Appearance, appearances_of }
 
 const max_minutes_to_shorten = 5
@@ -193,7 +195,8 @@ fn HoldSearch.settle(edit self, draft: Draft, room: [Size]) {
   if not @could_win(draft.added, draft.moves) or not @spend(10 * @covers.size) { return }
   var players = copy @usual.players
   for role, actor in draft.decided { players[role] = actor }
-  ending = Chain.leading_to(players, usual_after(@usual, draft.added)) else panic("nothing lacks time")
+  ending =
+    Chain.leading_to(players, usual_after(@usual, draft.added)) else panic("nothing lacks time")
   if @could_win(draft.added, ending.moves.size) {
     @best = Proposal { added: draft.added, players }
     @to_beat = @goal.rank(draft.added, ending.moves.size)

@@ -106,8 +106,8 @@ pub fn TourDate.set_choices(edit self, take choices: List<Choice>) {
   (@choices, @before_tap) = (choices, none)
 }
 
-// Forgets the moves of any other actor or role. Those from before a tap come back together or not at
-// all, so they're all forgotten if they or their absences mention one.
+// Forgets the moves of any other actor or role. Those from before a tap come back together or not
+// at all, so they're all forgotten if they or their absences mention one.
 pub fn TourDate.keep_moves_among(edit self, actors: [ActorId], roles: [RoleId]) {
   @choices.retain(choice => actors.has(choice.actor) and roles.has(choice.role))
   tap = @before_tap else return
