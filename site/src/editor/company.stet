@@ -39,12 +39,14 @@ fn names_or_nothing(roles: [RoleId]) -> Text {
 fn cost_of_absence(actor: ActorId) -> Text {
   chain = Chain(Cast.usual(book.night, [actor]))
   match look_ahead(chain, effort: shared_effort(book.play.actors.size)) {
-    :finishes(ending, true) => ending.moves.size.with_noun("move", "moves")
-    :finishes(ending, false) => "At most {ending.moves.size.with_noun("move", "moves")}"
+    :finishes(ending, is_shortest) =>
+      capitalized(wording.move_count(ending.moves.size, is_shortest))
     :dead_end => irreplaceable
     :unknown => "Too tangled to tell"
   }
 }
+
+fn capitalized(phrase: Str) -> Text { phrase[..1].upper_ascii() + phrase[1..] }
 
 fn counted_in_costs() -> Text? {
   match (book.date.holds.is_empty(), book.date.shorter_times.is_empty()) {

@@ -43,19 +43,11 @@ pub view Tour() {
 
 fn remove(id: DateId) { book.change(it => edits.remove_date(edit it, id)) }
 
-// A new date starts out as the day after the last one, at the same time, with no holds or shorter
-// times.
+// A new date starts out as the day after the last one, at the same time.
 fn date_or_next(id: DateId?) -> TourDate {
   if id is some(saved) and book.production.dates.get(saved) is some(date) { return date }
   last = book.production.dates[book.date_ids[book.date_ids.size - 1]]
-  TourDate {
-    place: "",
-    day: last.day.plus_days(1) else last.day,
-    curtain: last.curtain,
-    holds: Map(),
-    shorter_times: Map(),
-    before_tap: none,
-  }
+  TourDate { place: "", day: last.day.plus_days(1) else last.day, curtain: last.curtain }
 }
 
 view DateForm(id: DateId?, on.close) {
