@@ -7,6 +7,25 @@ import ./rules/saving
 
 with test_tabs
 
+test "the README's example runs as it's shown" {
+  tab = open_tab("/")
+  expect tab.is_visible("Tunde missed the bus to Ile-Ife.")
+  expect tab.texts(css(".to-fill .role")) == ["Governor", "Lorry Driver"]
+  expect tab.texts(css(".cost")).first() == "Gives up Aide Both are on in The Motorcade."
+  for (actor, part) in [
+    ("Ibrahim", "Governor"), ("Ngozi", "Aide"), ("Bisi", "Sergeant"), ("Chidi", "Lorry Driver"),
+  ] {
+    expect centered(tab) == part
+    tab.click("Choose {actor}")
+  }
+
+  expect tab.texts(css(".gives .role")) == ["Aide", "Sergeant"]
+  expect tab.is_visible("The show goes on.")
+  tab.click("See the running sheets")
+  expect tab.texts(css("[aria-label='Ibrahim’s sheet'] li"))
+    .has("20:42 Quick change to Governor It takes 9 min, and you have 9.")
+}
+
 test "Undo and Redo step through changes, and show the date that changed" {
   tab = open_tab("/")
   expect tab.is_disabled("Undo") and tab.is_disabled("Redo")
