@@ -3,7 +3,6 @@ import ./kept_casts { is_covered_cast_kept, keep_casts_on_covered_dates }
 import ./play { Actor, ActorId, Play, Role, RoleId, Scene, SceneId, SceneMinutes, has_learned }
 import ./production { DateId, Production, TourDate, is_same_but_for_moves }
 
-// A scene that only gets longer gives every date more time, and changes no covered date's cast.
 pub fn save_scene(
   edit production: Production,
   id: SceneId?,
@@ -11,7 +10,28 @@ pub fn save_scene(
   minutes: SceneMinutes,
   roles: [RoleId],
 ) {
-  spec is_only_longer = (old production.play.scenes).first_where(it => id == it.id) is some(usual)
+  spec earlier = old production.play.scenes
+
+  // The scene takes its old place or goes last, and no other scene is touched.
+  claim any position, saved in production.play.scenes {
+    saved.title == title
+      and saved.minutes == minutes
+      and saved.roles == roles
+      and if position < earlier.size {
+        id == saved.id
+          and earlier[position].id == saved.id
+          and production.play.scenes == earlier.with_item_at(position, saved)
+      } else {
+        production.play.scenes == earlier + [saved]
+          and every other in earlier { other.id != saved.id }
+      }
+  }
+
+  claim (production.play.scenes.size == earlier.size) == earlier.any(scene => id == scene.id)
+  claim identical(production.play, Play { ..old production.play, scenes: production.play.scenes })
+
+  // A scene that only gets longer gives every date more time, and changes no covered date's cast.
+  spec is_only_longer = earlier.first_where(it => id == it.id) is some(usual)
     and usual.minutes < minutes
     and usual.roles == roles
   claim every key, before in old production.dates {
@@ -26,37 +46,13 @@ pub fn save_scene(
   }
 
   before = Frozen.of(production.play)
-  put_scene(edit production.play, id, title, minutes, roles)
-  scene = before.scenes.first_where(it => id == it.id) else return
-  if minutes <= scene.minutes or roles != scene.roles { return }
-  keep_casts_on_covered_dates(edit production.dates, before, Frozen.of(production.play))
-}
-
-// This is private, since a form that skipped `save_scene` would recast covered dates.
-fn put_scene(edit play: Play, id: SceneId?, title: Str, minutes: SceneMinutes, roles: [RoleId]) {
-  // The scene takes its old place or goes last, and no other scene is touched.
-  claim any position, saved in play.scenes {
-    saved.title == title
-      and saved.minutes == minutes
-      and saved.roles == roles
-      and if position < old play.scenes.size {
-        id == saved.id
-          and (old play.scenes)[position].id == saved.id
-          and play.scenes == (old play.scenes).with_item_at(position, saved)
-      } else {
-        play.scenes == old play.scenes + [saved]
-          and every other in old play.scenes { other.id != saved.id }
-      }
-  }
-
-  claim (play.scenes.size == old play.scenes.size) == (old play.scenes).any(scene => id == scene.id)
-  claim identical(play, Play { ..old play, scenes: play.scenes })
-
-  scene_id = id else SceneId(unused(play.scenes.map(scene => Int(scene.id))))
+  scene_id = id else SceneId(unused(before.scenes.map(scene => Int(scene.id))))
   scene = Scene { id: scene_id, title, minutes, roles }
-  match play.scenes.find_where(other => other.id == scene_id) {
-    some(position) => play.scenes[position] = scene
-    none => play.scenes.push(scene)
+  position = before.scenes.find_where(other => other.id == scene_id)
+    else return production.play.scenes.push(scene)
+  production.play.scenes[position] = scene
+  if minutes > before.scenes[position].minutes and roles == before.scenes[position].roles {
+    keep_casts_on_covered_dates(edit production.dates, before, Frozen.of(production.play))
   }
 }
 
