@@ -151,12 +151,13 @@ pub fn keep_cast_or_refuse(edit date: TourDate, play: Frozen<Play>, before: Chai
 
   // The moves start from the usual cast, where an actor may now lose a role to one that they give
   // up later. A further move gives it back.
-  date.set_choices(before.choices())
-  replayed = date.chain(play)
+  var choices = before.choices()
+  replayed = Chain.replay(copy after.start.value, choices)
   for role, actor in before.cast.players {
-    if not replayed.cast.players.has(role) { date.choices.push(Choice { role, actor }) }
+    if not replayed.cast.players.has(role) { choices.push(Choice { role, actor }) }
   }
 
+  date.set_choices(choices)
   if still_has_roles_and_moves(date.chain(play), before) { none } else { :recasts }
 }
 

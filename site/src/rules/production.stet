@@ -15,13 +15,13 @@ pub data BeforeTap { absent: List<ActorId>, choices: List<Choice> }
 // A date keeps only what was chosen. Its cast is worked out from the play as it is now, so no edit
 // to the play can leave a saved cast that breaks the rules.
 //
-// Its saved moves are `choices` and `before_tap` together, which are apart because files have them
-// so. A move that doesn't fit is set aside, and where it waits depends on what may bring it back.
+// Its saved moves are `choices` and `before_tap` together. They're two fields because that's the
+// saved form. A move that doesn't fit is set aside, in a place that depends on what did it.
 // - After an edit it stays in `choices`, and every replay tries it again. So it returns when the
 //   edit is reversed.
 // - After a tap on the bus it's only in `before_tap`, since a replay could bring it back for
 //   someone else's absence. It returns if the next tap reverses that one.
-// Other files use the functions below, so that none of them deals with just one of the two.
+// Other files change them only through the functions below, which keep the two in step.
 pub data TourDate {
   place: Text,
   day: time.Date,
